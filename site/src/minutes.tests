@@ -1,0 +1,35 @@
+test "a length is written in hours and minutes" {
+  expect [0, 45, 60, 450, 10_080].map(written) == ["0h", "45m", "1h", "7h 30m", "168h"]
+  expect signed(90) == "+1h 30m" and signed(-5) == "−5m"
+}
+
+test "every length in a week reads back as it was written" {
+  for minutes in 0..=minutes_in_week { expect parse(written(minutes)) == minutes }
+}
+
+test "seven and a half hours can be typed in many ways" {
+  for typed in ["7h30", "7:30", "7.5", "7,5", " 7.5 Hours ", "450m", "7 hr 30 min", "90m x 5"] {
+    expect parse(typed) == 450
+  }
+}
+
+test "a daily habit can be multiplied" {
+  expect parse("8h x 7") == 3360
+  expect parse("0:20×5") == 100
+  expect parse("1.5*2") == 180
+}
+
+test "a fraction of a minute is rounded" {
+  expect parse("1.33") == 80
+  expect parse("0.4m") == 0
+}
+
+test "anything else is refused" {
+  for typed in [
+    "", "h", "-2", "7:5", "7:75", "2 days", "30m 2h", "1h 2h", "1 2", "2x", "1e3", "½",
+  ] {
+    expect parse(typed) is none
+  }
+}
+
+test "no text gives a negative length" (typed: Text) { expect (parse(typed) else 0) >= 0 }
