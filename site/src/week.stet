@@ -1,0 +1,180 @@
+// The week's headings and activities, as they are and as they'd ideally be.
+//
+// Only an activity stores minutes. A heading's time and the bare floor are always added up from
+// those, so there's no total that could fall out of step with its parts.
+import json { Json }
+import ./fabric { Fabric }
+import ./minutes { Minutes, minutes_in_week }
+
+// Beyond these, the blankets would run out of colors and the patches would be too small to read.
+pub const max_headings = 12
+pub const max_activities = 12
+
+pub type Name = Text where 1 <= it.size <= 160
+
+pub table Plan | label: Str {
+  actual       | "This week"
+  ideal        | "Ideal week"
+}
+
+pub data Activity { key id: Int, name: Name, actual: Minutes = 0, ideal: Minutes = 0 }
+
+// Where a blanket likes to lie, in hundredths of the room's width and depth.
+pub data Home { across: Percent, down: Percent }
+pub type Percent = Int where 0 <= it <= 100
+
+pub data Heading {
+  key id: Int,
+  name: Name,
+  fabric: Fabric,
+  home: Home,
+  activities: List<Activity> = [],
+}
+
+pub type Week { pub readonly headings: List<Heading>, next_id: Int }
+  // Neither plan ever holds more time than a week has.
+  claim @headings.sum(heading => heading.minutes(:actual)) <= minutes_in_week
+  claim @headings.sum(heading => heading.minutes(:ideal)) <= minutes_in_week
+  claim @headings.size <= max_headings and @next_id > 0
+  claim every heading in @headings { heading.is_well_formed(@next_id) }
+  // allow(slow-guard): There are at most a dozen headings.
+  claim every later in 0..@headings.size {
+    every earlier in 0..later { @headings[earlier].id < @headings[later].id }
+  }
+
+pub Activity is Json
+pub Home is Json
+pub Heading is Json
+pub Week is Json
+
+// `gone` means that there's nothing with that id, as when another tab has just removed it.
+pub type Refusal = no_room(available: Int) | too_many | gone
+
+pub fn Activity.minutes(self, plan: Plan) -> Minutes {
+  match plan {
+    :actual => @actual
+    :ideal => @ideal
+  }
+}
+
+pub fn Heading.minutes(self, plan: Plan) -> Int {
+  @activities.sum(activity => activity.minutes(plan))
+}
+
+// Ids are handed out in rising order, which keeps any two from being the same.
+fn Heading.is_well_formed(self, next_id: Int) -> Bool {
+  0 < @id < next_id
+    and @activities.size <= max_activities
+    and @activities.all(activity => 0 < activity.id < next_id)
+    and every later in 0..@activities.size {
+      every earlier in 0..later { @activities[earlier].id < @activities[later].id }
+    }
+}
+
+pub fn Week.new() -> Week { Week { headings: [], next_id: 1 } }
+
+pub fn Week.heading(self, id: Int) -> read Heading? {
+  @headings.first_where(heading => heading.id == id)
+}
+
+pub fn Week.assigned(self, plan: Plan) -> Int { @headings.sum(heading => heading.minutes(plan)) }
+
+// The time that no activity has.
+pub fn Week.bare_floor(self, plan: Plan) -> Minutes {
+  // Every minute of the week is either in one activity or on the floor.
+  claim result + @headings.sum(heading => heading.activities.sum(it => it.minutes(plan))) == 10_080
+
+  minutes_in_week - @assigned(plan)
+}
+
+fn Week.position(self, id: Int) -> Size {
+  @headings.find_where(heading => heading.id == id) else fail Refusal.gone
+}
+
+fn Heading.position(self, id: Int) -> Size {
+  @activities.find_where(activity => activity.id == id) else fail Refusal.gone
+}
+
+// Returns the new heading's id.
+pub fn Week.add_heading(edit self, name: Name, fabric: Fabric, home: Home) -> Int {
+  claim fails == (old @headings.size == max_headings)
+  claim if fails { identical(self, old self) }
+  claim if succeeds {
+    @headings == old @headings + [Heading { id: result, name, fabric, home }]
+  }
+
+  if @headings.size == max_headings { fail Refusal.too_many }
+  @headings.push(Heading { id: @next_id, name, fabric, home })
+  @next_id += 1
+  @next_id - 1
+}
+
+// Adds an activity that has no time yet, and returns its id.
+pub fn Week.add_activity(edit self, heading_id: Int, name: Name) -> Int {
+  claim if fails { identical(self, old self) }
+  claim every plan: Plan { @assigned(plan) == old @assigned(plan) }
+
+  at = @position(heading_id)
+  if @headings[at].activities.size == max_activities { fail Refusal.too_many }
+  @headings[at].activities.push(Activity { id: @next_id, name })
+  @next_id += 1
+  @next_id - 1
+}
+
+// The minutes of one activity, or none if there's no such activity.
+pub fn Week.minutes_of(self, heading_id: Int, id: Int, plan: Plan) -> Minutes? {
+  heading = try @heading(heading_id)
+  (try heading.activities.first_where(activity => activity.id == id)).minutes(plan)
+}
+
+// An activity grows by taking from the bare floor, and never from another activity.
+pub fn Week.set_minutes(edit self, heading_id: Int, id: Int, plan: Plan, minutes: Int) {
+  require minutes >= 0
+
+  spec before = old @minutes_of(heading_id, id, plan)
+  claim succeeds == (before is some(had) and minutes <= had + old @bare_floor(plan))
+  claim if fails { identical(self, old self) }
+  claim if succeeds { @minutes_of(heading_id, id, plan) == minutes }
+  claim if succeeds {
+    @bare_floor(plan) == old @bare_floor(plan) + (before else 0) - minutes
+  }
+
+  claim every other_heading: Int, other: Int, other_plan: Plan {
+    (other_heading, other, other_plan) == (heading_id, id, plan)
+      or @minutes_of(other_heading, other, other_plan)
+        == old @minutes_of(other_heading, other, other_plan)
+  }
+
+  at = @position(heading_id)
+  row = @headings[at].position(id)
+  available = @headings[at].activities[row].minutes(plan) + @bare_floor(plan)
+  if minutes > available { fail Refusal.no_room(available) }
+  match plan {
+    :actual => @headings[at].activities[row].actual = minutes
+    :ideal => @headings[at].activities[row].ideal = minutes
+  }
+}
+
+pub fn Week.remove_heading(edit self, id: Int) {
+  claim if succeeds { @heading(id) is none }
+
+  _ = @headings.remove(@position(id))
+}
+
+pub fn Week.remove_activity(edit self, heading_id: Int, id: Int) {
+  // Its time goes back to the bare floor.
+  claim every plan: Plan {
+    @bare_floor(plan) == old @bare_floor(plan) + (old @minutes_of(heading_id, id, plan) else 0)
+  }
+
+  at = @position(heading_id)
+  _ = @headings[at].activities.remove(@headings[at].position(id))
+}
+
+pub fn Week.rename_heading(edit self, id: Int, name: Name) { @headings[@position(id)].name = name }
+
+pub fn Week.rename_activity(edit self, heading_id: Int, id: Int, name: Name) {
+  at = @position(heading_id)
+  row = @headings[at].position(id)
+  @headings[at].activities[row].name = name
+}
