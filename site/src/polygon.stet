@@ -1,0 +1,88 @@
+// Convex polygons, whose corners run clockwise on the screen.
+import ./point { Point }
+
+pub data Polygon { corners: List<Point> = [] }
+
+// A straight line. Its normal has a length of one, and points to the side that's cut away.
+pub data Line { normal: Point, offset: F64 }
+
+// How far beyond the line a point is. It's negative on the side that's kept.
+pub fn Line.overshoot(self, point: Point) -> F64 { @normal.dot(point) - @offset }
+
+pub fn Polygon.rectangle(width: F64, height: F64) -> Polygon {
+  Polygon {
+    corners: [Point {}, Point { x: width }, Point { x: width, y: height }, Point { y: height }],
+  }
+}
+
+// The edge that starts at this corner.
+pub fn Polygon.edge(self, index: Int) -> (Point, Point) {
+  (@corners[index], @corners[if index + 1 == @corners.size { 0 } else { index + 1 }])
+}
+
+pub fn Polygon.area(self) -> F64 {
+  var doubled = 0.0
+  for i in 2..@corners.size {
+    doubled += (@corners[i - 1] - @corners[0]).cross(@corners[i] - @corners[0])
+  }
+
+  doubled / 2.0
+}
+
+// The center of mass, or none if there's no area.
+pub fn Polygon.center(self) -> Point? {
+  var total = 0.0, moment = Point {}
+  for i in 2..@corners.size {
+    (a, b) = (@corners[i - 1] - @corners[0], @corners[i] - @corners[0])
+    total += a.cross(b)
+    moment = moment + (a + b) * a.cross(b)
+  }
+
+  if total > 0.0 { @corners[0] + moment / (3.0 * total) } else { none }
+}
+
+// How far a point is from the nearest edge. It's negative outside the polygon.
+pub fn Polygon.clearance(self, point: Point) -> F64 {
+  if @corners.size < 3 { return -F64.infinity() }
+
+  var nearest = F64.infinity()
+  for i in 0..@corners.size {
+    (from, to) = @edge(i)
+    length = from.distance_to(to)
+
+    // An edge this short has no direction that can be trusted.
+    if length > 1e-9 {
+      nearest = min(nearest, (to - from).cross(point - from) / length)
+    }
+  }
+
+  nearest
+}
+
+// Cuts away whatever is beyond the line.
+pub fn Polygon.cut(edit self, line: Line) {
+  if @corners.all(corner => line.overshoot(corner) <= 0.0) { return }
+
+  var kept = List<Point>()
+  for i in 0..@corners.size {
+    (from, to) = @edge(i)
+    (a, b) = (line.overshoot(from), line.overshoot(to))
+    if a <= 0.0 { kept.push(from) }
+    if (a < 0.0 and b > 0.0) or (a > 0.0 and b < 0.0) { kept.push(from.toward(to, a / (a - b))) }
+  }
+
+  @corners = kept
+}
+
+// How much of the outline lies along the line.
+pub fn Polygon.length_along(self, line: Line) -> F64 {
+  var length = 0.0
+  for i in 0..@corners.size {
+    (from, to) = @edge(i)
+    if line.overshoot(from).abs() < 1e-7 and line.overshoot(to).abs() < 1e-7 {
+      length += from.distance_to(to)
+    }
+  }
+
+  length
+}
