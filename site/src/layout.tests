@@ -1,0 +1,33 @@
+// A strip across the room's depth, from one number of ticks to another.
+fn strip(id: Int, stake_x: Across, left: Across, right: Across) -> Piece {
+  Piece {
+    id,
+    stake: Stake { at: Corner { x: stake_x, y: 0 }, weight: 0 },
+    corners: [
+      Corner { x: left, y: 0 },
+      Corner { x: right, y: 0 },
+      Corner { x: right, y: 100 },
+      Corner { x: left, y: 100 },
+    ],
+  }
+}
+
+test "pieces that keep to their own sides are left whole" {
+  proposed = [
+    Blanket { piece: strip(1, 0, 0, 49), patches: [strip(3, 0, 0, 19), strip(4, 40, 21, 49)] },
+    Blanket { piece: strip(2, 100, 51, 100) },
+  ]
+
+  expect Layout(proposed).blankets == proposed
+}
+
+test "a corner that's on a seam or over it is dropped" {
+  trimmed = Layout([
+    Blanket { piece: strip(1, 0, 0, 50), patches: [strip(3, 0, 0, 70)] },
+    Blanket { piece: strip(2, 100, 51, 100) },
+  ])
+
+  expect trimmed.blankets[0].piece.corners.map(corner => corner.x) == [0, 0]
+  expect trimmed.blankets[0].patches[0].corners.map(corner => corner.x) == [0, 0]
+  expect trimmed.blankets[1].piece.corners.size == 4
+}
