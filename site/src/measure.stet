@@ -1,0 +1,81 @@
+// Measures a layout against the week, to say whether it has settled.
+import ./layout { Blanket, Layout, Piece, floor_id, room_depth, room_width, ticks }
+import ./minutes { minutes_in_week }
+import ./week { Heading, Plan, Week }
+
+// How far an area may be from its hours, as a percentage of those hours.
+pub const tolerance_percent = 1
+
+// Areas are in half square ticks, which makes every polygon's a whole number.
+const room_area = 2 * room_width * ticks * room_depth * ticks
+const area_of_a_minute = room_area / minutes_in_week
+
+// This is the shoelace formula.
+fn area(piece: Piece) -> Int {
+  var total = 0
+  for i, from in piece.corners {
+    to = piece.corners[(i + 1) % piece.corners.size]
+    total += from.x * to.y - to.x * from.y
+  }
+
+  total
+}
+
+// The area of a heading's blanket, or of the bare floor. It's zero if there's none.
+pub fn blanket_area(layout: Layout, id: Int) -> Int {
+  layout.blankets.filter(blanket => blanket.piece.id == id).sum(blanket => area(blanket.piece))
+}
+
+pub fn patch_area(layout: Layout, heading_id: Int, id: Int) -> Int {
+  blanket = layout.blanket(heading_id) else return 0
+  blanket.patches.filter(patch => patch.id == id).sum(area)
+}
+
+pub fn in_minutes(measured: Int) -> F64 { F64(measured) / F64(area_of_a_minute) }
+
+// The area's share of the room is within the tolerance of the minutes' share of the week.
+spec fn is_in_proportion(measured: Int, minutes: Int) -> Bool {
+  100 * (measured * minutes_in_week - minutes * room_area).abs()
+    <= tolerance_percent * minutes * room_area
+}
+
+pub fn fits(measured: Int, minutes: Int) -> Bool {
+  claim result == is_in_proportion(measured, minutes)
+
+  (measured - minutes * area_of_a_minute).abs()
+    <= minutes * (area_of_a_minute / 100 * tolerance_percent)
+}
+
+pub fn is_settled(layout: Layout, week: Week, plan: Plan) -> Bool {
+  claim result
+    == (is_in_proportion(blanket_area(layout, floor_id), week.bare_floor(plan))
+      and every heading in week.headings {
+        is_in_proportion(blanket_area(layout, heading.id), heading.minutes(plan))
+          and every activity in heading.activities {
+            is_in_proportion(patch_area(layout, heading.id, activity.id), activity.minutes(plan))
+          }
+      }
+      and every blanket in layout.blankets { is_accounted_for(blanket, week) })
+
+  // A settled room never hides unassigned time, or a heading that has any.
+  claim if result and week.bare_floor(plan) > 0 { blanket_area(layout, floor_id) > 0 }
+  claim every heading in week.headings {
+    if result and heading.minutes(plan) > 0 { blanket_area(layout, heading.id) > 0 }
+  }
+
+  fits(blanket_area(layout, floor_id), week.bare_floor(plan))
+    and week.headings.all(heading => heading_fits(layout, heading, plan))
+    and layout.blankets.all(blanket => is_accounted_for(blanket, week))
+}
+
+fn heading_fits(layout: Layout, heading: Heading, plan: Plan) -> Bool {
+  fits(blanket_area(layout, heading.id), heading.minutes(plan))
+    and heading.activities.all(it => fits(patch_area(layout, heading.id, it.id), it.minutes(plan)))
+}
+
+// This is false while something that's been removed is still shrinking away.
+fn is_accounted_for(blanket: Blanket, week: Week) -> Bool {
+  if blanket.piece.id == floor_id { return true }
+  heading = week.heading(blanket.piece.id) else return false
+  blanket.patches.all(patch => heading.activities.any(activity => activity.id == patch.id))
+}

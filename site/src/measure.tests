@@ -1,0 +1,64 @@
+import ./layout { Across, Corner, Stake }
+import ./week { Home }
+
+// The week has 42 hours of email, which is a quarter of the room: 315 of its 1260 units.
+const quarter = 315 * ticks
+const work = 1
+const email = 2
+
+fn email_week() -> Week {
+  var week = Week()
+  _ = week.add_heading("Work", :teal, Home { across: 0, down: 0 })
+  _ = week.add_activity(work, "Email")
+  week.set_minutes(work, email, :actual, 42 * 60)
+  week
+}
+
+fn strip(id: Int, stake_x: Across, left: Across, right: Across) -> Piece {
+  bottom = room_depth * ticks
+  Piece {
+    id,
+    stake: Stake { at: Corner { x: stake_x, y: 0 }, weight: 0 },
+    corners: [
+      Corner { x: left, y: 0 },
+      Corner { x: right, y: 0 },
+      Corner { x: right, y: bottom },
+      Corner { x: left, y: bottom },
+    ],
+  }
+}
+
+// The seam is well clear of the blanket, which leaves the floor a little small but within 1%.
+fn room(blanket: Across, patch: Across, floor_ends: Across = room_width * ticks) -> Layout {
+  Layout([
+    Blanket { piece: strip(work, 0, 0, blanket), patches: [strip(email, 0, 0, patch)] },
+    Blanket { piece: strip(floor_id, 640 * ticks, 321 * ticks, floor_ends) },
+  ])
+}
+
+test "a quarter of the room measures 42 hours" {
+  expect in_minutes(blanket_area(room(quarter, quarter / 2), work)) == 2520.0
+  expect in_minutes(patch_area(room(quarter, quarter / 2), work, email)) == 1260.0
+}
+
+test "a blanket that's exactly 1% off is settled, and one that's a tick more isn't" {
+  for (width, expected) in [
+    (3_181_500, true), (3_181_501, false), (3_118_500, true), (3_118_499, false),
+  ] {
+    expect is_settled(room(width, 3_118_500), email_week(), :actual) == expected
+  }
+}
+
+test "one wrong patch, a wrong floor or the wrong week isn't settled" {
+  expect is_settled(room(quarter, quarter), email_week(), :actual)
+  expect not is_settled(room(quarter, quarter / 2), email_week(), :actual)
+  expect not is_settled(room(quarter, quarter, floor_ends: 1200 * ticks), email_week(), :actual)
+  expect not is_settled(room(quarter, quarter), email_week(), :ideal)
+  expect not is_settled(Layout([]), email_week(), :actual)
+}
+
+test "the last scrap of a removed blanket isn't settled" {
+  floor = Blanket { piece: strip(floor_id, 2 * ticks, 2 * ticks, room_width * ticks) }
+  expect is_settled(Layout([floor]), Week(), :actual)
+  expect not is_settled(Layout([floor, Blanket { piece: strip(work, 0, 0, 9) }]), Week(), :actual)
+}
