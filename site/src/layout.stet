@@ -16,7 +16,10 @@ pub data Corner { x: Across, y: Down }
 
 // A pin and its weight, as in seams.stet. Two of them define a straight seam.
 pub data Stake { at: Corner, weight: Weight }
-pub type Weight = Int where -1_000_000_000_000_000 <= it <= 1_000_000_000_000_000
+pub type Weight = Int where -max_weight <= it <= max_weight
+
+// This is several times the square of the room's diagonal, which no useful weight exceeds.
+pub const max_weight = 1_000_000_000_000_000
 
 // A convex shape, whose corners run clockwise on the screen.
 pub data Piece { id: Int, stake: Stake, corners: List<Corner> }

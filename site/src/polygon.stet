@@ -86,3 +86,15 @@ pub fn Polygon.length_along(self, line: Line) -> F64 {
 
   length
 }
+
+// The top left and bottom right corners of the smallest box around it.
+pub fn Polygon.bounds(self) -> (Point, Point) {
+  var low = @corners.first() else Point {}
+  var high = low
+  for corner in @corners {
+    low = Point { x: min(low.x, corner.x), y: min(low.y, corner.y) }
+    high = Point { x: max(high.x, corner.x), y: max(high.y, corner.y) }
+  }
+
+  (low, high)
+}

@@ -1,0 +1,103 @@
+// The fort as it moves: blankets that spread over the room, each with its patches.
+import math { pi }
+import ./huddle { Cloth, Huddle, Wish }
+import ./layout { Blanket, Layout, floor_id, room_depth, room_width }
+import ./point { Point }
+import ./polygon { Line, Polygon }
+import ./week { Heading, Home, Plan, Week }
+
+pub const floor_home = Home { across: 50, down: 96 }
+
+// A blanket is tied to its home, which is the same in both plans. That's what keeps it in its own
+// part of the room when they're switched.
+const blanket_loyalty = 0.5
+const patch_loyalty = 0.25
+
+// Each second, what's left of a move shrinks by a factor of e this many times.
+const briskness = 3.2
+const seconds_to_unfold = 1.6
+const golden_angle = pi * (3.0 - 5.0.sqrt())
+
+pub type Fort {
+  blankets: Huddle = Huddle { loyalty: blanket_loyalty },
+  patches: Map<Int, Huddle> = Map(),
+  age: F64 = 0.0,
+  pub readonly layout: Layout = Layout([]),
+}
+
+pub fn Fort.new() -> Fort { Fort {} }
+
+// Whether the last step moved nothing, so that there's no need for another until the week changes.
+pub fn Fort.is_still(self) -> Bool {
+  @age >= seconds_to_unfold and @blankets.is_still and @patches.all((_, huddle) => huddle.is_still)
+}
+
+pub fn Fort.advance(edit self, week: Week, plan: Plan, seconds: F64) {
+  fraction = 1.0 - (-briskness * seconds).exp()
+  room = Polygon.rectangle(F64(room_width), F64(room_depth))
+  @age += seconds
+  @blankets.advance(room, blanket_wishes(week, plan), fraction)
+  @patches.retain((id, _) => @blankets.cloths.any(cloth => cloth.wish.id == id))
+
+  var proposed = List<Blanket>()
+  for cloth in @blankets.cloths {
+    spread = unfolded(cloth, @age)
+    edit patches = @patches.get_or_insert(cloth.wish.id, Huddle { loyalty: patch_loyalty })
+    wishes = week.heading(cloth.wish.id).map(it => patch_wishes(it, plan, spread.outline)) else []
+    patches.advance(spread.outline, wishes, fraction)
+    proposed.push(Blanket { piece: spread.piece(), patches: patches.cloths.map(it => it.piece()) })
+  }
+
+  @layout = Layout(proposed)
+}
+
+// Skips the animation, for someone who has asked for less motion.
+pub fn Fort.come_to_rest(edit self, week: Week, plan: Plan) {
+  for _ in 0..200 {
+    @advance(week, plan, 0.25)
+    if @is_still() { return }
+  }
+}
+
+fn blanket_wishes(week: Week, plan: Plan) -> List<Wish> {
+  floor = Wish { id: floor_id, minutes: week.bare_floor(plan), home: place_of(floor_home) }
+  [floor] + week.headings.map(heading => {
+    Wish { id: heading.id, minutes: heading.minutes(plan), home: place_of(heading.home) }
+  })
+}
+
+// The patches' homes spiral out from the middle of the blanket, like the seeds of a sunflower.
+fn patch_wishes(heading: Heading, plan: Plan, outline: Polygon) -> List<Wish> {
+  (low, high) = outline.bounds()
+  center = outline.center() else low
+  count = heading.activities.size
+  List.filled_by(count, i => {
+    reach = 0.4 * ((F64(i) + 0.5) / F64(count)).sqrt()
+    offset = Point.at_angle(F64(i + heading.id) * golden_angle) * reach
+    Wish {
+      id: heading.activities[i].id,
+      minutes: heading.activities[i].minutes(plan),
+      home: center + Point { x: offset.x * (high.x - low.x), y: offset.y * (high.y - low.y) },
+    }
+  })
+}
+
+// When the page opens, each blanket is a small square that grows until it meets its neighbors.
+fn unfolded(cloth: Cloth, age: F64) -> Cloth {
+  if age >= seconds_to_unfold or cloth.wish.id == floor_id { return cloth }
+
+  center = cloth.outline.center() else return cloth
+  farthest = cloth.outline.corners.map(corner => corner.distance_to(center)).max() else 0.0
+  progress = 0.05 + 0.95 * age / seconds_to_unfold
+  var outline = copy cloth.outline
+  for side in 0..4 {
+    normal = Point.at_angle(F64(cloth.wish.id) + progress * 0.6 + F64(side) * pi / 2.0)
+    outline.cut(Line { normal, offset: normal.dot(center) + farthest * progress })
+  }
+
+  Cloth { ..cloth, outline }
+}
+
+fn place_of(home: Home) -> Point {
+  Point { x: F64(home.across * room_width), y: F64(home.down * room_depth) } / 100.0
+}

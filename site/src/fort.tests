@@ -1,0 +1,102 @@
+import ./huddle { outline_of }
+import ./measure
+import ./minutes { Minutes }
+import ./sample { sample_week }
+
+fn at_rest(week: Week, plan: Plan) -> Fort {
+  var fort = Fort()
+  fort.come_to_rest(week, plan)
+  fort
+}
+
+fn center_of(fort: Fort, id: Int) -> Point {
+  blanket = fort.layout.blanket(id) else panic("there's no such blanket")
+  outline_of(blanket.piece).center() else panic("the blanket has no area")
+}
+
+test "the blankets spread, and settle within four seconds" {
+  week = sample_week()
+  var fort = Fort()
+  for frame in 0..240 {
+    fort.advance(week, :actual, 1.0 / 60.0)
+    if frame < 40 { expect not measure.is_settled(fort.layout, week, :actual) }
+  }
+
+  expect measure.is_settled(fort.layout, week, :actual)
+}
+
+test "switching weeks keeps each blanket near its place, and switching back returns it" {
+  week = sample_week()
+  before = at_rest(week, :actual)
+  var fort = copy before
+  fort.come_to_rest(week, :ideal)
+  expect measure.is_settled(fort.layout, week, :ideal)
+  for heading in week.headings {
+    expect center_of(fort, heading.id).distance_to(center_of(before, heading.id)) < 126.0
+  }
+
+  fort.come_to_rest(week, :actual)
+  for heading in week.headings {
+    expect center_of(fort, heading.id).distance_to(center_of(before, heading.id)) < 3.0
+  }
+}
+
+test "an empty week is all bare floor" {
+  fort = at_rest(Week(), :actual)
+  expect measure.in_minutes(measure.blanket_area(fort.layout, floor_id)) == 10_080.0
+}
+
+data Plot { home: Home, activities: List<(Minutes, Minutes)> }
+
+// An activity that doesn't fit takes what's left, so many of these weeks have no bare floor.
+fn week_of(plots: [Plot]) -> Week {
+  var week = Week()
+  for plot in plots[..min(plots.size, 12)] {
+    heading = week.add_heading("Heading", :teal, plot.home)
+    for (actual, ideal) in plot.activities[..min(plot.activities.size, 12)] {
+      id = week.add_activity(heading, "Activity")
+      week.set_minutes(heading, id, :actual, min(actual, week.bare_floor(:actual)))
+      week.set_minutes(heading, id, :ideal, min(ideal, week.bare_floor(:ideal)))
+    }
+  }
+
+  week
+}
+
+fn expect_to_settle(week: Week) {
+  var fort = Fort()
+  for plan in Plan.all {
+    fort.come_to_rest(week, plan)
+    expect measure.is_settled(fort.layout, week, plan)
+    expect fort.is_still()
+    for blanket in fort.layout.blankets {
+      outline = outline_of(blanket.piece)
+      for patch in blanket.patches {
+        expect outline_of(patch).corners.all(corner => is_inside(corner, outline))
+      }
+    }
+  }
+}
+
+// Rounding bends a very short edge, so this looks at areas and not at the edges' directions.
+fn is_inside(point: Point, outline: Polygon) -> Bool {
+  every i in 0..outline.corners.size {
+    (from, to) = outline.edge(i)
+    (to - from).cross(point - from) > -0.5
+  }
+}
+
+test "any week settles" (plots: [Plot]) {
+  set_time_limit(3m)
+  expect_to_settle(week_of(plots))
+}
+
+test "the fullest and most lopsided weeks settle" {
+  set_time_limit(2m)
+  crumbs = Plot { home: floor_home, activities: List.filled(12, (Minutes(1), Minutes(70))) }
+  expect_to_settle(week_of(List.filled(12, crumbs)))
+  expect_to_settle(week_of([
+    Plot { home: Home { across: 50, down: 0 }, activities: [(1, 10_079)] },
+  ]))
+  expect_to_settle(week_of([crumbs, Plot { ..crumbs, activities: [(10_080, 1), (0, 10_080)] }]))
+}
