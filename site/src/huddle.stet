@@ -66,7 +66,10 @@ fn Cloth.drift(edit self, loyalty: F64, fraction: F64) -> Bool {
 
 fn Huddle.fit_seams(edit self, region: Polygon) {
   var pins = List<Pin>()
-  for cloth in @cloths { pins.push(Pin { ..cloth.pin, at: free_place(cloth.pin.at, pins) }) }
+  for cloth in @cloths {
+    pins.push(Pin { ..cloth.pin, at: free_place(cloth.pin.at, pins) })
+  }
+
   seams.balance(region, edit pins, @cloths.map(cloth => cloth.girth * cloth.girth))
   for i, outline in seams.cells(region, pins, hem: hem) {
     @cloths[i].pin = pins[i]

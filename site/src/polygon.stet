@@ -98,3 +98,15 @@ pub fn Polygon.bounds(self) -> (Point, Point) {
 
   (low, high)
 }
+
+// Points all round the outline, no more than `step` apart.
+pub fn Polygon.traced(self, step: F64) -> List<Point> {
+  var points = List<Point>()
+  for i in 0..@corners.size {
+    (from, to) = @edge(i)
+    count = (from.distance_to(to) / step).ceil().to_int_clamped(1)
+    for n in 0..count { points.push(from.toward(to, F64(n) / F64(count))) }
+  }
+
+  points
+}
