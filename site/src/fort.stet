@@ -22,19 +22,26 @@ pub type Fort {
   blankets: Huddle = Huddle { loyalty: blanket_loyalty },
   patches: Map<Int, Huddle> = Map(),
   age: F64 = 0.0,
+  week: Week = Week(),
+  plan: Plan = :actual,
   pub readonly layout: Layout = Layout([]),
 }
 
 pub fn Fort.new() -> Fort { Fort {} }
 
-// Whether the last step moved nothing, so that there's no need for another until the week changes.
-pub fn Fort.is_still(self) -> Bool {
-  @age >= seconds_to_unfold and @blankets.is_still and @patches.all((_, huddle) => huddle.is_still)
+// Whether the last step was for this week and moved nothing, so that there's no need for another.
+pub fn Fort.is_at_rest(self, week: Week, plan: Plan) -> Bool {
+  @age >= seconds_to_unfold
+    and @blankets.is_still
+    and @patches.all((_, huddle) => huddle.is_still)
+    and @plan == plan
+    and @week == week
 }
 
 pub fn Fort.advance(edit self, week: Week, plan: Plan, seconds: F64) {
   fraction = 1.0 - (-briskness * seconds).exp()
   room = Polygon.rectangle(F64(room_width), F64(room_depth))
+  (@week, @plan) = (week, plan)
   @age += seconds
   @blankets.advance(room, blanket_wishes(week, plan), fraction)
   @patches.retain((id, _) => @blankets.cloths.any(cloth => cloth.wish.id == id))
@@ -55,7 +62,7 @@ pub fn Fort.advance(edit self, week: Week, plan: Plan, seconds: F64) {
 pub fn Fort.come_to_rest(edit self, week: Week, plan: Plan) {
   for _ in 0..200 {
     @advance(week, plan, 0.25)
-    if @is_still() { return }
+    if @is_at_rest(week, plan) { return }
   }
 }
 

@@ -68,7 +68,7 @@ fn expect_to_settle(week: Week) {
   for plan in Plan.all {
     fort.come_to_rest(week, plan)
     expect measure.is_settled(fort.layout, week, plan)
-    expect fort.is_still()
+    expect fort.is_at_rest(week, plan)
     for blanket in fort.layout.blankets {
       outline = outline_of(blanket.piece)
       for patch in blanket.patches {
