@@ -9,24 +9,41 @@ import ./point { Point }
 // `strength` is the most that an eddy's middle turns, in radians.
 pub data Breeze { time: F64 = 0.0, strength: F64 = 0.0 }
 
-// The eddies lie in two grids, the second over the gaps in the first.
-const spacing = Point { x: F64(room_width) / 6.0, y: F64(room_depth) / 4.0 }
-const radius = min(spacing.x, spacing.y) / 2.0
+// A grid of eddies. One that's shifted by half an eddy covers the gaps in one that isn't.
+data Grid { columns: F64, rows: F64, shift: F64, force: F64 }
 
-pub fn Breeze.bend(self, point: Point) -> Point { @twist(@twist(point, 0.0, 1.0), 0.5, 1.0) }
-pub fn Breeze.unbend(self, point: Point) -> Point { @twist(@twist(point, 0.5, -1.0), 0.0, -1.0) }
+const grids = [
+  Grid { columns: 3.0, rows: 2.0, shift: 0.0, force: 0.7 },
+  Grid { columns: 3.0, rows: 2.0, shift: 0.5, force: 0.6 },
+  Grid { columns: 6.0, rows: 4.0, shift: 0.0, force: 0.8 },
+  Grid { columns: 6.0, rows: 4.0, shift: 0.5, force: 0.8 },
+]
 
-fn Breeze.twist(self, point: Point, shift: F64, direction: F64) -> Point {
-  column = (point.x / spacing.x - shift).floor() + shift
-  row = (point.y / spacing.y - shift).floor() + shift
-  if not (0.0 <= column <= 5.0 and 0.0 <= row <= 3.0) { return point }
+pub fn Breeze.bend(self, point: Point) -> Point {
+  var bent = point
+  for grid in grids { bent = grid.twist(bent, @time, @strength) }
+  bent
+}
 
-  center = Point { x: (column + 0.5) * spacing.x, y: (row + 0.5) * spacing.y }
+pub fn Breeze.unbend(self, bent: Point) -> Point {
+  var point = bent
+  for grid in reverse grids { point = grid.twist(point, @time, -@strength) }
+  point
+}
+
+fn Grid.twist(self, point: Point, time: F64, strength: F64) -> Point {
+  (width, depth) = (F64(room_width) / @columns, F64(room_depth) / @rows)
+  column = (point.x / width - @shift).floor() + @shift
+  row = (point.y / depth - @shift).floor() + @shift
+  if not (0.0 <= column <= @columns - 1.0 and 0.0 <= row <= @rows - 1.0) { return point }
+
+  center = Point { x: (column + 0.5) * width, y: (row + 0.5) * depth }
+  radius = min(width, depth) / 2.0
   arm = point - center
   nearness = 1.0 - arm.dot(arm) / (radius * radius)
   if nearness <= 0.0 { return point }
 
   // The phases make a wave that rolls across the room.
-  sway = (@time * 0.9 - column * 1.9 - row * 2.6).sin()
-  center + arm.turned(direction * @strength * sway * nearness * nearness)
+  sway = (time * (0.4 + 0.1 * @columns) - column * 1.9 - row * 2.6).sin()
+  center + arm.turned(strength * @force * sway * nearness * nearness)
 }

@@ -18,3 +18,8 @@ pub table Fabric | label: Str | hue: Int | saturation: Int | lightness: Int {
 }
 
 pub Fabric is Json
+
+// The fabric's color, made lighter or darker, and turned a little round the color wheel.
+pub fn Fabric.color(self, lighter: Int = 0, turn: Int = 0) -> Text {
+  "hsl({@hue + turn} {@saturation}% {@lightness + lighter}%)"
+}

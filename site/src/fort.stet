@@ -11,12 +11,18 @@ pub const floor_home = Home { across: 50, down: 96 }
 // A blanket is tied to its home, which is the same in both plans. That's what keeps it in its own
 // part of the room when they're switched.
 const blanket_loyalty = 0.5
-const patch_loyalty = 0.25
+const patch_loyalty = 0.35
 
 // Each second, what's left of a move shrinks by a factor of e this many times.
 const briskness = 3.2
 const seconds_to_unfold = 1.6
-const golden_angle = pi * (3.0 - 5.0.sqrt())
+
+// Where each activity's patch lies in its blanket. After the middle come the corners, since a small
+// patch is a plump triangle there, and would be a thin strip along a side.
+const patch_homes = [
+  (0, 0), (-4, -4), (4, -4), (4, 4), (-4, 4), (0, -4), (4, 0), (0, 4), (-4, 0), (1, -2), (1, 2),
+  (-2, 1),
+]
 
 pub type Fort {
   blankets: Huddle = Huddle { loyalty: blanket_loyalty },
@@ -73,18 +79,15 @@ fn blanket_wishes(week: Week, plan: Plan) -> List<Wish> {
   })
 }
 
-// The patches' homes spiral out from the middle of the blanket, like the seeds of a sunflower.
 fn patch_wishes(heading: Heading, plan: Plan, outline: Polygon) -> List<Wish> {
-  (low, high) = outline.bounds()
-  center = outline.center() else low
-  count = heading.activities.size
-  List.filled_by(count, i => {
-    reach = 0.4 * ((F64(i) + 0.5) / F64(count)).sqrt()
-    offset = Point.at_angle(F64(i + heading.id) * golden_angle) * reach
+  center = outline.center() else return []
+  reach = outline.area().sqrt() / 8.0
+  List.filled_by(heading.activities.size, i => {
+    (x, y) = patch_homes[i]
     Wish {
       id: heading.activities[i].id,
       minutes: heading.activities[i].minutes(plan),
-      home: center + Point { x: offset.x * (high.x - low.x), y: offset.y * (high.y - low.y) },
+      home: center + Point { x: F64(x), y: F64(y) } * reach,
     }
   })
 }

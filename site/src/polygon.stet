@@ -3,6 +3,9 @@ import ./point { Point }
 
 pub data Polygon { corners: List<Point> = [] }
 
+// Rounding can turn an edge that's shorter than this in any direction.
+const shortest_edge = 0.01
+
 // A straight line. Its normal has a length of one, and points to the side that's cut away.
 pub data Line { normal: Point, offset: F64 }
 
@@ -109,4 +112,35 @@ pub fn Polygon.traced(self, step: F64) -> List<Point> {
   }
 
   points
+}
+
+// The same shape with every edge moved inward by `distance`.
+pub fn Polygon.inset(self, distance: F64) -> Polygon {
+  var smaller = copy self
+  for i in 0..@corners.size {
+    (from, to) = @edge(i)
+    length = from.distance_to(to)
+    if length < shortest_edge { continue }
+    normal = Point { x: to.y - from.y, y: from.x - to.x } / length
+    smaller.cut(Line { normal, offset: normal.dot(from) - distance })
+  }
+
+  smaller
+}
+
+// Replaces each corner with a curve, which begins up to `reach` before it.
+pub fn Polygon.rounded(self, reach: F64) -> Polygon {
+  var corners = List<Point>()
+  for i in 0..@corners.size {
+    (before, corner) = @edge(i)
+    (_, after) = @edge((i + 1) % @corners.size)
+    start = corner.toward(before, min(0.5, reach / corner.distance_to(before)))
+    end = corner.toward(after, min(0.5, reach / corner.distance_to(after)))
+    for step in 0..=6 {
+      along = F64(step) / 6.0
+      corners.push(start.toward(corner, along).toward(corner.toward(end, along), along))
+    }
+  }
+
+  Polygon { corners }
 }

@@ -26,3 +26,10 @@ test "a polygon that's cut away altogether has no area, center or inside" {
   expect shape.area() == 0.0 and shape.center() is none
   expect shape.clearance(Point {}) < 0.0
 }
+
+test "an inset or a rounded square stays inside the square" {
+  square = Polygon.rectangle(10.0, 10.0)
+  expect square.inset(2.0).area() == 36.0
+  expect square.rounded(3.0).corners.all(corner => square.clearance(corner) > -1e-9)
+  expect 93.0 < square.rounded(3.0).area() < 95.0
+}

@@ -5,6 +5,7 @@ import ./camera { Camera }
 import ./fort { Fort }
 import ./measure
 import ./paint/picture
+import ./paint/prints { Prints }
 import ./planner
 import ./point { Point }
 import ./scene { Scene }
@@ -21,6 +22,7 @@ pub live is_settled = measure.is_settled(@fort.layout, planner.week, planner.pla
 
 fn animate(canvas: HTMLCanvasElement) {
   pen = canvas.get_context("2d") else return
+  prints = Prints(pen)
   var last_frame = await Window.next_frame()
   loop {
     now = await Window.next_frame()
@@ -29,7 +31,9 @@ fn animate(canvas: HTMLCanvasElement) {
     advance(min(now - last_frame, 250.0) / 1000.0)
     last_frame = now
     size = fit_to_element(canvas)
-    if size.x > 0.0 and size.y > 0.0 { picture.paint(pen, scene(size), window.device_pixel_ratio) }
+    if size.x > 0.0 and size.y > 0.0 {
+      picture.paint(pen, prints, scene(size), window.device_pixel_ratio)
+    }
   }
 }
 

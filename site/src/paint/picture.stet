@@ -1,20 +1,43 @@
 // Paints one frame.
 import browser
+import ../fabric { Fabric }
 import ../huddle { outline_of }
+import ../layout { floor_id, room_depth, room_width }
 import ../scene { Scene }
-import ./pen { Pen, billowing, fill }
+import ./cat { paint_cat }
+import ./shapes { Pen }
+import ./prints { Prints }
+import ./quilt { paint_blanket, paint_shadow }
 import ./room { paint_room }
 
-pub fn paint(pen: Pen, scene: Scene, pixel_ratio: F64) {
+pub fn paint(pen: Pen, prints: Prints, scene: Scene, pixel_ratio: F64) {
   lens = scene.lens
   pen.reset()
+  pen.line_join = :round
+  pen.line_cap = :round
   pen.scale(pixel_ratio, pixel_ratio)
   pen.translate(lens.origin.x, lens.origin.y)
   pen.scale(lens.scale, lens.scale)
   paint_room(pen)
-  for blanket in scene.layout.blankets {
-    heading = scene.week.heading(blanket.piece.id) else continue
-    color = "hsl({heading.fabric.hue} {heading.fabric.saturation}% {heading.fabric.lightness}%)"
-    fill(pen, color, billowing(outline_of(blanket.piece).traced(10.0), scene.breeze))
+  paint_fort(pen, prints, scene)
+}
+
+fn paint_fort(pen: Pen, prints: Prints, scene: Scene) {
+  blankets = scene.layout.blankets.filter(blanket => blanket.piece.id != floor_id)
+  pen.save()
+  pen.begin_path()
+  pen.rect(0, 0, room_width, room_depth)
+  pen.clip()
+  if scene.layout.blanket(floor_id) is some(floor) {
+    paint_cat(pen, outline_of(floor.piece), scene.breeze.time)
   }
+
+  paint_shadow(pen, blankets.map(blanket => outline_of(blanket.piece)), scene.breeze)
+  for blanket in blankets {
+    // A blanket whose heading has been removed turns gray while it shrinks away.
+    fabric = scene.week.heading(blanket.piece.id)?.fabric else Fabric.flannel
+    paint_blanket(pen, prints, blanket, fabric, scene.breeze)
+  }
+
+  pen.restore()
 }

@@ -3,7 +3,7 @@ import browser
 import ../camera { wall_height }
 import ../layout { room_depth, room_width }
 import ../point { Point }
-import ./pen { Pen, box, fill, glow, oval, stroke }
+import ./shapes { Pen, box, fill, glow, oval, stroke }
 
 const width = F64(room_width)
 const depth = F64(room_depth)
@@ -71,7 +71,14 @@ fn paint_window(pen: Pen, left: F64) {
   oval(pen, "#f7ecc4", left + 124.0, -132.0, 16.0, 16.0)
   oval(pen, "#161b3d", left + 116.0, -137.0, 14.0, 14.0)
   for star in 0..11 {
-    oval(pen, "#dfe3ff", left + F64(22 + star * 53 % 128), -F64(60 + star * 37 % 92), 1.3, 1.3)
+    oval(
+      pen,
+      "#dfe3ff",
+      left + F64(22 + star * 53 % 128),
+      -F64(60 + star * star * 37 % 92),
+      1.3,
+      1.3,
+    )
   }
 
   box(pen, "#c9c2cf", left + 82.0, -160.0, 6.0, 110.0)

@@ -3,6 +3,7 @@ import browser
 import math { tau }
 import ../breeze { Breeze }
 import ../point { Point }
+import ../polygon { Polygon }
 
 pub type Pen = CanvasRenderingContext2D
 
@@ -41,10 +42,10 @@ pub fn stroke(pen: Pen, color: Str, width: F64, path: Path2D) {
   pen.stroke(path)
 }
 
-// A closed path through the points, where the breeze has blown them.
-pub fn billowing(points: [Point], breeze: Breeze) -> Path2D {
+// The outline as the breeze has bent it.
+pub fn billowing(outline: Polygon, breeze: Breeze) -> Path2D {
   path = Path2D()
-  for point in points {
+  for point in outline.traced(8.0) {
     bent = breeze.bend(point)
     path.line_to(bent.x, bent.y)
   }
