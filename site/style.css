@@ -32,3 +32,7 @@ main { display: grid; min-height: 0 }
 .settling { display: flex; align-items: center; gap: 8px; font-size: 0.875rem }
 .settling::before { content: ""; flex: none; width: 10px; height: 10px; border: 2px solid var(--lamplight); border-radius: 50% }
 .settling.settled::before { border-color: #93d48b; background: #93d48b }
+
+.stage { position: relative }
+.stage canvas.pointing { cursor: pointer }
+.crawl-out { position: absolute; top: 12px; left: 12px }

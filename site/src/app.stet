@@ -1,15 +1,22 @@
 // The page: the room on one side, and the list of hours on the other.
+import icons { Icon }
 import ./measure { tolerance_percent }
+import ./planner
 import ./stage { Stage }
 
 view Page() {
-  <div class="page dark">
+  <div class="page dark" on.keydown.escape={planner.crawl_out()}>
     <header class="masthead">
       <h1>"The Week’s Blanket Fort"</h1>
     </header>
     <main>
       <section class="stage" aria-label="The fort">
         <Stage/>
+        if planner.inside is not none {
+          <button class="crawl-out" on.click={planner.crawl_out()}>
+            <Icon name={icons.arrow_left}/>"Crawl out"
+          </button>
+        }
         <footer><Status/></footer>
       </section>
     </main>

@@ -1,13 +1,17 @@
 // Steps that several files of page tests share.
 import test_tabs { BrowserTab, becomes_true, css, open_blank_tab }
+import ./camera { Camera }
+import ./point { Point }
 
 pub const settled = "Settled: every area is within 1% of its hours"
 pub const shuffling = "Shuffling until every area is within 1% of its hours"
 
-// Painting is what takes a test's time, so this has few frames.
-pub fn open_fort() -> BrowserTab {
+// Painting is what takes a test's time, so this has few frames, and no animation unless it's asked
+// for.
+pub fn open_fort(is_animated: Bool = false) -> BrowserTab {
   tab = open_blank_tab()
   tab.set_frame_rate(4)
+  tab.set_reduced_motion(not is_animated)
   tab.visit("/")
   tab
 }
@@ -15,3 +19,24 @@ pub fn open_fort() -> BrowserTab {
 pub fn status(tab: BrowserTab) -> Text { tab.texts(css(".settling")).join("") }
 
 pub fn settle(tab: BrowserTab) { expect becomes_true(8s, () => status(tab) == settled) }
+
+// What the tags in the picture say.
+pub fn tags(tab: BrowserTab) -> Text { tab.name_of(css("#room")) }
+
+// Points at a place in the room, while all of it is in view. (0, 0) is the floor's far left corner,
+// and (1260, 800) is its near right.
+pub fn point_at_floor(tab: BrowserTab, x: F64, y: F64) {
+  pixel = pixel_at(tab, x, y)
+  tab.point_at(css("#room"), pixel.x, pixel.y)
+}
+
+pub fn click_floor(tab: BrowserTab, x: F64, y: F64) {
+  point_at_floor(tab, x, y)
+  tab.pointer_down()
+  tab.pointer_up()
+}
+
+pub fn pixel_at(tab: BrowserTab, x: F64, y: F64) -> Point {
+  box = tab.bounding_box(css("#room"))
+  Camera.whole_room().lens(Point { x: box.width, y: box.height }).to_screen(Point { x, y })
+}

@@ -144,3 +144,21 @@ pub fn Polygon.rounded(self, reach: F64) -> Polygon {
 
   Polygon { corners }
 }
+
+// This many points, evenly spaced round the outline.
+pub fn Polygon.spaced(self, count: Int) -> List<Point> {
+  edges = List.filled_by(@corners.size, i => @edge(i))
+  step = edges.sum(((from, to)) => from.distance_to(to)) / F64(count)
+  var points = List<Point>(), along = 0.0
+  for (from, to) in edges {
+    length = from.distance_to(to)
+    while along < length and points.size < count {
+      points.push(from.toward(to, along / length))
+      along += step
+    }
+
+    along -= length
+  }
+
+  points
+}

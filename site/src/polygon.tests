@@ -33,3 +33,8 @@ test "an inset or a rounded square stays inside the square" {
   expect square.rounded(3.0).corners.all(corner => square.clearance(corner) > -1e-9)
   expect 93.0 < square.rounded(3.0).area() < 95.0
 }
+
+test "points are spaced evenly, round corners too" {
+  expect Polygon.rectangle(4.0, 2.0).spaced(4).map(point => (point.x, point.y))
+    == [(0.0, 0.0), (3.0, 0.0), (4.0, 2.0), (1.0, 2.0)]
+}

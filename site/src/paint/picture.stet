@@ -6,6 +6,8 @@ import ../layout { floor_id, room_depth, room_width }
 import ../scene { Scene }
 import ./cat { paint_cat }
 import ./shapes { Pen }
+import ./lights { paint_dusk, paint_highlight }
+import ./tags { paint_tags }
 import ./prints { Prints }
 import ./quilt { paint_blanket, paint_shadow }
 import ./room { paint_room }
@@ -16,10 +18,15 @@ pub fn paint(pen: Pen, prints: Prints, scene: Scene, pixel_ratio: F64) {
   pen.line_join = :round
   pen.line_cap = :round
   pen.scale(pixel_ratio, pixel_ratio)
+  pen.save()
   pen.translate(lens.origin.x, lens.origin.y)
   pen.scale(lens.scale, lens.scale)
   paint_room(pen)
   paint_fort(pen, prints, scene)
+  paint_dusk(pen, scene)
+  paint_highlight(pen, scene)
+  pen.restore()
+  paint_tags(pen, scene)
 }
 
 fn paint_fort(pen: Pen, prints: Prints, scene: Scene) {

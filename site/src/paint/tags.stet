@@ -1,0 +1,89 @@
+// Paints the name tags. They're measured in pixels, so they stay readable at any zoom.
+import browser
+import ../minutes { written }
+import ../point { Point }
+import ../scene { Scene, Tag }
+import ./shapes { Pen, box }
+
+const serif = `"Iowan Old Style", Palatino, Georgia, "Liberation Serif", serif`
+const sans = `system-ui, "Liberation Sans", sans-serif`
+const least_type_size = 10.0
+
+pub fn paint_tags(pen: Pen, scene: Scene) {
+  pen.text_align = :center
+  pen.text_baseline = :middle
+
+  // The one that's pointed at goes on top.
+  for tag in scene.tags().sorted_by(tag => tag.spot == scene.pointed_at) {
+    center = tag.outline.center() else continue
+    type_size = type_size_for(pen, scene, tag, center) else continue
+    paint_tag(pen, tag, on_canvas(scene, center, size_of(pen, tag, type_size)), type_size)
+  }
+}
+
+// The largest size at which the tag fits its piece. One that can't fit is left off until it's
+// pointed at, except for the bare floor's.
+fn type_size_for(pen: Pen, scene: Scene, tag: Tag, center: Point) -> F64? {
+  var type_size = (scene.lens.size.x / 46.0).clamp(11.0, 20.0).round()
+  while type_size >= least_type_size {
+    // A large tag leaves room around it, and a small one may hang over the edge.
+    half = size_of(pen, tag, type_size) * (type_size * 0.03 / scene.lens.scale)
+    mirrored = Point { x: half.x, y: -half.y }
+    if [half, -half, mirrored, -mirrored].all(arm => tag.outline.clearance(center + arm) > 0.0) {
+      return type_size
+    }
+
+    type_size -= 1.0
+  }
+
+  if tag.spot == scene.pointed_at or tag.spot == :floor { least_type_size + 2.0 } else { none }
+}
+
+fn size_of(pen: Pen, tag: Tag, type_size: F64) -> Point {
+  pen.font = name_font(type_size)
+  name_width = pen.measure_text(shortened(tag.name)).width
+  pen.font = hours_font(type_size)
+  hours_width = pen.measure_text(written(tag.minutes)).width
+  Point { x: max(name_width, hours_width) + type_size * 1.2, y: type_size * 2.7 }
+}
+
+// The pixel for a tag's middle, moved if need be so that none of the tag is cut off.
+fn on_canvas(scene: Scene, center: Point, size: Point) -> Point {
+  pixel = scene.lens.to_screen(scene.breeze.bend(center))
+  limit = scene.lens.size - size / 2.0
+  Point { x: max(size.x / 2.0, min(pixel.x, limit.x)), y: max(size.y / 2.0, min(pixel.y, limit.y)) }
+}
+
+fn paint_tag(pen: Pen, tag: Tag, at: Point, type_size: F64) {
+  size = size_of(pen, tag, type_size)
+  corner = at - size / 2.0
+  box(pen, "rgb(28 12 40 / 0.28)", corner.x + 1.0, corner.y + 2.5, size.x, size.y, 6.0)
+  box(
+    pen,
+    if tag.spot == :floor { "#f0dbb8" } else { "#fdf6e6" },
+    corner.x,
+    corner.y,
+    size.x,
+    size.y,
+    6.0,
+  )
+  pen.fill_style = "#35253a"
+  pen.font = name_font(type_size)
+  pen.fill_text(shortened(tag.name), at.x, at.y - type_size * 0.45)
+  pen.fill_style = "#5f4c58"
+  pen.font = hours_font(type_size)
+  pen.fill_text(written(tag.minutes), at.x, at.y + type_size * 0.64)
+}
+
+fn name_font(type_size: F64) -> Text { "600 {type_size}px {serif}" }
+fn hours_font(type_size: F64) -> Text { "{max(type_size * 0.72, 9.5)}px {sans}" }
+
+fn shortened(name: Str) -> Text {
+  if name.char_count() <= 24 { return name }
+  var start = ""
+  for letter in name.chars {
+    if start.char_count() < 22 { start.push_char(letter) }
+  }
+
+  "{start.trim()}…"
+}
