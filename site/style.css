@@ -23,7 +23,7 @@ body { background: var(--night) }
 .masthead { padding: 12px 20px 6px }
 .masthead h1 { font-size: 1.7rem; font-style: italic; color: var(--lamplight) }
 
-main { display: grid; min-height: 0 }
+main { display: grid; grid-template: minmax(0, 1fr) / minmax(0, 1fr) 390px; gap: 16px; padding: 0 16px 16px; min-height: 0 }
 
 .stage { display: grid; grid-template: minmax(0, 1fr) auto / minmax(0, 1fr); min-height: 0 }
 .stage canvas { width: 100%; height: 100% }
@@ -36,3 +36,63 @@ main { display: grid; min-height: 0 }
 .stage { position: relative }
 .stage canvas.pointing { cursor: pointer }
 .crawl-out { position: absolute; top: 12px; left: 12px }
+
+/* A notice mustn't cover the field that it's about. */
+.toasts { --toasts-inset: auto auto 4rem 1.5rem }
+
+/* The list of hours */
+
+.notebook {
+  display: flex;
+  flex-direction: column;
+  gap: 12px;
+  margin-top: 8px;
+  padding: 16px 14px;
+  overflow-y: auto;
+  color: #35253a;
+  background: var(--cream);
+  border-radius: 14px;
+  box-shadow: 0 10px 30px rgb(0 0 0 / 0.35);
+}
+
+.notebook > header { display: flex; flex-wrap: wrap; align-items: baseline; justify-content: space-between; gap: 0 12px; padding: 0 8px }
+.notebook h2 { font-size: 1.35rem }
+.notebook ul { margin: 0; padding: 0; list-style: none; outline: none }
+.notebook li { margin: 0 }
+.covered, .hint, .summary small { color: #6b5a62; font-size: 0.8125rem }
+
+.headings > li { border-top: 1px dashed #dcc9a8 }
+.headings > .open { margin: 4px 0; border: 1px solid #dcc9a8; border-radius: 12px; background: #fffdf7 }
+.headings > .open + li { border-top-color: transparent }
+
+.summary {
+  display: grid;
+  grid-template-columns: 34px minmax(0, 1fr) auto 16px;
+  align-items: center;
+  gap: 0 10px;
+  width: 100%;
+  padding: 8px;
+  border-radius: 10px;
+  text-align: start;
+}
+
+button.summary:hover { background: rgb(200 150 80 / 0.12) }
+.summary .swatch { grid-area: 1 / 1 / 3 }
+.summary .name { grid-area: 1 / 2; font: 600 1.1rem / 1.3 var(--font-heading) }
+.summary small { grid-area: 2 / 2 }
+.summary .name, .summary small { overflow: hidden; text-overflow: ellipsis; white-space: nowrap }
+.summary .hours { grid-area: 1 / 3; font-weight: 600; font-variant-numeric: tabular-nums; text-align: end }
+.summary svg { grid-area: 1 / 4 / 3; color: #8d7a80; transition: rotate 0.2s }
+.open .summary svg { rotate: 180deg }
+
+.swatch { width: 34px; height: 34px; border-radius: 9px; outline: 1.5px dashed rgb(255 250 235 / 0.85); outline-offset: -5px }
+.bare-floor .swatch { outline: none; background: repeating-linear-gradient(#d9b48a 0 8px, #a87e54 8px 9px) }
+
+.editor { display: grid; gap: 8px; padding: 0 8px 10px }
+.editor input { width: 100%; min-width: 0 }
+.editor .time { padding-inline: 4px; text-align: center; font-variant-numeric: tabular-nums }
+.activity { display: grid; grid-template-columns: minmax(0, 1fr) auto 80px auto auto; align-items: center; gap: 2px; padding: 2px 0 }
+.quiet { text-overflow: ellipsis }
+.quiet:not(:hover, :focus) { border-color: transparent; background: none; box-shadow: none }
+.remove { color: #8d7a80 }
+.new-activity { display: grid; grid-template-columns: minmax(0, 1fr) 80px auto; gap: 6px }

@@ -1,6 +1,9 @@
 // The page: the room on one side, and the list of hours on the other.
 import icons { Icon }
+import widgets/toasts
+import widgets/tooltips
 import ./measure { tolerance_percent }
+import ./notebook { Notebook }
 import ./planner
 import ./stage { Stage }
 
@@ -19,7 +22,10 @@ view Page() {
         }
         <footer><Status/></footer>
       </section>
+      <Notebook/>
     </main>
+    <toasts.ToastList/>
+    <tooltips.Tooltips/>
   </div>
 }
 

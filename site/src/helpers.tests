@@ -40,3 +40,22 @@ pub fn pixel_at(tab: BrowserTab, x: F64, y: F64) -> Point {
   box = tab.bounding_box(css("#room"))
   Camera.whole_room().lens(Point { x: box.width, y: box.height }).to_screen(Point { x, y })
 }
+
+// Each heading's name and hours in the list, and then the bare floor's.
+pub fn listed(tab: BrowserTab) -> List<Text> {
+  hours = tab.texts(css(".summary .hours"))
+  names = tab.texts(css(".summary .name"))
+  List.filled_by(names.size, i => "{names[i]} {hours[i]}")
+}
+
+pub fn open_heading(tab: BrowserTab, name: Str) { tab.click(css(".summary .name", text: name)) }
+
+pub fn enter(tab: BrowserTab, field: Str, text: Str) {
+  tab.type(field, text)
+  tab.press("enter")
+}
+
+// The newest toast's words, without its close button.
+pub fn last_notice(tab: BrowserTab) -> Text {
+  (tab.texts(css(".toast")).first() else "").replace(" ×", "")
+}

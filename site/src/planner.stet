@@ -1,8 +1,14 @@
-// The week that's being planned, and which part of it is on show.
+// The week that's being planned, which is saved in the browser, and which part of it is on show.
+import storage
+import unicode
+import widgets/toasts
+import ./minutes { parse, written }
 import ./sample { sample_week }
-import ./week { Plan }
+import ./week { Name, Plan, Refusal, Week }
 
-pub var week = sample_week()
+live store = storage.slot("week", sample_week())
+
+pub live week = @store.value
 pub var plan = Plan.actual
 var opened: Int? = none
 
@@ -11,3 +17,78 @@ pub live inside: Int? = if @opened is some(id) { @week.heading(id)?.id } else { 
 
 pub fn crawl_into(id: Int) { @opened = id }
 pub fn crawl_out() { @opened = none }
+
+// Makes a change and saves it, or else says why it can't be made and returns false.
+fn change(make_change: pure fn(edit Week) fails Refusal) -> ignorable Bool {
+  @store.change(make_change) catch refusal {
+    warn(explanation(refusal))
+    return false
+  }
+
+  true
+}
+
+fn warn(text: Str) { toasts.show(text, kind: :warning) }
+
+fn explanation(refusal: Refusal) -> Text {
+  match refusal {
+    :no_room(0) => "There’s no bare floor left. Take some time from something else first."
+    :no_room(available) =>
+      "A week has only 168 hours, so there’s room for {written(available)} at most."
+    :too_many => "There’s no room for another."
+    :gone => "That has just been removed in another tab."
+  }
+}
+
+fn read_name(typed: Str) -> Name? {
+  name = Name.of(unicode.trim(typed))
+  if name is none { warn("That needs a name.") }
+  name
+}
+
+// An empty field means no time.
+fn read_time(typed: Str) -> Int? {
+  minutes = if typed.is_blank() { some(0) } else { parse(typed) }
+  if minutes is none {
+    warn("“{typed}” isn’t a length of time. Try 1h 30m, 45m or 8h x 7.")
+  }
+
+  minutes
+}
+
+pub fn set_time(heading_id: Int, id: Int, typed: Str) {
+  minutes = read_time(typed) else return
+  shown = @plan
+  change(it => it.set_minutes(heading_id, id, shown, minutes))
+}
+
+// Near either limit, this takes a smaller step.
+pub fn nudge(heading_id: Int, id: Int, step: Int) {
+  shown = @plan
+  change(it => {
+    floor = it.bare_floor(shown)
+    if step > 0 and floor == 0 { fail Refusal.no_room(0) }
+    had = it.minutes_of(heading_id, id, shown) else fail Refusal.gone
+    it.set_minutes(heading_id, id, shown, (had + step).clamp(0, had + floor))
+  })
+}
+
+// The time goes to the plan that's on show, and the other has none for it yet.
+pub fn add_activity(heading_id: Int, typed_name: Str, typed_time: Str) -> Bool {
+  name = read_name(typed_name) else return false
+  minutes = read_time(typed_time) else return false
+  shown = @plan
+  change(it => {
+    id = it.add_activity(heading_id, name)
+    it.set_minutes(heading_id, id, shown, minutes)
+  })
+}
+
+pub fn rename_activity(heading_id: Int, id: Int, typed: Str) {
+  name = read_name(typed) else return
+  change(it => it.rename_activity(heading_id, id, name))
+}
+
+pub fn remove_activity(heading_id: Int, id: Int) {
+  change(it => it.remove_activity(heading_id, id))
+}

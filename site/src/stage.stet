@@ -93,7 +93,7 @@ fn fit_to_element(canvas: HTMLCanvasElement) {
 fn click(pixel: Point) {
   match @scene.spot_at(pixel) {
     some(:blanket(id)) => planner.crawl_into(id)
-    some(:patch(_)) => {}
+    some(:patch(id)) => Window.focus("time-{id}")
     some(:floor) | none => planner.crawl_out()
   }
 }

@@ -1,0 +1,98 @@
+// An open heading: its activities, and the controls that change them.
+import icons { Icon }
+import ./minutes { written }
+import ./planner
+import ./week { Activity, Heading, max_activities }
+
+const step = 15
+
+pub view HeadingEditor(heading: Heading) {
+  <div class="editor">
+    <ul class="activities" tabindex="-1">
+      for activity in heading.activities {
+        <ActivityRow heading_id={heading.id} activity={activity}/>
+      }
+    </ul>
+    if heading.activities.size < max_activities {
+      <NewActivity heading_id={heading.id}/>
+    } else {
+      <p class="hint">"A blanket holds up to {max_activities} patches."</p>
+    }
+  </div>
+}
+
+view ActivityRow(heading_id: Int, activity: Activity) {
+  live minutes = activity.minutes(planner.plan)
+
+  <li class="activity">
+    <input
+      class="quiet"
+      aria-label="Name of {activity.name}"
+      maxlength="40"
+      value={activity.name[..]}
+      on.change={planner.rename_activity(heading_id, activity.id, value)}
+    />
+    <button
+      class="ghost icon small"
+      aria-label="{step} minutes less for {activity.name}"
+      aria-disabled={@minutes == 0}
+      on.click={planner.nudge(heading_id, activity.id, -step)}
+    >
+      <Icon name={icons.minus}/>
+    </button>
+    <input
+      id="time-{activity.id}"
+      class="time"
+      aria-label="Time for {activity.name}"
+      autocomplete="off"
+      value={written(@minutes)}
+      on.change={planner.set_time(heading_id, activity.id, value)}
+    />
+    <button
+      class="ghost icon small"
+      aria-label="{step} minutes more for {activity.name}"
+      on.click={planner.nudge(heading_id, activity.id, step)}
+    >
+      <Icon name={icons.plus}/>
+    </button>
+    <button
+      class="ghost icon small remove"
+      aria-label="Remove {activity.name}"
+      data-tip="Remove from both weeks"
+      on.click={planner.remove_activity(heading_id, activity.id)}
+    >
+      <Icon name={icons.x}/>
+    </button>
+  </li>
+}
+
+view NewActivity(heading_id: Int) {
+  var name = ""
+  var time = ""
+
+  fn add() {
+    if not planner.add_activity(heading_id, @name, @time) { return }
+    (@name, @time) = ("", "")
+    Window.focus("new-activity")
+  }
+
+  <form class="new-activity" on.submit={add()}>
+    <input
+      id="new-activity"
+      aria-label="New activity"
+      placeholder="New activity"
+      maxlength="40"
+      autocomplete="off"
+      value={edit @name}
+    />
+    <input
+      class="time"
+      aria-label="Its time"
+      placeholder="Time"
+      autocomplete="off"
+      value={edit @time}
+    />
+    <button disabled={@name.is_blank()}>"Sew on"</button>
+  </form>
+  <p class="hint">"Type a time like 1h 30m, 45m or 8h x 7."</p>
+}
