@@ -20,7 +20,8 @@ body { background: var(--night) }
   background: radial-gradient(90% 80% at 35% 45%, #2d2747, var(--night));
 }
 
-.masthead { padding: 12px 20px 6px }
+.masthead { display: flex; align-items: center; justify-content: space-between; gap: 8px 16px; margin: 0; padding: 12px 16px 10px 24px }
+.toolbar { display: flex; gap: 2px }
 .masthead h1 { font-size: 1.7rem; font-style: italic; color: var(--lamplight) }
 
 main { display: grid; grid-template: minmax(0, 1fr) / minmax(0, 1fr) 390px; gap: 16px; padding: 0 16px 16px; min-height: 0 }
@@ -45,18 +46,17 @@ main { display: grid; grid-template: minmax(0, 1fr) / minmax(0, 1fr) 390px; gap:
 .notebook {
   display: flex;
   flex-direction: column;
-  gap: 12px;
-  margin-top: 8px;
-  padding: 16px 14px;
-  overflow-y: auto;
+  overflow: hidden;
   color: #35253a;
   background: var(--cream);
   border-radius: 14px;
   box-shadow: 0 10px 30px rgb(0 0 0 / 0.35);
 }
 
-.notebook > header { display: flex; flex-wrap: wrap; align-items: baseline; justify-content: space-between; gap: 0 12px; padding: 0 8px }
-.notebook h2 { font-size: 1.35rem }
+.notebook > header { display: flex; flex-wrap: wrap; align-items: baseline; justify-content: space-between; gap: 0 12px; margin: 0; padding: 14px 20px 10px }
+.pages { display: flex; flex: 1; flex-direction: column; gap: 10px; padding: 0 12px 12px; overflow-y: auto }
+.pages > .hint { padding: 0 8px }
+.notebook h2 { font: 600 1.35rem var(--font-heading) }
 .notebook ul { margin: 0; padding: 0; list-style: none; outline: none }
 .notebook li { margin: 0 }
 .covered, .hint, .summary small { color: #6b5a62; font-size: 0.8125rem }
@@ -85,7 +85,7 @@ button.summary:hover { background: rgb(200 150 80 / 0.12) }
 .summary svg { grid-area: 1 / 4 / 3; color: #8d7a80; transition: rotate 0.2s }
 .open .summary svg { rotate: 180deg }
 
-.swatch { width: 34px; height: 34px; border-radius: 9px; outline: 1.5px dashed rgb(255 250 235 / 0.85); outline-offset: -5px }
+.swatch { display: block; width: 34px; height: 34px; border-radius: 9px; outline: 1.5px dashed rgb(255 250 235 / 0.85); outline-offset: -5px }
 .bare-floor .swatch { outline: none; background: repeating-linear-gradient(#d9b48a 0 8px, #a87e54 8px 9px) }
 
 .editor { display: grid; gap: 8px; padding: 0 8px 10px }
@@ -96,3 +96,13 @@ button.summary:hover { background: rgb(200 150 80 / 0.12) }
 .quiet:not(:hover, :focus) { border-color: transparent; background: none; box-shadow: none }
 .remove { color: #8d7a80 }
 .new-activity { display: grid; grid-template-columns: minmax(0, 1fr) 80px auto; gap: 6px }
+.summary.bare-floor { padding: 10px 20px; border-radius: 0; background: #f0dfbe }
+.new-heading { display: grid; grid-template-columns: minmax(0, 1fr) auto; gap: 6px; padding: 0 8px }
+
+.blanket-settings { margin: 0; padding: 0; border: none; font-size: 0.8125rem }
+.blanket-settings summary { padding: 2px 0; color: #6b5a62; font-weight: 400 }
+.blanket-settings > div { display: grid; grid-template-columns: minmax(0, 1fr) auto; gap: 8px 6px; margin-top: 8px }
+.fabrics { display: grid; grid-column: 1 / -1; grid-template-columns: repeat(12, 1fr); gap: 3px }
+.fabrics button { min-height: 0; padding: 0; border-radius: 6px }
+.fabrics .swatch { width: 100%; height: 26px; border-radius: 6px; outline: none }
+.fabrics [aria-pressed="true"] .swatch { box-shadow: inset 0 0 0 2px #35253a, inset 0 0 0 4px white }

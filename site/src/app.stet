@@ -1,16 +1,38 @@
 // The page: the room on one side, and the list of hours on the other.
 import icons { Icon }
+import widgets/shortcuts { Command }
 import widgets/toasts
 import widgets/tooltips
 import ./measure { tolerance_percent }
 import ./notebook { Notebook }
 import ./planner
 import ./stage { Stage }
+import ./toolbar { Toolbar }
+
+type Shortcut = undo | redo | crawl_out
+
+const commands = [
+  Command { id: Shortcut.undo, label: "Undo", keys: "mod+z" },
+  Command { id: Shortcut.redo, label: "Redo", keys: "mod+shift+z" },
+  Command { id: Shortcut.crawl_out, label: "Crawl out", keys: "escape" },
+]
+
+var listener = shortcuts.Listener()
+
+fn press(event: KeyEvent) {
+  shortcut = @listener.press(event, commands) else return
+  match shortcut {
+    :undo => planner.travel(:back)
+    :redo => planner.travel(:forward)
+    :crawl_out => planner.crawl_out()
+  }
+}
 
 view Page() {
-  <div class="page dark" on.keydown.escape={planner.crawl_out()}>
+  <div class="page dark" on.keydown={press(event)}>
     <header class="masthead">
       <h1>"The Week’s Blanket Fort"</h1>
+      <Toolbar/>
     </header>
     <main>
       <section class="stage" aria-label="The fort">

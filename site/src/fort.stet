@@ -108,6 +108,6 @@ fn unfolded(cloth: Cloth, age: F64) -> Cloth {
   Cloth { ..cloth, outline }
 }
 
-fn place_of(home: Home) -> Point {
+pub fn place_of(home: Home) -> Point {
   Point { x: F64(home.across * room_width), y: F64(home.down * room_depth) } / 100.0
 }

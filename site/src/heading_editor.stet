@@ -1,5 +1,6 @@
 // An open heading: its activities, and the controls that change them.
 import icons { Icon }
+import ./fabric { Fabric }
 import ./minutes { written }
 import ./planner
 import ./week { Activity, Heading, max_activities }
@@ -18,7 +19,44 @@ pub view HeadingEditor(heading: Heading) {
     } else {
       <p class="hint">"A blanket holds up to {max_activities} patches."</p>
     }
+    <BlanketSettings heading={heading}/>
   </div>
+}
+
+view BlanketSettings(heading: Heading) {
+  <details class="blanket-settings">
+    <summary>"Rename, recolor or remove"</summary>
+    <div>
+      <input
+        aria-label="Heading’s name"
+        maxlength="40"
+        value={heading.name[..]}
+        on.change={planner.rename_heading(heading.id, value)}
+      />
+      <button class="ghost danger" on.click={planner.remove_heading(heading.id)}>
+        "Remove blanket"
+      </button>
+      <div class="fabrics" role="group" aria-label="Fabric">
+        for fabric in Fabric.all {
+          <button
+            class="plain"
+            aria-label={fabric.label}
+            aria-pressed={fabric == heading.fabric}
+            on.click={planner.set_fabric(heading.id, fabric)}
+          >
+            <Swatch fabric={fabric}/>
+          </button>
+        }
+      </div>
+    </div>
+  </details>
+}
+
+pub view Swatch(fabric: Fabric) {
+  <span
+    class="swatch"
+    style.background-color="hsl({fabric.hue} {fabric.saturation}% {fabric.lightness}%)"
+  ></span>
 }
 
 view ActivityRow(heading_id: Int, activity: Activity) {

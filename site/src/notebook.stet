@@ -1,9 +1,9 @@
 // The list of hours beside the room. The heading that's open is the blanket that's crawled into.
 import icons { Icon }
-import ./heading_editor { HeadingEditor }
+import ./heading_editor { HeadingEditor, Swatch }
 import ./minutes { minutes_in_week, written }
 import ./planner
-import ./week { Heading }
+import ./week { Heading, max_headings }
 
 pub view Notebook() {
   <section class="notebook light" aria-label="Hours">
@@ -13,23 +13,55 @@ pub view Notebook() {
         "{written(planner.week.assigned(planner.plan))} of {written(minutes_in_week)} under blankets"
       </p>
     </header>
-    <ul class="headings" tabindex="-1">
-      for heading in planner.week.headings { <HeadingRow heading={heading}/> }
-      <li class="bare-floor">
-        <div class="summary">
-          <span class="swatch"></span>
-          <span class="name">"Bare floor"</span>
-          <small>"Time that has no heading"</small>
-          <span class="hours">{written(planner.week.bare_floor(planner.plan))}</span>
-        </div>
-      </li>
-    </ul>
+    <div class="pages">
+      <ul class="headings" tabindex="-1">
+        for heading in planner.week.headings { <HeadingRow heading={heading}/> }
+      </ul>
+      if planner.week.headings.is_empty() {
+        <p class="hint">"The room is empty. Start with a heading such as Sleep, Work or Play."</p>
+      }
+      if planner.week.headings.size < max_headings {
+        <NewHeading/>
+      } else {
+        <p class="hint">"The room holds up to {max_headings} blankets."</p>
+      }
+    </div>
+    <BareFloor/>
   </section>
+}
+
+view BareFloor() {
+  <div class="summary bare-floor">
+    <span class="swatch"></span>
+    <span class="name">"Bare floor"</span>
+    <small>"Time that has no heading"</small>
+    <span class="hours">{written(planner.week.bare_floor(planner.plan))}</span>
+  </div>
+}
+
+view NewHeading() {
+  var name = ""
+
+  fn add() {
+    if not planner.add_heading(@name) { return }
+    @name = ""
+    Window.focus("new-activity")
+  }
+
+  <form class="new-heading" on.submit={add()}>
+    <input
+      aria-label="New heading"
+      placeholder="New heading"
+      maxlength="40"
+      autocomplete="off"
+      value={edit @name}
+    />
+    <button disabled={@name.is_blank()}>"Add a blanket"</button>
+  </form>
 }
 
 view HeadingRow(heading: Heading) {
   live is_open = planner.inside == heading.id
-  live fabric = heading.fabric
 
   <li id="heading-{heading.id}" class="heading" class.open={@is_open}>
     <button
@@ -37,10 +69,7 @@ view HeadingRow(heading: Heading) {
       aria-expanded={@is_open}
       on.click={if @is_open { planner.crawl_out() } else { planner.crawl_into(heading.id) }}
     >
-      <span
-        class="swatch"
-        style.background-color="hsl({@fabric.hue} {@fabric.saturation}% {@fabric.lightness}%)"
-      ></span>
+      <Swatch fabric={heading.fabric}/>
       <span class="name">{heading.name}</span>
       <small>
         if heading.activities.is_empty() {

@@ -1,14 +1,23 @@
 // The week that's being planned, which is saved in the browser, and which part of it is on show.
 import storage
 import unicode
+import extra/undo
 import widgets/toasts
+import ./fabric { Fabric }
+import ./furnishing { fresh_fabric, roomiest_home }
 import ./minutes { parse, written }
 import ./sample { sample_week }
 import ./week { Name, Plan, Refusal, Week }
 
-live store = storage.slot("week", sample_week())
+// Undo also goes back to the plan that was on show, so that its effect can be seen.
+var history = undo.History<(Week, Plan)>.new(max_steps: 200)
+
+// Once another tab has made a change, Undo here would erase it.
+live store = storage.slot("week", sample_week(), on.outside_change: @history.clear())
 
 pub live week = @store.value
+pub live can_undo = @history.can_undo()
+pub live can_redo = @history.can_redo()
 pub var plan = Plan.actual
 var opened: Int? = none
 
@@ -20,12 +29,30 @@ pub fn crawl_out() { @opened = none }
 
 // Makes a change and saves it, or else says why it can't be made and returns false.
 fn change(make_change: pure fn(edit Week) fails Refusal) -> ignorable Bool {
+  @store.read_again()
+  before = @week
   @store.change(make_change) catch refusal {
     warn(explanation(refusal))
     return false
   }
 
+  if @week != before { @history.record((before, @plan)) }
   true
+}
+
+pub type Direction = back | forward
+
+pub fn travel(direction: Direction) {
+  @store.read_again()
+  var state = (copy @week, copy @plan)
+  has_moved = match direction {
+    :back => @history.undo(edit state)
+    :forward => @history.redo(edit state)
+  }
+
+  if not has_moved { return }
+  @store.set(state.0)
+  @plan = state.1
 }
 
 fn warn(text: Str) { toasts.show(text, kind: :warning) }
@@ -91,4 +118,28 @@ pub fn rename_activity(heading_id: Int, id: Int, typed: Str) {
 
 pub fn remove_activity(heading_id: Int, id: Int) {
   change(it => it.remove_activity(heading_id, id))
+}
+
+// Crawls into the new heading, which has no activities yet.
+pub fn add_heading(typed: Str) -> Bool {
+  name = read_name(typed) else return false
+  is_added = change(it => {
+    _ = it.add_heading(name, fresh_fabric(it), roomiest_home(it))
+  })
+
+  if is_added { @opened = @week.headings.last()?.id }
+  is_added
+}
+
+pub fn rename_heading(id: Int, typed: Str) {
+  name = read_name(typed) else return
+  change(it => it.rename_heading(id, name))
+}
+
+pub fn set_fabric(id: Int, fabric: Fabric) { change(it => it.set_fabric(id, fabric)) }
+
+pub fn remove_heading(id: Int) {
+  if not change(it => it.remove_heading(id)) { return }
+  crawl_out()
+  toasts.show("The blanket is gone from both weeks. Undo brings it back.")
 }

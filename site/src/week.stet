@@ -173,6 +173,10 @@ pub fn Week.remove_activity(edit self, heading_id: Int, id: Int) {
 
 pub fn Week.rename_heading(edit self, id: Int, name: Name) { @headings[@position(id)].name = name }
 
+pub fn Week.set_fabric(edit self, id: Int, fabric: Fabric) {
+  @headings[@position(id)].fabric = fabric
+}
+
 pub fn Week.rename_activity(edit self, heading_id: Int, id: Int, name: Name) {
   at = @position(heading_id)
   row = @headings[at].position(id)
