@@ -1,13 +1,16 @@
 // The page: the room on one side, and the list of hours on the other.
 import icons { Icon }
 import widgets/shortcuts { Command }
+import widgets/tabs
 import widgets/toasts
 import widgets/tooltips
+import ./comparison
 import ./measure { tolerance_percent }
 import ./notebook { Notebook }
 import ./planner
 import ./stage { Stage }
 import ./toolbar { Toolbar }
+import ./week { Plan }
 
 type Shortcut = undo | redo | crawl_out
 
@@ -32,23 +35,48 @@ view Page() {
   <div class="page dark" on.keydown={press(event)}>
     <header class="masthead">
       <h1>"The Week’s Blanket Fort"</h1>
+      <tabs.Tabs
+        id="plans"
+        aria-label="Week"
+        items={Plan.all}
+        selected={planner.plan}
+        on.select={planner.show(value)}
+      >
+        view label(plan) { {plan.label} }
+      </tabs.Tabs>
       <Toolbar/>
     </header>
     <main>
-      <section class="stage" aria-label="The fort">
-        <Stage/>
-        if planner.inside is not none {
-          <button class="crawl-out" on.click={planner.crawl_out()}>
-            <Icon name={icons.arrow_left}/>"Crawl out"
-          </button>
-        }
-        <footer><Status/></footer>
-      </section>
-      <Notebook/>
+      <tabs.Panel id="plans">
+        <section class="stage" aria-label="The fort">
+          <Stage/>
+          if planner.inside is not none {
+            <button class="crawl-out" on.click={planner.crawl_out()}>
+              <Icon name={icons.arrow_left}/>"Crawl out"
+            </button>
+          }
+          <footer><Caption/><Status/></footer>
+        </section>
+        <Notebook/>
+      </tabs.Panel>
     </main>
     <toasts.ToastList/>
     <tooltips.Tooltips/>
   </div>
+}
+
+view Caption() {
+  <p class="caption">
+    if planner.inside is some(id) and planner.week.heading(id)?.minutes(planner.plan) == 0 {
+      "This blanket is folded away until one of its activities has some time."
+    } else if planner.inside is not none {
+      "Each patch is an activity. Click one to change its time."
+    } else if planner.plan == :ideal {
+      {comparison.story(planner.week)}
+    } else {
+      "The floor is the week’s 168 hours. Click a blanket to crawl inside."
+    }
+  </p>
 }
 
 view Status() {

@@ -1,5 +1,5 @@
-import test_tabs { wait }
-import ./helpers { open_fort, settle, shuffling, status }
+import test_tabs { css, wait }
+import ./helpers { enter, listed, open_fort, open_heading, settle, shuffling, status, tags }
 
 with test_tabs
 
@@ -8,4 +8,60 @@ test "the blankets spread out before they're called settled" {
   wait(750ms)
   expect status(tab) == shuffling
   settle(tab)
+}
+
+test "switching to the ideal week unsettles the room at once, and shows who swallowed the floor" {
+  tab = open_fort(is_animated: true)
+  settle(tab)
+  expect tab.count(css(".gain")) == 0
+  tab.click("Ideal week")
+  expect status(tab) == shuffling
+  expect listed(tab) == [
+    "Sleep 55h 30m", "Work 35h", "Kids 23h", "Chores 12h 30m", "Play 16h 30m", "Me 13h 30m",
+    "Bare floor 12h",
+  ]
+  expect tab.texts(css(".gain")) == ["+9h", "−9h 30m", "+30m", "−9h", "+10h", "+3h 15m", "−4h 15m"]
+  expect tab.texts(css(".gain.grown")) == ["+9h", "+30m", "+10h", "+3h 15m"]
+  expect tab.has_text(
+    css(".caption"),
+    "Play (+10h), Sleep (+9h), Me (+3h 15m) and Kids (+30m) swallowed",
+  )
+  settle(tab)
+  expect tags(tab).starts_with("The living room: Bare floor 12h (−4h 15m), Sleep 55h 30m (+9h), ")
+}
+
+test "switching back and forth in the middle of a slide still settles" {
+  tab = open_fort(is_animated: true)
+  for label in ["Ideal week", "This week", "Ideal week", "This week"] {
+    wait(300ms)
+    tab.click(label)
+  }
+
+  settle(tab)
+}
+
+test "a time belongs to the week that it was typed in, which is where Undo returns" {
+  tab = open_fort()
+  open_heading(tab, "Sleep")
+  tab.type("Time for Naps", "3")
+  tab.click("Ideal week")
+  expect tab.value("Time for Naps") == "2h"
+  expect tab.texts(css(".was")) == ["This week: 42h", "This week: 3h 30m", "This week: 3h"]
+  enter(tab, "Time for Naps", "5")
+  tab.click("This week")
+  expect tab.value("Time for Naps") == "3h"
+  tab.click("Undo")
+  expect tab.texts(css("h2")) == ["Ideal week"] and tab.value("Time for Naps") == "2h"
+}
+
+test "a heading that has no time in the ideal week is folded away there" {
+  tab = open_fort()
+  enter(tab, "New heading", "Taxes")
+  tab.type("New activity", "Forms")
+  enter(tab, "Its time", "3")
+  expect tab.is_visible("Each patch is an activity. Click one to change its time.")
+  tab.click("Ideal week")
+  settle(tab)
+  expect tab.is_visible("This blanket is folded away until one of its activities has some time.")
+  expect tags(tab) == "Inside Taxes"
 }

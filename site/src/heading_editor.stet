@@ -70,6 +70,9 @@ view ActivityRow(heading_id: Int, activity: Activity) {
       value={activity.name[..]}
       on.change={planner.rename_activity(heading_id, activity.id, value)}
     />
+    if planner.plan == :ideal {
+      <small class="was">"This week: {written(activity.actual)}"</small>
+    }
     <button
       class="ghost icon small"
       aria-label="{step} minutes less for {activity.name}"

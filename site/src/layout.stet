@@ -6,6 +6,7 @@
 // The room is 1260 by 800, so a minute of the week covers exactly 10 by 10.
 pub const room_width = 1260
 pub const room_depth = 800
+pub const floor_per_minute = 100.0
 
 // A Layout counts in ticks, of which there are this many to each unit of the room.
 pub const ticks = 10_000

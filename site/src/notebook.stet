@@ -1,7 +1,7 @@
 // The list of hours beside the room. The heading that's open is the blanket that's crawled into.
 import icons { Icon }
 import ./heading_editor { HeadingEditor, Swatch }
-import ./minutes { minutes_in_week, written }
+import ./minutes { minutes_in_week, signed, written }
 import ./planner
 import ./week { Heading, max_headings }
 
@@ -25,9 +25,22 @@ pub view Notebook() {
       } else {
         <p class="hint">"The room holds up to {max_headings} blankets."</p>
       }
+      if planner.plan == :ideal { <IdealNotes/> }
     </div>
     <BareFloor/>
   </section>
+}
+
+// These come last, so that a row doesn't move under the pointer when one appears.
+view IdealNotes() {
+  if planner.week.assigned(:ideal) == 0 and planner.week.assigned(:actual) > 0 {
+    <button class="primary" on.click={planner.copy_to_ideal()}>
+      "Start from this week’s hours"
+    </button>
+  }
+  if planner.week.headings.any(heading => heading.gain() > 0) {
+    <p class="hint legend">"Gold stripes show how much floor was swallowed."</p>
+  }
 }
 
 view BareFloor() {
@@ -36,7 +49,14 @@ view BareFloor() {
     <span class="name">"Bare floor"</span>
     <small>"Time that has no heading"</small>
     <span class="hours">{written(planner.week.bare_floor(planner.plan))}</span>
+    <Gain minutes={planner.week.floor_gain()}/>
   </div>
+}
+
+view Gain(minutes: Int) {
+  if planner.plan.shown_gain(minutes) != 0 {
+    <span class="gain" class.grown={minutes > 0}>{signed(minutes)}</span>
+  }
 }
 
 view NewHeading() {
@@ -79,6 +99,7 @@ view HeadingRow(heading: Heading) {
         }
       </small>
       <span class="hours">{written(heading.minutes(planner.plan))}</span>
+      <Gain minutes={heading.gain()}/>
       <Icon name={icons.chevron_down}/>
     </button>
     if @is_open { <HeadingEditor heading={heading}/> }

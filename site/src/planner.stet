@@ -24,6 +24,7 @@ var opened: Int? = none
 // The heading whose blanket has been crawled into.
 pub live inside: Int? = if @opened is some(id) { @week.heading(id)?.id } else { none }
 
+pub fn show(chosen: Plan) { @plan = chosen }
 pub fn crawl_into(id: Int) { @opened = id }
 pub fn crawl_out() { @opened = none }
 
@@ -118,6 +119,11 @@ pub fn rename_activity(heading_id: Int, id: Int, typed: Str) {
 
 pub fn remove_activity(heading_id: Int, id: Int) {
   change(it => it.remove_activity(heading_id, id))
+}
+
+pub fn copy_to_ideal() {
+  change(it => it.copy_to_ideal())
+  @plan = :ideal
 }
 
 // Crawls into the new heading, which has no activities yet.

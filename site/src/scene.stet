@@ -2,8 +2,8 @@
 import ./breeze { Breeze }
 import ./camera { Lens }
 import ./huddle { outline_of }
-import ./layout { Layout, Piece, floor_id }
-import ./minutes { written }
+import ./layout { Layout, Piece, floor_id, floor_per_minute }
+import ./minutes { signed, written }
 import ./point { Point }
 import ./polygon { Polygon }
 import ./week { Plan, Week }
@@ -23,8 +23,17 @@ pub data Scene {
   pointed_at: Spot? = none,
 }
 
-// A name tag, for a part of the floor.
-pub data Tag { spot: Spot, name: Text, minutes: Int, outline: Polygon }
+// A name tag, for a part of the floor. `gain` is zero unless the ideal week is on show.
+pub data Tag { spot: Spot, name: Text, minutes: Int, gain: Int, outline: Polygon }
+
+// For a blanket or a patch that has grown, its outline shrunk to the area that it has this week.
+pub fn Tag.former_outline(self) -> Polygon? {
+  if @gain <= 0 or @spot == :floor { return none }
+  center = try @outline.center()
+  share = F64(@minutes - @gain) * floor_per_minute / @outline.area()
+  if share >= 1.0 { return none }
+  Polygon { corners: @outline.corners.map(corner => center.toward(corner, share.sqrt())) }
+}
 
 // From outside, the blankets and the bare floor have tags. From inside, the patches do.
 pub fn Scene.tags(self) -> List<Tag> {
@@ -35,11 +44,23 @@ pub fn Scene.tags(self) -> List<Tag> {
 fn Scene.blanket_tag(self, piece: Piece) -> Tag? {
   outline = outline_of(piece)
   if piece.id == floor_id {
-    return Tag { spot: :floor, name: "Bare floor", minutes: @week.bare_floor(@plan), outline }
+    return Tag {
+      spot: :floor,
+      name: "Bare floor",
+      minutes: @week.bare_floor(@plan),
+      gain: @plan.shown_gain(@week.floor_gain()),
+      outline,
+    }
   }
 
   heading = try @week.heading(piece.id)
-  Tag { spot: :blanket(piece.id), name: heading.name, minutes: heading.minutes(@plan), outline }
+  Tag {
+    spot: :blanket(piece.id),
+    name: heading.name,
+    minutes: heading.minutes(@plan),
+    gain: @plan.shown_gain(heading.gain()),
+    outline,
+  }
 }
 
 fn Scene.patch_tags(self, id: Int) -> List<Tag> {
@@ -52,6 +73,7 @@ fn Scene.patch_tags(self, id: Int) -> List<Tag> {
       spot: :patch(activity.id),
       name: activity.name,
       minutes: activity.minutes(@plan),
+      gain: @plan.shown_gain(activity.gain()),
       outline: outline_of(patch),
     })
   }
@@ -72,6 +94,10 @@ pub fn Scene.shelter(self) -> Polygon? { outline_of((try @layout.blanket(try @in
 pub fn Scene.description(self) -> Text {
   heading = if @inside is some(id) { @week.heading(id) } else { none }
   place = heading.map(it => "Inside {it.name}") else "The living room"
-  parts = @tags().map(tag => "{tag.name} {written(tag.minutes)}")
+  parts = @tags().map(tag => {
+    gain = if tag.gain == 0 { "" } else { " ({signed(tag.gain)})" }
+    "{tag.name} {written(tag.minutes)}{gain}"
+  })
+
   if parts.is_empty() { place } else { "{place}: {parts.join(", ")}" }
 }

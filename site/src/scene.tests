@@ -42,3 +42,12 @@ test "a pointer finds the piece that's drawn under it, right up to a billowing s
     expect scene.spot_at(Point { x: 450.0, y: 40.0 }) is none
   }
 }
+
+test "only what has grown has a former outline, which has this week's area" {
+  expect sample_scene(:actual, none).tags().all(tag => tag.former_outline() is none)
+  former = sample_scene(:ideal, none).tags().filter_map(tag => {
+    tag.former_outline().map(outline => "{tag.name} {(outline.area() / 100.0).to_fixed(0)}")
+  })
+
+  expect former == ["Sleep 2790", "Kids 1350", "Play 390", "Me 615"]
+}

@@ -61,6 +61,16 @@ pub fn Heading.minutes(self, plan: Plan) -> Int {
   @activities.sum(activity => activity.minutes(plan))
 }
 
+// How much more time the ideal week gives it than this week does.
+pub fn Activity.gain(self) -> Int { @ideal - @actual }
+pub fn Heading.gain(self) -> Int { @minutes(:ideal) - @minutes(:actual) }
+pub fn Week.floor_gain(self) -> Int { @bare_floor(:ideal) - @bare_floor(:actual) }
+
+// Only the ideal week is shown with its gains.
+pub fn Plan.shown_gain(self, gain: Int) -> Int {
+  if self == :ideal { gain } else { 0 }
+}
+
 // Ids are handed out in rising order, which keeps any two from being the same.
 fn Heading.is_well_formed(self, next_id: Int) -> Bool {
   0 < @id < next_id
@@ -152,6 +162,23 @@ pub fn Week.set_minutes(edit self, heading_id: Int, id: Int, plan: Plan, minutes
   match plan {
     :actual => @headings[at].activities[row].actual = minutes
     :ideal => @headings[at].activities[row].ideal = minutes
+  }
+}
+
+// Makes the ideal week the same as this one.
+pub fn Week.copy_to_ideal(edit self) {
+  claim every heading in @headings { heading.activities.all(activity => activity.gain() == 0) }
+  claim @assigned(:actual) == old @assigned(:actual)
+
+  @headings = @headings.map(with_ideal_copied)
+}
+
+fn with_ideal_copied(heading: Heading) -> Heading {
+  claim every plan: Plan { result.minutes(plan) == heading.minutes(:actual) }
+
+  Heading {
+    ..heading,
+    activities: heading.activities.map(it => Activity { ..it, ideal: it.actual }),
   }
 }
 

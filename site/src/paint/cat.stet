@@ -6,11 +6,11 @@ import ./shapes { Pen, fill, oval, stroke }
 
 const fur = "#4a4450"
 
-// She lies just below the floor's tag, and slips away as the blankets close in.
+// She lies beside the floor's tag, and slips away as the blankets close in.
 pub fn paint_cat(pen: Pen, floor: Polygon, time: F64) {
-  bed = (floor.center() else return) + Point { x: 12.0, y: 70.0 }
+  bed = (floor.center() else return) + Point { x: 128.0, y: 26.0 }
   pen.save()
-  pen.global_alpha = ((floor.clearance(bed) - 16.0) / 4.0).clamp(0.0, 1.0)
+  pen.global_alpha = ((floor.clearance(bed) - 34.0) / 3.0).clamp(0.0, 1.0)
   pen.translate(bed.x, bed.y)
   paint_curled_up(pen, time)
   pen.restore()

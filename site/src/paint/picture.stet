@@ -6,6 +6,7 @@ import ../layout { floor_id, room_depth, room_width }
 import ../scene { Scene }
 import ./cat { paint_cat }
 import ./shapes { Pen }
+import ./gains { paint_gains }
 import ./lights { paint_dusk, paint_highlight }
 import ./tags { paint_tags }
 import ./prints { Prints }
@@ -23,6 +24,7 @@ pub fn paint(pen: Pen, prints: Prints, scene: Scene, pixel_ratio: F64) {
   pen.scale(lens.scale, lens.scale)
   paint_room(pen)
   paint_fort(pen, prints, scene)
+  paint_gains(pen, scene)
   paint_dusk(pen, scene)
   paint_highlight(pen, scene)
   pen.restore()

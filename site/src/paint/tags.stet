@@ -1,6 +1,6 @@
 // Paints the name tags. They're measured in pixels, so they stay readable at any zoom.
 import browser
-import ../minutes { written }
+import ../minutes { signed, written }
 import ../point { Point }
 import ../scene { Scene, Tag }
 import ./shapes { Pen, box }
@@ -73,6 +73,20 @@ fn paint_tag(pen: Pen, tag: Tag, at: Point, type_size: F64) {
   pen.fill_style = "#5f4c58"
   pen.font = hours_font(type_size)
   pen.fill_text(written(tag.minutes), at.x, at.y + type_size * 0.64)
+  if tag.gain != 0 {
+    paint_gain(pen, tag.gain, Point { x: at.x, y: corner.y + size.y }, type_size)
+  }
+}
+
+// A small label that hangs from the bottom of a tag.
+fn paint_gain(pen: Pen, gain: Int, at: Point, type_size: F64) {
+  pen.font = "600 {hours_font(type_size * 0.92)}"
+  width = pen.measure_text(signed(gain)).width + type_size * 0.8
+  height = max(type_size, 13.0)
+  (paper, ink) = if gain > 0 { ("#ffd25e", "#35253a") } else { ("#3b3558", "#f3eeff") }
+  box(pen, paper, at.x - width / 2.0, at.y - 2.0, width, height, height / 2.0)
+  pen.fill_style = ink
+  pen.fill_text(signed(gain), at.x, at.y - 1.5 + height / 2.0)
 }
 
 fn name_font(type_size: F64) -> Text { "600 {type_size}px {serif}" }

@@ -1,0 +1,46 @@
+// How the ideal week differs from this one.
+import ./minutes { signed }
+import ./week { Heading, Week }
+
+pub data Change { name: Text, gain: Int }
+
+fn change_of(heading: Heading) -> Change { Change { name: heading.name, gain: heading.gain() } }
+
+// The headings whose time differs, with the largest gain first.
+pub fn changes(week: Week) -> List<Change> {
+  // What the blankets gain between them is just what the bare floor loses.
+  claim result.sum(change => change.gain) == week.bare_floor(:actual) - week.bare_floor(:ideal)
+  claim every heading in week.headings { result.has(change_of(heading)) == (heading.gain() != 0) }
+  claim every i in 1..result.size { result[i - 1].gain >= result[i].gain }
+
+  proof gains_add_up(week.headings)
+  week.headings.map(change_of).filter(change => change.gain != 0).sorted_by(change => -change.gain)
+}
+
+proof fn gains_add_up(headings: [Heading]) {
+  claim headings.map(change_of).filter(change => change.gain != 0).sum(change => change.gain)
+    == headings.sum(it => it.minutes(:ideal)) - headings.sum(it => it.minutes(:actual))
+
+  if headings.size > 0 { gains_add_up(headings[1..]) }
+}
+
+// Says which blankets swallowed the floor, and which gave some back.
+pub fn story(week: Week) -> Text {
+  all = changes(week)
+  grown = all.filter(change => change.gain > 0)
+  shrunk = all.filter(change => change.gain < 0).reversed()
+  match (grown.is_empty(), shrunk.is_empty()) {
+    (true, true) => "Every blanket is the same size as it is this week."
+    (false, true) => "{listed(grown)} swallowed the floor."
+    (true, false) => "{listed(shrunk)} gave some floor back."
+    (false, false) => "{listed(grown)} swallowed the floor. {listed(shrunk)} gave some back."
+  }
+}
+
+fn listed(all: [Change]) -> Text {
+  require not all.is_empty()
+
+  parts = all.map(change => "{change.name} ({signed(change.gain)})")
+  last = parts.size - 1
+  if last == 0 { parts[0] } else { "{parts[..last].join(", ")} and {parts[last]}" }
+}

@@ -1,0 +1,20 @@
+import ./sample { sample_week }
+
+const sleep = 1
+const naps = 4
+
+test "the biggest winners and losers come first" {
+  expect story(sample_week())
+    == "Play (+10h), Sleep (+9h), Me (+3h 15m) and Kids (+30m) swallowed the floor. "
+      + "Work (−9h 30m) and Chores (−9h) gave some back."
+}
+
+test "a week may have no winners, no losers, or neither" {
+  var week = sample_week()
+  week.copy_to_ideal()
+  expect story(week) == "Every blanket is the same size as it is this week."
+  week.set_minutes(sleep, naps, :ideal, 61)
+  expect story(week) == "Sleep (+1m) swallowed the floor."
+  week.set_minutes(sleep, naps, :ideal, 0)
+  expect story(week) == "Sleep (−1h) gave some floor back."
+}
