@@ -33,7 +33,7 @@ main { display: grid; min-height: 0 }
 main > [role="tabpanel"] { display: grid; grid-template: minmax(0, 1fr) / minmax(0, 1fr) 390px; gap: 16px; min-height: 0; margin: 0; padding: 0 16px 16px }
 
 .stage { display: grid; grid-template: minmax(0, 1fr) auto / minmax(0, 1fr); min-height: 0 }
-.stage canvas { width: 100%; height: 100%; border-radius: 14px }
+.stage canvas { width: 100%; height: 100%; border-radius: 14px; touch-action: pan-y pinch-zoom }
 .stage footer { display: grid; justify-items: center; gap: 2px; padding-top: 4px; text-align: center }
 
 /* It always has room for two lines, so that the room doesn't jump when the words change. */
@@ -45,6 +45,7 @@ main > [role="tabpanel"] { display: grid; grid-template: minmax(0, 1fr) / minmax
 
 .stage { position: relative }
 .stage canvas.pointing { cursor: pointer }
+.stage canvas.dragging { cursor: grabbing }
 .crawl-out { position: absolute; top: 12px; left: 12px; color: #35253a; background: var(--cream) }
 
 /* A notice mustn't cover the field that it's about. */

@@ -27,7 +27,10 @@ fn press(event: KeyEvent) {
   match shortcut {
     :undo => planner.travel(:back)
     :redo => planner.travel(:forward)
-    :crawl_out => planner.crawl_out()
+    :crawl_out => {
+      stage.let_go()
+      planner.crawl_out()
+    }
   }
 }
 
@@ -74,7 +77,7 @@ view Caption() {
     } else if planner.plan == :ideal {
       {comparison.story(planner.week)}
     } else {
-      "The floor is the week’s 168 hours. Click a blanket to crawl inside."
+      "The floor is the week’s 168 hours. Click a blanket to crawl inside, or drag it somewhere else."
     }
   </p>
 }

@@ -111,3 +111,11 @@ fn unfolded(cloth: Cloth, age: F64) -> Cloth {
 pub fn place_of(home: Home) -> Point {
   Point { x: F64(home.across * room_width), y: F64(home.down * room_depth) } / 100.0
 }
+
+// The home that's nearest to a place, which may be outside the room.
+pub fn home_at(place: Point) -> Home {
+  Home {
+    across: (place.x * 100.0 / F64(room_width)).round().to_int_clamped(0, 100),
+    down: (place.y * 100.0 / F64(room_depth)).round().to_int_clamped(0, 100),
+  }
+}

@@ -7,7 +7,7 @@ import ./fabric { Fabric }
 import ./furnishing { fresh_fabric, roomiest_home }
 import ./minutes { parse, written }
 import ./sample { sample_week }
-import ./week { Name, Plan, Refusal, Week }
+import ./week { Home, Name, Plan, Refusal, Week }
 
 // Undo also goes back to the plan that was on show, so that its effect can be seen.
 var history = undo.History<(Week, Plan)>.new(max_steps: 200)
@@ -143,6 +143,8 @@ pub fn rename_heading(id: Int, typed: Str) {
 }
 
 pub fn set_fabric(id: Int, fabric: Fabric) { change(it => it.set_fabric(id, fabric)) }
+
+pub fn set_home(id: Int, home: Home) { change(it => it.set_home(id, home)) }
 
 pub fn remove_heading(id: Int) {
   if not change(it => it.remove_heading(id)) { return }

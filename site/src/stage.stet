@@ -2,13 +2,15 @@
 import browser
 import ./breeze { Breeze }
 import ./camera { Camera }
-import ./fort { Fort }
+import ./fort { Fort, home_at }
+import ./gesture { Gesture }
 import ./measure
 import ./paint/picture
 import ./paint/prints { Prints }
 import ./planner
 import ./point { Point }
 import ./scene { Scene, Spot }
+import ./week { Home, Week }
 
 const gentle_breeze = 0.26
 const gust = 0.45
@@ -19,6 +21,7 @@ var camera = Camera.whole_room()
 var dusk = 0.0
 var canvas_size = Point { x: 1.0, y: 1.0 }
 var pointer: Point? = none
+var gesture: Gesture? = none
 
 // This measures the layout that's painted, so it turns false the moment that the week changes.
 pub live is_settled = measure.is_settled(@fort.layout, planner.week, planner.plan)
@@ -33,7 +36,26 @@ live scene = Scene {
   dusk: @dusk,
 }
 
-live pointed_at: Spot? = if @pointer is some(pixel) { @scene.spot_at(pixel) } else { none }
+live pointed_at: Spot? = if @gesture is some(held) {
+  held.spot
+} else if @pointer is some(pixel) {
+  @scene.spot_at(pixel)
+} else {
+  none
+}
+
+// The week as it would be if the blanket that's being dragged were dropped now.
+fn week_in_hand() -> Week {
+  var week = copy planner.week
+  (id, home) = dropping_place() else return week
+  week.set_home(id, home) catch :gone { return planner.week }
+  week
+}
+
+fn dropping_place() -> (Int, Home)? {
+  held = try @gesture
+  (try held.dragged(), home_at(@scene.lens.to_room(held.pixel)))
+}
 
 fn animate(canvas: HTMLCanvasElement) {
   pen = canvas.get_context("2d") else return
@@ -60,7 +82,8 @@ fn animate(canvas: HTMLCanvasElement) {
 }
 
 fn advance(seconds: F64) {
-  if needs_to_move() { @fort.advance(planner.week, planner.plan, seconds) }
+  week = week_in_hand()
+  if not @fort.is_at_rest(week, planner.plan) { @fort.advance(week, planner.plan, seconds) }
   wanted = if @is_settled { gentle_breeze } else { gust }
   @breeze.strength += (wanted - @breeze.strength) * min(seconds * 2.0, 1.0)
   @breeze.time += seconds * @breeze.strength / gentle_breeze
@@ -68,12 +91,11 @@ fn advance(seconds: F64) {
 }
 
 fn skip_ahead() {
-  if needs_to_move() { @fort.come_to_rest(planner.week, planner.plan) }
+  week = week_in_hand()
+  if not @fort.is_at_rest(week, planner.plan) { @fort.come_to_rest(week, planner.plan) }
   @breeze = Breeze { strength: gentle_breeze }
   move_camera(1.0)
 }
-
-fn needs_to_move() -> Bool { not @fort.is_at_rest(planner.week, planner.plan) }
 
 fn move_camera(fraction: F64) {
   shelter = @scene.shelter()
@@ -90,9 +112,38 @@ fn fit_to_element(canvas: HTMLCanvasElement) {
   if canvas.height != height { canvas.height = height }
 }
 
-fn click(pixel: Point) {
-  match @scene.spot_at(pixel) {
-    some(:blanket(id)) => planner.crawl_into(id)
+fn press(event: PointerEvent) {
+  // A second finger doesn't take over from the first.
+  if event.button != 0 or (@gesture is some(held) and held.pointer_id != event.id) { return }
+  @pointer = pixel_of(event)
+  @gesture = Gesture(event.id, pixel_of(event), @scene.spot_at(pixel_of(event)))
+}
+
+fn follow(event: PointerEvent) {
+  @pointer = pixel_of(event)
+  if edit @gesture is some(held) and held.pointer_id == event.id { held.move_to(pixel_of(event)) }
+}
+
+fn release(event: PointerEvent) {
+  held = copy @gesture else return
+  if held.pointer_id != event.id { return }
+  if dropping_place() is some((id, home)) { planner.set_home(id, home) }
+  if held.is_click() { click(held.spot, event.touch) }
+  let_go()
+}
+
+// Ends a gesture with no effect, so a dragged blanket slides back.
+pub fn let_go() { @gesture = none }
+
+fn click(spot: Spot?, is_touch: Bool) {
+  match spot {
+    some(:blanket(id)) => {
+      planner.crawl_into(id)
+      Window.scroll_into_view("heading-{id}")
+      @pointer = none
+    }
+    // A phone's keyboard would cover the room, so a tap only brings the field into view.
+    some(:patch(id)) if is_touch => Window.scroll_into_view("time-{id}")
     some(:patch(id)) => Window.focus("time-{id}")
     some(:floor) | none => planner.crawl_out()
   }
@@ -100,15 +151,19 @@ fn click(pixel: Point) {
 
 fn pixel_of(event: PointerEvent) -> Point { Point { x: event.x, y: event.y } }
 
+// The list of hours is the way in for a keyboard or a screen reader.
 pub view Stage() {
   <canvas
     id="room"
     role="img"
     aria-label={@scene.description()}
     class.pointing={@pointed_at is some(:blanket(_) | :patch(_))}
+    class.dragging={@gesture?.dragged() is not none}
     on.mount={await animate(element)}
-    on.pointermove={@pointer = pixel_of(event)}
-    on.pointerleave={@pointer = none}
-    on.click={click(pixel_of(event))}
+    on.pointerdown={press(event)}
+    on.pointermove={follow(event)}
+    on.pointerup={release(event)}
+    on.pointercancel={let_go()}
+    on.pointerleave={if not event.touch { @pointer = none }}
   ></canvas>
 }

@@ -1,5 +1,5 @@
-import test_tabs { css, wait }
-import ./helpers { click_floor, open_fort, settle, tags }
+import test_tabs { BrowserTab, css, wait }
+import ./helpers { click_floor, open_fort, pixel_at, point_at_floor, settle, tags }
 
 with test_tabs
 
@@ -37,4 +37,61 @@ test "there's no crawling into the bare floor or the sofa" {
   click_floor(tab, 560.0, 760.0)
   click_floor(tab, 600.0, -60.0)
   expect tags(tab) == whole_room and not tab.is_visible("Crawl out")
+}
+
+// Crawls in to find out whose blanket is at a place, and out again.
+fn heading_at(tab: BrowserTab, x: F64, y: F64) -> Text {
+  wait(500ms)
+  click_floor(tab, x, y)
+  name = tab.texts(css(".open .name")).join("")
+  tab.press("escape")
+  wait(500ms)
+  name
+}
+
+fn drag_chores_to_far_left(tab: BrowserTab) {
+  settle(tab)
+  point_at_floor(tab, 1100.0, 700.0)
+  tab.pointer_down()
+  point_at_floor(tab, 600.0, 400.0)
+  wait(500ms)
+  point_at_floor(tab, 40.0, 40.0)
+  wait(500ms)
+}
+
+test "a dragged blanket stays where it's dropped, with the same hours, until that's undone" {
+  tab = open_fort()
+  drag_chores_to_far_left(tab)
+  tab.pointer_up()
+  settle(tab)
+  expect tags(tab) == whole_room
+  expect heading_at(tab, 60.0, 60.0) == "Chores"
+  tab.click("Undo")
+  expect heading_at(tab, 60.0, 60.0) == "Sleep"
+  tab.click("Redo")
+  tab.reload()
+  expect heading_at(tab, 60.0, 60.0) == "Chores"
+}
+
+test "Escape calls off a drag" {
+  tab = open_fort()
+  drag_chores_to_far_left(tab)
+  tab.press("escape")
+  tab.pointer_up()
+  expect tags(tab) == whole_room and tab.is_disabled("Undo")
+  expect heading_at(tab, 1100.0, 700.0) == "Chores"
+}
+
+test "an interrupted touch moves nothing, and a second finger is ignored" {
+  tab = open_fort()
+  settle(tab)
+  (chores, sleep) = (pixel_at(tab, 1100.0, 700.0), pixel_at(tab, 200.0, 300.0))
+  tab.finger_down(css("#room"), chores.x, chores.y)
+  tab.finger_move(css("#room"), sleep.x, chores.y)
+  expect tab.count(css(".dragging")) == 1
+  tab.finger_down(css("#room"), sleep.x, sleep.y, finger: 2)
+  tab.finger_up(finger: 2)
+  expect tags(tab) == whole_room
+  tab.cancel_touch()
+  expect tab.count(css(".dragging")) == 0 and tab.is_disabled("Undo")
 }

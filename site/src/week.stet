@@ -204,6 +204,8 @@ pub fn Week.set_fabric(edit self, id: Int, fabric: Fabric) {
   @headings[@position(id)].fabric = fabric
 }
 
+pub fn Week.set_home(edit self, id: Int, home: Home) { @headings[@position(id)].home = home }
+
 pub fn Week.rename_activity(edit self, heading_id: Int, id: Int, name: Name) {
   at = @position(heading_id)
   row = @headings[at].position(id)
