@@ -71,6 +71,9 @@ main > [role="tabpanel"] { display: grid; grid-template: minmax(0, 1fr) / minmax
 .notebook li { margin: 0 }
 .covered, .hint, .summary small { color: #6b5a62; font-size: 0.8125rem }
 
+.sample-note { margin: auto 8px 0; padding-top: 8px; color: #6b5a62; font: italic 1rem / 1.45 var(--font-heading) }
+.sample-note button { font: inherit; text-decoration: underline }
+
 .legend { display: flex; align-items: center; gap: 8px }
 .legend::before { content: ""; flex: none; width: 34px; height: 14px; border-radius: 4px; background: repeating-linear-gradient(135deg, #ffdf7e 0 2px, #4a4fa2 2px 6px) }
 

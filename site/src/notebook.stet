@@ -3,7 +3,7 @@ import icons { Icon }
 import ./heading_editor { HeadingEditor, Swatch }
 import ./minutes { minutes_in_week, signed, written }
 import ./planner
-import ./week { Heading, max_headings }
+import ./week { Heading, Week, max_headings }
 
 pub view Notebook() {
   <section class="notebook light" aria-label="Hours">
@@ -26,6 +26,7 @@ pub view Notebook() {
         <p class="hint">"The room holds up to {max_headings} blankets."</p>
       }
       if planner.plan == :ideal { <IdealNotes/> }
+      if planner.is_sample { <SampleNote/> }
     </div>
     <BareFloor/>
   </section>
@@ -41,6 +42,19 @@ view IdealNotes() {
   if planner.week.headings.any(heading => heading.gain() > 0) {
     <p class="hint legend">"Gold stripes show how much floor was swallowed."</p>
   }
+}
+
+view SampleNote() {
+  fn start() {
+    planner.start_over(Week())
+    Window.focus("new-heading")
+  }
+
+  <p class="sample-note">
+    "This is a sample. Open a heading and make it yours, or "
+    <button class="link" on.click={start()}>"start with an empty room"</button>
+    ". Your hours stay in this browser."
+  </p>
 }
 
 view BareFloor() {
@@ -70,6 +84,7 @@ view NewHeading() {
 
   <form class="new-heading" on.submit={add()}>
     <input
+      id="new-heading"
       aria-label="New heading"
       placeholder="New heading"
       maxlength="40"

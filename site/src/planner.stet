@@ -16,6 +16,7 @@ var history = undo.History<(Week, Plan)>.new(max_steps: 200)
 live store = storage.slot("week", sample_week(), on.outside_change: @history.clear())
 
 pub live week = @store.value
+pub live is_sample = @week == sample_week()
 pub live can_undo = @history.can_undo()
 pub live can_redo = @history.can_redo()
 pub var plan = Plan.actual
@@ -122,8 +123,14 @@ pub fn remove_activity(heading_id: Int, id: Int) {
 }
 
 pub fn copy_to_ideal() {
-  change(it => it.copy_to_ideal())
   @plan = :ideal
+  change(it => it.copy_to_ideal())
+}
+
+pub fn start_over(fresh: Week) {
+  if @week != fresh and not @is_sample { toasts.show("Undo brings your week back.") }
+  change(it => it = copy fresh)
+  (@plan, @opened) = (:actual, none)
 }
 
 // Crawls into the new heading, which has no activities yet.

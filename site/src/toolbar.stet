@@ -1,6 +1,11 @@
 // The buttons at the top of the page.
+import browser
 import icons { Icon }
+import widgets/menus
+import widgets/toasts
 import ./planner
+import ./sample { sample_week }
+import ./week { Week }
 
 pub view Toolbar() {
   <div class="toolbar">
@@ -22,5 +27,27 @@ pub view Toolbar() {
     >
       <Icon name={icons.redo_2}/>
     </button>
+    <menus.Menu class="ghost icon" aria-label="More">
+      view label() { <Icon name={icons.ellipsis}/> }
+      <menus.MenuItem on.click={save_picture()}>"Save a picture"</menus.MenuItem>
+      <menus.MenuItem on.click={planner.copy_to_ideal()}>
+        "Make the ideal week match this one"
+      </menus.MenuItem>
+      <menus.MenuItem on.click={planner.start_over(Week())}>"Empty the room"</menus.MenuItem>
+      <menus.MenuItem on.click={planner.start_over(sample_week())}>
+        "Bring back the sample week"
+      </menus.MenuItem>
+    </menus.Menu>
   </div>
+}
+
+action save_picture() {
+  skip if running
+
+  canvas = document.element("canvas#room")
+  if await canvas.blob("image/png") is some(picture) {
+    Files.download(File([picture], "blanket-fort.png", type: "image/png"))
+  } else {
+    toasts.show("This browser couldn’t make a picture.", kind: :error)
+  }
 }

@@ -1,18 +1,21 @@
 // The cat, who sleeps on the bare floor when there's room.
 import browser
+import ../breeze { Breeze }
 import ../point { Point }
 import ../polygon { Polygon }
 import ./shapes { Pen, fill, oval, stroke }
 
 const fur = "#4a4450"
+const beside_tag = Point { x: 128.0, y: 34.0 }
 
 // She lies beside the floor's tag, and slips away as the blankets close in.
-pub fn paint_cat(pen: Pen, floor: Polygon, time: F64) {
-  bed = (floor.center() else return) + Point { x: 128.0, y: 26.0 }
+pub fn paint_cat(pen: Pen, floor: Polygon, breeze: Breeze) {
+  center = floor.center() else return
+  bed = breeze.bend(center) + beside_tag
   pen.save()
-  pen.global_alpha = ((floor.clearance(bed) - 34.0) / 3.0).clamp(0.0, 1.0)
+  pen.global_alpha = ((floor.clearance(center + beside_tag) - 34.0) / 3.0).clamp(0.0, 1.0)
   pen.translate(bed.x, bed.y)
-  paint_curled_up(pen, time)
+  paint_curled_up(pen, breeze.time)
   pen.restore()
 }
 

@@ -1,0 +1,59 @@
+import test_tabs { BrowserTab, becomes_true, css }
+import ./helpers { enter, listed, open_fort, open_heading, settle, tags }
+
+with test_tabs
+
+fn choose(tab: BrowserTab, item: Str) {
+  tab.click("More")
+  tab.click(item)
+}
+
+test "a parent starts with an empty room, and builds both weeks" {
+  tab = open_fort()
+  tab.click("start with an empty room")
+  settle(tab)
+  expect tags(tab) == "The living room: Bare floor 168h" and tab.is_focused("New heading")
+  expect tab.count(css(".sample-note")) == 0
+
+  enter(tab, "New heading", "Sleep")
+  tab.type("New activity", "Nights")
+  enter(tab, "Its time", "6:30 x 7")
+  tab.click("Ideal week")
+  expect listed(tab) == ["Sleep 0h", "Bare floor 168h"]
+  tab.click("Start from this week’s hours")
+  expect listed(tab) == ["Sleep 45h 30m", "Bare floor 122h 30m"]
+  enter(tab, "Time for Nights", "8 x 7")
+  tab.click("Crawl out")
+  expect tab.is_visible("Sleep (+10h 30m) swallowed the floor.")
+  settle(tab)
+}
+
+test "emptying the room can be undone, and the sample can be brought back" {
+  tab = open_fort()
+  open_heading(tab, "Sleep")
+  enter(tab, "Time for Naps", "2")
+  choose(tab, "Empty the room")
+  expect listed(tab) == ["Bare floor 168h"]
+  tab.click("Undo")
+  expect listed(tab)[0] == "Sleep 47h 30m"
+  choose(tab, "Bring back the sample week")
+  expect listed(tab)[0] == "Sleep 46h 30m"
+  settle(tab)
+}
+
+test "the ideal week can be made to match this one" {
+  tab = open_fort()
+  this_week = listed(tab)
+  choose(tab, "Make the ideal week match this one")
+  expect tab.is_visible("Every blanket is the same size as it is this week.")
+  expect listed(tab) == this_week
+}
+
+test "a picture of the fort can be saved" {
+  tab = open_fort()
+  settle(tab)
+  choose(tab, "Save a picture")
+  expect becomes_true(5s, () => tab.downloads().size == 1)
+  expect tab.downloads()[0].name == "blanket-fort.png"
+    and tab.downloads()[0].body[1..4] == "PNG".bytes
+}
