@@ -29,11 +29,12 @@ body { background: var(--night) }
 .masthead [role="tab"] { height: 34px; min-height: 0; margin: 0; padding: 0 20px; border: none; border-radius: 99px; color: var(--cream); font-size: 0.9375rem; font-weight: 600; box-shadow: none }
 .masthead [role="tab"][aria-selected="true"] { color: #35253a; background: var(--lamplight) }
 
-main { display: grid; min-height: 0 }
+main { display: grid; grid-template: minmax(0, 1fr) / minmax(0, 1fr); min-height: 0 }
 main > [role="tabpanel"] { display: grid; grid-template: minmax(0, 1fr) / minmax(0, 1fr) 390px; gap: 16px; min-height: 0; margin: 0; padding: 0 16px 16px }
 
 .stage { display: grid; grid-template: minmax(0, 1fr) auto / minmax(0, 1fr); min-height: 0 }
-.stage canvas { width: 100%; height: 100%; border-radius: 14px; touch-action: pan-y pinch-zoom }
+.surface { height: 100%; touch-action: pan-y pinch-zoom; user-select: none; -webkit-tap-highlight-color: transparent }
+.surface canvas { display: block; width: 100%; height: 100%; border-radius: 14px }
 .stage footer { display: grid; justify-items: center; gap: 2px; padding-top: 4px; text-align: center }
 
 /* It always has room for two lines, so that the room doesn't jump when the words change. */
@@ -43,9 +44,9 @@ main > [role="tabpanel"] { display: grid; grid-template: minmax(0, 1fr) / minmax
 .settling::before { content: ""; flex: none; width: 10px; height: 10px; border: 2px solid var(--lamplight); border-radius: 50% }
 .settling.settled::before { border-color: #93d48b; background: #93d48b }
 
-.stage { position: relative }
-.stage canvas.pointing { cursor: pointer }
-.stage canvas.dragging { cursor: grabbing }
+.room { position: relative; min-height: 0 }
+.surface.pointing { cursor: pointer }
+.surface.dragging { cursor: grabbing }
 .crawl-out { position: absolute; top: 12px; left: 12px; color: #35253a; background: var(--cream) }
 
 /* A notice mustn't cover the field that it's about. */
@@ -130,3 +131,23 @@ button.summary:hover { background: rgb(200 150 80 / 0.12) }
 .fabrics button { min-height: 0; padding: 0; border-radius: 6px }
 .fabrics .swatch { width: 100%; height: 26px; border-radius: 6px; outline: none }
 .fabrics [aria-pressed="true"] .swatch { box-shadow: inset 0 0 0 2px #35253a, inset 0 0 0 4px white }
+
+/* On a narrow screen the list goes under the room, and the whole page scrolls. */
+@media (max-width: 900px) {
+  .page { display: block; height: auto; min-height: 100dvh }
+  .masthead { grid-template-columns: 1fr auto; gap: 6px; padding: 10px 8px 8px 14px }
+  .masthead h1 { font-size: 1.3rem }
+  .masthead [role="tablist"] { grid-area: 2 / 1 / 3 / 3; justify-self: center }
+  main > [role="tabpanel"] { display: flex; flex-direction: column; gap: 6px; padding: 0 6px 10px }
+
+  /* The room stays in sight while the hours are changed. */
+  .stage { display: contents }
+  .room { position: sticky; top: 0; z-index: 1; height: min(80vw, 44dvh); background: var(--night) }
+  .caption { height: auto; min-height: 2.7em; font-size: 0.9375rem }
+  .settling { font-size: 0.75rem }
+  .notebook { overflow: clip }
+  .pages { padding-inline: 4px; overflow: visible }
+  .pages li, .pages input { scroll-margin: calc(min(80vw, 44dvh) + 8px) 0 70px }
+  .summary.bare-floor { position: sticky; bottom: 0; padding-inline: 12px }
+  .toasts { --toasts-inset: 0.5rem 0.5rem auto 0.5rem }
+}

@@ -52,12 +52,14 @@ view Page() {
     <main>
       <tabs.Panel id="plans">
         <section class="stage" aria-label="The fort">
-          <Stage/>
-          if planner.inside is not none {
-            <button class="crawl-out" on.click={planner.crawl_out()}>
-              <Icon name={icons.arrow_left}/>"Crawl out"
-            </button>
-          }
+          <div class="room">
+            <Stage/>
+            if planner.inside is not none {
+              <button class="crawl-out" on.click={planner.crawl_out()}>
+                <Icon name={icons.arrow_left}/>"Crawl out"
+              </button>
+            }
+          </div>
           <footer><Caption/><Status/></footer>
         </section>
         <Notebook/>

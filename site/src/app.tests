@@ -1,5 +1,7 @@
-import test_tabs { css, wait }
-import ./helpers { enter, listed, open_fort, open_heading, settle, shuffling, status, tags }
+import test_tabs { css, open_blank_tab, wait }
+import ./helpers {
+  enter, listed, open_fort, open_heading, pixel_at, settle, shuffling, status, tags,
+}
 
 with test_tabs
 
@@ -64,4 +66,23 @@ test "a heading that has no time in the ideal week is folded away there" {
   settle(tab)
   expect tab.is_visible("This blanket is folded away until one of its activities has some time.")
   expect tags(tab) == "Inside Taxes"
+}
+
+test "on a phone the page fits, and a tap crawls in without pressing what scrolls under it" {
+  tab = open_blank_tab()
+  tab.add_touch_screen()
+  tab.set_reduced_motion(true)
+  tab.resize(360, 740)
+  tab.visit("/")
+  settle(tab)
+  chores = pixel_at(tab, 1100.0, 760.0)
+  tab.finger_down(css("#room"), chores.x, chores.y)
+  tab.finger_up()
+  wait(500ms)
+  expect tags(tab).starts_with("Inside Chores") and tab.is_disabled("Undo")
+  expect not tab.overflows_horizontally(css("html"))
+
+  // The room stays in sight, and the heading isn't hidden behind it.
+  (room, heading) = (tab.bounding_box(css("#room")), tab.bounding_box(css(".open")))
+  expect room.y >= 0.0 and not room.overlaps(heading)
 }

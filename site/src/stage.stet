@@ -15,6 +15,8 @@ import ./week { Home, Week }
 const gentle_breeze = 0.26
 const gust = 0.45
 
+data Click { spot: Spot?, is_touch: Bool }
+
 var fort = Fort()
 var breeze = Breeze {}
 var camera = Camera.whole_room()
@@ -22,6 +24,10 @@ var dusk = 0.0
 var canvas_size = Point { x: 1.0, y: 1.0 }
 var pointer: Point? = none
 var gesture: Gesture? = none
+
+// A click is acted on at the browser's own click, which comes after the release. Any sooner, and a
+// tap would land on whatever had scrolled under the finger.
+var pending_click: Click? = none
 
 // This measures the layout that's painted, so it turns false the moment that the week changes.
 pub live is_settled = measure.is_settled(@fort.layout, planner.week, planner.plan)
@@ -116,6 +122,7 @@ fn press(event: PointerEvent) {
   // A second finger doesn't take over from the first.
   if event.button != 0 or (@gesture is some(held) and held.pointer_id != event.id) { return }
   @pointer = pixel_of(event)
+  @pending_click = none
   @gesture = Gesture(event.id, pixel_of(event), @scene.spot_at(pixel_of(event)))
 }
 
@@ -128,14 +135,18 @@ fn release(event: PointerEvent) {
   held = copy @gesture else return
   if held.pointer_id != event.id { return }
   if dropping_place() is some((id, home)) { planner.set_home(id, home) }
-  if held.is_click() { click(held.spot, event.touch) }
+  if held.is_click() {
+    @pending_click = Click { spot: held.spot, is_touch: event.touch }
+  }
+
   let_go()
 }
 
 // Ends a gesture with no effect, so a dragged blanket slides back.
 pub fn let_go() { @gesture = none }
 
-fn click(spot: Spot?, is_touch: Bool) {
+fn click() {
+  Click { spot, is_touch } = @pending_click.take() else return
   match spot {
     some(:blanket(id)) => {
       planner.crawl_into(id)
@@ -153,17 +164,23 @@ fn pixel_of(event: PointerEvent) -> Point { Point { x: event.x, y: event.y } }
 
 // The list of hours is the way in for a keyboard or a screen reader.
 pub view Stage() {
-  <canvas
-    id="room"
-    role="img"
-    aria-label={@scene.description()}
+  <div
+    class="surface"
+    role="presentation"
     class.pointing={@pointed_at is some(:blanket(_) | :patch(_))}
     class.dragging={@gesture?.dragged() is not none}
-    on.mount={await animate(element)}
     on.pointerdown={press(event)}
     on.pointermove={follow(event)}
     on.pointerup={release(event)}
     on.pointercancel={let_go()}
     on.pointerleave={if not event.touch { @pointer = none }}
-  ></canvas>
+    on.click={click()}
+  >
+    <canvas
+      id="room"
+      role="img"
+      aria-label={@scene.description()}
+      on.mount={await animate(element)}
+    ></canvas>
+  </div>
 }

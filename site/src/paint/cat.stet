@@ -6,10 +6,10 @@ import ../polygon { Polygon }
 import ./shapes { Pen, fill, oval, stroke }
 
 const fur = "#4a4450"
-const beside_tag = Point { x: 128.0, y: 34.0 }
 
 // She lies beside the floor's tag, and slips away as the blankets close in.
-pub fn paint_cat(pen: Pen, floor: Polygon, breeze: Breeze) {
+pub fn paint_cat(pen: Pen, floor: Polygon, breeze: Breeze, scale: F64) {
+  beside_tag = Point { x: max(128.0, 40.0 / scale + 44.0), y: 34.0 }
   center = floor.center() else return
   bed = breeze.bend(center) + beside_tag
   pen.save()

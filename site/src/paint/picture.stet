@@ -38,7 +38,7 @@ fn paint_fort(pen: Pen, prints: Prints, scene: Scene) {
   pen.rect(0, 0, room_width, room_depth)
   pen.clip()
   if scene.layout.blanket(floor_id) is some(floor) {
-    paint_cat(pen, outline_of(floor.piece), scene.breeze)
+    paint_cat(pen, outline_of(floor.piece), scene.breeze, scene.lens.scale)
   }
 
   paint_shadow(pen, blankets.map(blanket => outline_of(blanket.piece)), scene.breeze)

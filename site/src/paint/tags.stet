@@ -17,7 +17,9 @@ pub fn paint_tags(pen: Pen, scene: Scene) {
   for tag in scene.tags().sorted_by(tag => tag.spot == scene.pointed_at) {
     center = tag.outline.center() else continue
     type_size = type_size_for(pen, scene, tag, center) else continue
-    paint_tag(pen, tag, on_canvas(scene, center, size_of(pen, tag, type_size)), type_size)
+    with_gain = size_of(pen, tag, type_size)
+      + Point { y: if tag.gain == 0 { 0.0 } else { 2.0 * type_size } }
+    paint_tag(pen, tag, on_canvas(scene, center, with_gain), type_size)
   }
 }
 
