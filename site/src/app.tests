@@ -86,3 +86,11 @@ test "on a phone the page fits, and a tap crawls in without pressing what scroll
   (room, heading) = (tab.bounding_box(css("#room")), tab.bounding_box(css(".open")))
   expect room.y >= 0.0 and not room.overlaps(heading)
 }
+
+test "pressing things at random never breaks the page, and it always settles again" {
+  set_time_limit(3m)
+  tab = open_fort()
+  open_heading(tab, "Kids")
+  tab.run_random_steps(120)
+  settle(tab)
+}

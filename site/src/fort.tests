@@ -100,3 +100,38 @@ test "the fullest and most lopsided weeks settle" {
   ]))
   expect_to_settle(week_of([crumbs, Plot { ..crumbs, activities: [(10_080, 1), (0, 10_080)] }]))
 }
+
+// The sample, with an ideal week in which each heading is a quarter smaller or larger, as far as
+// the floor allows. The bits of `growers` say which.
+fn reshuffled(growers: Int) -> Week {
+  var week = sample_week()
+  week.copy_to_ideal()
+  for i, heading in sample_week().headings {
+    percent = if (growers >> i) & 1 == 1 { 125 } else { 75 }
+    for it in heading.activities {
+      room = week.bare_floor(:ideal) + it.actual
+      week.set_minutes(heading.id, it.id, :ideal, min(it.actual * percent / 100, room))
+    }
+  }
+
+  week
+}
+
+// The bare floor can vanish or triple here, which has to shove its small neighbors some way.
+test "when every blanket changes by a quarter, each stays near its place and keeps its bearings" {
+  set_time_limit(2m)
+  before = at_rest(sample_week(), :actual)
+  for growers in 0..64 {
+    week = reshuffled(growers)
+    var after = copy before
+    after.come_to_rest(week, :ideal)
+    for own in week.headings {
+      expect center_of(after, own.id).distance_to(center_of(before, own.id)) < 1260.0 / 5.0
+      for other in week.headings.filter(other => other.id != own.id) {
+        was = center_of(before, other.id) - center_of(before, own.id)
+        now = center_of(after, other.id) - center_of(after, own.id)
+        expect was.cross(now).atan2(was.dot(now)).abs().to_degrees() < 45.0
+      }
+    }
+  }
+}
