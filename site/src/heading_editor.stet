@@ -3,6 +3,7 @@ import icons { Icon }
 import ./fabric { Fabric }
 import ./minutes { written }
 import ./planner
+import ./stage
 import ./week { Activity, Heading, max_activities }
 
 const step = 15
@@ -62,7 +63,11 @@ pub view Swatch(fabric: Fabric) {
 view ActivityRow(heading_id: Int, activity: Activity) {
   live minutes = activity.minutes(planner.plan)
 
-  <li class="activity">
+  <li
+    class="activity"
+    on.pointerenter={stage.single_out(:patch(activity.id))}
+    on.pointerleave={stage.single_out(none)}
+  >
     <input
       class="quiet"
       aria-label="Name of {activity.name}"

@@ -3,6 +3,7 @@ import icons { Icon }
 import ./heading_editor { HeadingEditor, Swatch }
 import ./minutes { minutes_in_week, signed, written }
 import ./planner
+import ./stage
 import ./week { Heading, Week, max_headings }
 
 pub view Notebook() {
@@ -102,6 +103,8 @@ view HeadingRow(heading: Heading) {
     <button
       class="plain summary"
       aria-expanded={@is_open}
+      on.pointerenter={stage.single_out(:blanket(heading.id))}
+      on.pointerleave={stage.single_out(none)}
       on.click={if @is_open { planner.crawl_out() } else { planner.crawl_into(heading.id) }}
     >
       <Swatch fabric={heading.fabric}/>

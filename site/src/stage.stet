@@ -23,6 +23,7 @@ var camera = Camera.whole_room()
 var dusk = 0.0
 var canvas_size = Point { x: 1.0, y: 1.0 }
 var pointer: Point? = none
+var singled_out: Spot? = none
 var gesture: Gesture? = none
 
 // A click is acted on at the browser's own click, which comes after the release. Any sooner, and a
@@ -47,8 +48,11 @@ live pointed_at: Spot? = if @gesture is some(held) {
 } else if @pointer is some(pixel) {
   @scene.spot_at(pixel)
 } else {
-  none
+  @singled_out
 }
+
+// Lights up a piece while its row in the list is pointed at.
+pub fn single_out(spot: Spot?) { @singled_out = spot }
 
 // The week as it would be if the blanket that's being dragged were dropped now.
 fn week_in_hand() -> Week {

@@ -1,7 +1,10 @@
 // Reads the canvas back, to check that what's painted is what was measured.
 import json
-import test_tabs { BrowserTab, TestColor, css }
-import ../helpers { open_fort, pixel_at, settle }
+import test_tabs { BrowserTab, TestColor, css, wait }
+import ../fort { Fort }
+import ../helpers { enter, open_fort, open_heading, pixel_at, settle }
+import ../huddle { outline_of }
+import ../layout { floor_id }
 import ../week { Home, Name, Percent, Week }
 
 with test_tabs
@@ -68,4 +71,31 @@ test "in the ideal week, the blanket that shrank has given up its floor, and has
 
   // Garden gained 35% of the floor, and its stripes cover between a tenth and a third of that.
   expect 53.0 < percent(painted, is_green) < 61.5
+}
+
+test "pointing at a row lights up the edge of its blanket" {
+  tab = open_with(two_blankets())
+  edge = pixel_at(tab, 300.0, 2.0)
+  expect tab.color_at(css("#room"), edge.x, edge.y).r < 120
+  tab.hover(css(".name", text: "Sleep"))
+  wait(500ms)
+  expect tab.color_at(css("#room"), edge.x, edge.y).r > 230
+}
+
+test "half an hour of bare floor isn't hidden by its own tag" {
+  tab = open_fort()
+  open_heading(tab, "Work")
+  enter(tab, "Time for Email", "23h 15m")
+  tab.click("Crawl out")
+  settle(tab)
+
+  var fort = Fort()
+  fort.come_to_rest(json.decode<Week>(tab.stored(:local, "week") else ""), :actual)
+  floor = fort.layout.blanket(floor_id) else panic("there's no bare floor")
+  center = outline_of(floor.piece).center() else panic("the bare floor has no area")
+  pixel = pixel_at(tab, center.x, center.y)
+
+  // The tag's string ends at the center, and its paper is lighter than any floorboard.
+  color = tab.color_at(css("#room"), pixel.x + 3.0, pixel.y + 2.0)
+  expect is_wood(color) and color.r < 230
 }

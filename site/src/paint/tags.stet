@@ -3,7 +3,7 @@ import browser
 import ../minutes { signed, written }
 import ../point { Point }
 import ../scene { Scene, Tag }
-import ./shapes { Pen, box }
+import ./shapes { Pen, box, stroke }
 
 const serif = `"Iowan Old Style", Palatino, Georgia, "Liberation Serif", serif`
 const sans = `system-ui, "Liberation Sans", sans-serif`
@@ -16,15 +16,26 @@ pub fn paint_tags(pen: Pen, scene: Scene) {
   // The one that's pointed at goes on top.
   for tag in scene.tags().sorted_by(tag => tag.spot == scene.pointed_at) {
     center = tag.outline.center() else continue
-    type_size = type_size_for(pen, scene, tag, center) else continue
-    with_gain = size_of(pen, tag, type_size)
-      + Point { y: if tag.gain == 0 { 0.0 } else { 2.0 * type_size } }
-    paint_tag(pen, tag, on_canvas(scene, center, with_gain), type_size)
+    pixel = scene.lens.to_screen(scene.breeze.bend(center))
+    if type_size_for(pen, scene, tag, center) is some(type_size) {
+      paint_tag(pen, tag, on_canvas(pen, scene, tag, pixel, type_size), type_size)
+    } else if tag.spot == scene.pointed_at or tag.spot == :floor {
+      paint_on_a_string(pen, scene, tag, pixel)
+    }
   }
 }
 
-// The largest size at which the tag fits its piece. One that can't fit is left off until it's
-// pointed at, except for the bare floor's.
+// A tag that would hide its piece hangs off to one side. That's always done for the bare floor, and
+// for anything else while it's pointed at.
+fn paint_on_a_string(pen: Pen, scene: Scene, tag: Tag, pixel: Point) {
+  type_size = least_type_size + 2.0
+  lift = if pixel.y > scene.lens.size.y / 2.0 { -60.0 } else { 52.0 }
+  at = on_canvas(pen, scene, tag, pixel + Point { y: lift }, type_size)
+  stroke(pen, "#fdf6e6", 1.5, Path2D("M{pixel.x} {pixel.y} L{at.x} {at.y}"))
+  paint_tag(pen, tag, at, type_size)
+}
+
+// The largest size at which the tag fits its piece, if there is one.
 fn type_size_for(pen: Pen, scene: Scene, tag: Tag, center: Point) -> F64? {
   var type_size = (scene.lens.size.x / 46.0).clamp(11.0, 20.0).round()
   while type_size >= least_type_size {
@@ -38,7 +49,7 @@ fn type_size_for(pen: Pen, scene: Scene, tag: Tag, center: Point) -> F64? {
     type_size -= 1.0
   }
 
-  if tag.spot == scene.pointed_at or tag.spot == :floor { least_type_size + 2.0 } else { none }
+  none
 }
 
 fn size_of(pen: Pen, tag: Tag, type_size: F64) -> Point {
@@ -50,8 +61,9 @@ fn size_of(pen: Pen, tag: Tag, type_size: F64) -> Point {
 }
 
 // The pixel for a tag's middle, moved if need be so that none of the tag is cut off.
-fn on_canvas(scene: Scene, center: Point, size: Point) -> Point {
-  pixel = scene.lens.to_screen(scene.breeze.bend(center))
+fn on_canvas(pen: Pen, scene: Scene, tag: Tag, pixel: Point, type_size: F64) -> Point {
+  room_for_gain = Point { y: if tag.gain == 0 { 0.0 } else { 2.0 * type_size } }
+  size = size_of(pen, tag, type_size) + room_for_gain
   limit = scene.lens.size - size / 2.0
   Point { x: max(size.x / 2.0, min(pixel.x, limit.x)), y: max(size.y / 2.0, min(pixel.y, limit.y)) }
 }
