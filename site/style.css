@@ -4,6 +4,8 @@
 
 :root {
   --night: #1c1930;
+  --ink: #35253a;
+  --pencil: #6b5a62;
   --cream: #fbf3e2;
   --lamplight: #ffd98e;
   --radius: 10px;
@@ -20,37 +22,115 @@ body { background: var(--night) }
   background: radial-gradient(90% 80% at 35% 45%, #2d2747, var(--night));
 }
 
-.masthead { display: grid; grid-template-columns: 1fr auto 390px; align-items: center; gap: 8px 16px; margin: 0; padding: 12px 16px 10px 24px }
+/* The top of the page */
+
+.masthead {
+  display: grid;
+  grid-template-columns: 1fr auto 390px;
+  align-items: center;
+  gap: 8px 16px;
+  margin: 0;
+  padding: 12px 16px 10px 24px;
+}
+
 .toolbar { display: flex; justify-content: end; gap: 2px }
 .masthead h1 { margin: 0; font-size: 1.7rem; font-style: italic; color: var(--lamplight) }
 
+.masthead [role="tablist"] {
+  gap: 0;
+  margin: 0;
+  padding: 4px;
+  border: none;
+  border-radius: 99px;
+  background: rgb(255 255 255 / 0.1);
+  box-shadow: none;
+}
 
-.masthead [role="tablist"] { gap: 0; margin: 0; padding: 4px; border: none; border-radius: 99px; background: rgb(255 255 255 / 0.1); box-shadow: none }
-.masthead [role="tab"] { height: 34px; min-height: 0; margin: 0; padding: 0 20px; border: none; border-radius: 99px; color: var(--cream); font-size: 0.9375rem; font-weight: 600; box-shadow: none }
-.masthead [role="tab"][aria-selected="true"] { color: #35253a; background: var(--lamplight) }
+.masthead [role="tab"] {
+  height: 34px;
+  min-height: 0;
+  margin: 0;
+  padding: 0 20px;
+  border: none;
+  border-radius: 99px;
+  color: var(--cream);
+  font-size: 0.9375rem;
+  font-weight: 600;
+  box-shadow: none;
+}
+
+.masthead [role="tab"][aria-selected="true"] { color: var(--ink); background: var(--lamplight) }
 
 main { display: grid; grid-template: minmax(0, 1fr) / minmax(0, 1fr); min-height: 0 }
-main > [role="tabpanel"] { display: grid; grid-template: minmax(0, 1fr) / minmax(0, 1fr) 390px; gap: 16px; min-height: 0; margin: 0; padding: 0 16px 16px }
+
+main > [role="tabpanel"] {
+  display: grid;
+  grid-template: minmax(0, 1fr) / minmax(0, 1fr) 390px;
+  gap: 16px;
+  min-height: 0;
+  margin: 0;
+  padding: 0 16px 16px;
+}
+
+/* The room */
 
 .stage { display: grid; grid-template: minmax(0, 1fr) auto / minmax(0, 1fr); min-height: 0 }
-.surface { height: 100%; touch-action: pan-y pinch-zoom; user-select: none; -webkit-tap-highlight-color: transparent }
+
+.surface {
+  height: 100%;
+  touch-action: pan-y pinch-zoom;
+  user-select: none;
+  -webkit-tap-highlight-color: transparent;
+}
+
 .surface canvas { display: block; width: 100%; height: 100%; border-radius: 14px }
-.stage footer { display: grid; justify-items: center; gap: 2px; padding-top: 4px; text-align: center }
+
+.stage footer {
+  display: grid;
+  justify-items: center;
+  gap: 2px;
+  padding-top: 4px;
+  text-align: center;
+}
 
 /* It always has room for two lines, so that the room doesn't jump when the words change. */
-.caption { display: grid; align-items: center; height: 2.7em; overflow-y: auto; font: 1.0625rem / 1.3 var(--font-heading); text-wrap: balance }
+.caption {
+  display: grid;
+  align-items: center;
+  height: 2.7em;
+  overflow-y: auto;
+  font: 1.0625rem / 1.3 var(--font-heading);
+  text-wrap: balance;
+}
 
 .settling { display: flex; align-items: center; gap: 8px; font-size: 0.875rem }
-.settling::before { content: ""; flex: none; width: 10px; height: 10px; border: 2px solid var(--lamplight); border-radius: 50% }
+
+.settling::before {
+  content: "";
+  flex: none;
+  width: 10px;
+  height: 10px;
+  border: 2px solid var(--lamplight);
+  border-radius: 50%;
+}
+
 .settling.settled::before { border-color: #93d48b; background: #93d48b }
 
 .room { position: relative; min-height: 0 }
 .surface.pointing { cursor: pointer }
 .surface.dragging { cursor: grabbing }
-.crawl-out { position: absolute; top: 12px; left: 12px; color: #35253a; background: var(--cream) }
+
+.crawl-out {
+  position: absolute;
+  top: 12px;
+  left: 12px;
+  color: var(--ink);
+  background: var(--cream);
+}
 
 /* A notice mustn't cover the field that it's about. */
-.toasts { --toasts-inset: auto auto 4rem 1.5rem }
+.toasts { --toasts-inset: 5.5rem 434px auto auto }
+.toast { color: var(--ink) }
 
 /* The list of hours */
 
@@ -58,28 +138,66 @@ main > [role="tabpanel"] { display: grid; grid-template: minmax(0, 1fr) / minmax
   display: flex;
   flex-direction: column;
   overflow: hidden;
-  color: #35253a;
+  color: var(--ink);
   background: var(--cream);
   border-radius: 14px;
   box-shadow: 0 10px 30px rgb(0 0 0 / 0.35);
 }
 
-.notebook > header { display: flex; flex-wrap: wrap; align-items: baseline; justify-content: space-between; gap: 0 12px; margin: 0; padding: 14px 20px 10px }
-.pages { display: flex; flex: 1; flex-direction: column; gap: 10px; padding: 0 12px 12px; overflow-y: auto }
+.notebook > header {
+  display: flex;
+  flex-wrap: wrap;
+  align-items: baseline;
+  justify-content: space-between;
+  gap: 0 12px;
+  margin: 0;
+  padding: 14px 20px 10px;
+}
+
+.pages {
+  display: flex;
+  flex: 1;
+  flex-direction: column;
+  gap: 10px;
+  padding: 0 12px 12px;
+  overflow-y: auto;
+}
+
 .pages > .hint { padding: 0 8px }
 .notebook h2 { font: 600 1.35rem var(--font-heading) }
 .notebook ul { margin: 0; padding: 0; list-style: none; outline: none }
 .notebook li { margin: 0 }
-.covered, .hint, .summary small { color: #6b5a62; font-size: 0.8125rem }
+.covered, .hint, .summary small { color: var(--pencil); font-size: 0.8125rem }
 
-.sample-note { margin: auto 8px 0; padding-top: 8px; color: #6b5a62; font: italic 1rem / 1.45 var(--font-heading) }
+.sample-note {
+  margin: auto 8px 0;
+  padding-top: 8px;
+  color: var(--pencil);
+  font: italic 1rem / 1.45 var(--font-heading);
+}
+
 .sample-note button { font: inherit; text-decoration: underline }
 
 .legend { display: flex; align-items: center; gap: 8px }
-.legend::before { content: ""; flex: none; width: 34px; height: 14px; border-radius: 4px; background: repeating-linear-gradient(135deg, #ffdf7e 0 2px, #4a4fa2 2px 6px) }
+
+.legend::before {
+  content: "";
+  flex: none;
+  width: 34px;
+  height: 14px;
+  border-radius: 4px;
+  background: repeating-linear-gradient(135deg, #ffdf7e 0 2px, #4a4fa2 2px 6px);
+}
 
 .headings > li { border-top: 1px dashed #dcc9a8 }
-.headings > .open { margin: 4px 0; border: 1px solid #dcc9a8; border-radius: 12px; background: #fffdf7 }
+
+.headings > .open {
+  margin: 4px 0;
+  border: 1px solid #dcc9a8;
+  border-radius: 12px;
+  background: #fffdf7;
+}
+
 .headings > .open + li { border-top-color: transparent }
 
 .summary {
@@ -98,39 +216,96 @@ button.summary:hover { background: rgb(200 150 80 / 0.12) }
 .summary .name { grid-area: 1 / 2; font: 600 1.1rem / 1.3 var(--font-heading) }
 .summary small { grid-area: 2 / 2 }
 .summary .name, .summary small { overflow: hidden; text-overflow: ellipsis; white-space: nowrap }
-.summary .hours { grid-area: 1 / 3; font-weight: 600; font-variant-numeric: tabular-nums; text-align: end }
-.gain { grid-area: 2 / 3; justify-self: end; padding: 0 7px; border-radius: 99px; font-size: 0.75rem; font-weight: 600; color: #f3eeff; background: #3b3558 }
-.gain.grown { color: #35253a; background: #ffd25e }
+
+.summary .hours {
+  grid-area: 1 / 3;
+  font-weight: 600;
+  font-variant-numeric: tabular-nums;
+  text-align: end;
+}
+
+.gain {
+  grid-area: 2 / 3;
+  justify-self: end;
+  padding: 0 7px;
+  border-radius: 99px;
+  font-size: 0.75rem;
+  font-weight: 600;
+  color: #f3eeff;
+  background: #3b3558;
+}
+
+.gain.grown { color: var(--ink); background: #ffd25e }
 .summary svg { grid-area: 1 / 4 / 3; color: #8d7a80; transition: rotate 0.2s }
 .open .summary svg { rotate: 180deg }
 
-.swatch { display: block; width: 34px; height: 34px; border-radius: 9px; outline: 1.5px dashed rgb(255 250 235 / 0.85); outline-offset: -5px }
-.bare-floor .swatch { outline: none; background: repeating-linear-gradient(#d9b48a 0 8px, #a87e54 8px 9px) }
+.swatch {
+  display: block;
+  width: 34px;
+  height: 34px;
+  border-radius: 9px;
+  outline: 1.5px dashed rgb(255 250 235 / 0.85);
+  outline-offset: -5px;
+}
+
+.bare-floor .swatch {
+  outline: none;
+  background: repeating-linear-gradient(#d9b48a 0 8px, #a87e54 8px 9px);
+}
+
+.summary.bare-floor { padding: 10px 20px; border-radius: 0; background: #f0dfbe }
+.new-heading { display: grid; grid-template-columns: minmax(0, 1fr) auto; gap: 6px; padding: 0 8px }
+
+/* An open heading */
 
 .editor p { margin: 0 }
 .editor { display: grid; gap: 8px; padding: 0 8px 10px }
 .editor input { width: 100%; min-width: 0 }
 .editor .time { padding-inline: 4px; text-align: center; font-variant-numeric: tabular-nums }
-.activity { display: grid; grid-template-columns: minmax(0, 1fr) auto 80px auto auto; align-items: center; gap: 2px; padding: 2px 0 }
+
+.activity {
+  display: grid;
+  grid-template-columns: minmax(0, 1fr) auto 80px auto auto;
+  align-items: center;
+  gap: 2px;
+  padding: 2px 0;
+}
+
 .activity > :not(.quiet, .was) { grid-row: 1 / 3 }
 .activity > .quiet { grid-area: 1 / 1 }
 .activity:not(:has(.was)) > .quiet { grid-row: 1 / 3 }
 .activity:has(.was) > .quiet { height: 24px; min-height: 0; padding-block: 0 }
-.was { grid-area: 2 / 1; padding-inline: 11px; color: #6b5a62; font-size: 0.75rem; line-height: 1.1 }
+
+.was {
+  grid-area: 2 / 1;
+  padding-inline: 11px;
+  color: var(--pencil);
+  font-size: 0.75rem;
+  line-height: 1.1;
+}
+
 .quiet { text-overflow: ellipsis }
 .quiet:not(:hover, :focus) { border-color: transparent; background: none; box-shadow: none }
 .remove { color: #8d7a80 }
 .new-activity { display: grid; grid-template-columns: minmax(0, 1fr) 80px auto; gap: 6px }
-.summary.bare-floor { padding: 10px 20px; border-radius: 0; background: #f0dfbe }
-.new-heading { display: grid; grid-template-columns: minmax(0, 1fr) auto; gap: 6px; padding: 0 8px }
 
 .blanket-settings { margin: 0; padding: 0; border: none; font-size: 0.8125rem }
-.blanket-settings summary { min-height: 0; padding: 2px 0; color: #6b5a62; font-weight: 400 }
-.blanket-settings > div { display: grid; grid-template-columns: minmax(0, 1fr) auto; gap: 8px 6px; margin-top: 8px }
+.blanket-settings summary { min-height: 0; padding: 2px 0; color: var(--pencil); font-weight: 400 }
+
+.blanket-settings > div {
+  display: grid;
+  grid-template-columns: minmax(0, 1fr) auto;
+  gap: 8px 6px;
+  margin-top: 8px;
+}
+
 .fabrics { display: grid; grid-column: 1 / -1; grid-template-columns: repeat(12, 1fr); gap: 3px }
 .fabrics button { min-height: 0; padding: 0; border-radius: 6px }
 .fabrics .swatch { width: 100%; height: 26px; border-radius: 6px; outline: none }
-.fabrics [aria-pressed="true"] .swatch { box-shadow: inset 0 0 0 2px #35253a, inset 0 0 0 4px white }
+
+.fabrics [aria-pressed="true"] .swatch {
+  box-shadow: inset 0 0 0 2px var(--ink), inset 0 0 0 4px white;
+}
 
 /* On a narrow screen the list goes under the room, and the whole page scrolls. */
 @media (max-width: 900px) {

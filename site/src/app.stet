@@ -65,7 +65,7 @@ view Page() {
         <Notebook/>
       </tabs.Panel>
     </main>
-    <toasts.ToastList/>
+    <toasts.ToastList class="light"/>
     <tooltips.Tooltips/>
   </div>
 }
@@ -78,6 +78,8 @@ view Caption() {
       "Each patch is an activity. Click one to change its time."
     } else if planner.plan == :ideal {
       {comparison.story(planner.week)}
+    } else if planner.week.assigned(:actual) == 0 {
+      "The floor is the week’s 168 hours, and the cat has all of them."
     } else {
       "The floor is the week’s 168 hours. Click a blanket to crawl inside, or drag it somewhere else."
     }

@@ -40,7 +40,10 @@ pub fn story(week: Week) -> Text {
 fn listed(all: [Change]) -> Text {
   require not all.is_empty()
 
-  parts = all.map(change => "{change.name} ({signed(change.gain)})")
+  named = all.map(change => "{change.name} ({signed(change.gain)})")
+
+  // The list of hours has them all, and the caption has room for only a few.
+  parts = if named.size > 4 { named[..3] + ["{named.size - 3} more"] } else { named }
   last = parts.size - 1
   if last == 0 { parts[0] } else { "{parts[..last].join(", ")} and {parts[last]}" }
 }

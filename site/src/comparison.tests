@@ -18,3 +18,13 @@ test "a week may have no winners, no losers, or neither" {
   week.set_minutes(sleep, naps, :ideal, 0)
   expect story(week) == "Sleep (−1h) gave some floor back."
 }
+
+test "a long list is cut short" {
+  var week = sample_week()
+  for heading in sample_week().headings {
+    for activity in heading.activities { week.set_minutes(heading.id, activity.id, :ideal, 0) }
+  }
+
+  expect story(week)
+    == "Sleep (−46h 30m), Work (−44h 30m), Kids (−22h 30m) and 3 more gave some floor back."
+}

@@ -43,7 +43,8 @@ test "switching weeks keeps each blanket near its place, and switching back retu
 
 test "an empty week is all bare floor" {
   fort = at_rest(Week(), :actual)
-  expect measure.in_minutes(measure.blanket_area(fort.layout, floor_id)) == 10_080.0
+  expect fort.layout.blankets.map(it => (it.piece.id, outline_of(it.piece).area()))
+    == [(floor_id, 1260.0 * 800.0)]
 }
 
 data Plot { home: Home, activities: List<(Minutes, Minutes)> }

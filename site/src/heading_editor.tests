@@ -25,6 +25,10 @@ test "a time that can't be read or doesn't fit is explained, and the field goes 
   enter(tab, "Time for Email", "23h 46m")
   expect last_notice(tab) == "A week has only 168 hours, so there’s room for 23h 45m at most."
   expect tab.value("Time for Email") == "7h 30m"
+  enter(tab, "Time for Email", "9h x 999999999999999999")
+  expect last_notice(tab).starts_with("“9h x 999999999999999999” isn’t a length of time.")
+  enter(tab, "Time for Email", "9999999999999999")
+  expect last_notice(tab) == "A week has only 168 hours, so there’s room for 23h 45m at most."
   enter(tab, "Time for Email", "7.5")
   expect tab.value("Time for Email") == "7h 30m" and listed(tab)[1] == "Work 44h 30m"
 }

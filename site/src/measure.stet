@@ -31,8 +31,6 @@ pub fn patch_area(layout: Layout, heading_id: Int, id: Int) -> Int {
   blanket.patches.filter(patch => patch.id == id).sum(area)
 }
 
-pub fn in_minutes(measured: Int) -> F64 { F64(measured) / F64(area_of_a_minute) }
-
 // The area's share of the room is within the tolerance of the minutes' share of the week.
 spec fn is_in_proportion(measured: Int, minutes: Int) -> Bool {
   100 * (measured * minutes_in_week - minutes * room_area).abs()

@@ -6,6 +6,8 @@ const quarter = 315 * ticks
 const work = 1
 const email = 2
 
+fn in_minutes(measured: Int) -> F64 { F64(measured) / F64(area_of_a_minute) }
+
 fn email_week() -> Week {
   var week = Week()
   _ = week.add_heading("Work", :teal, Home { across: 0, down: 0 })

@@ -52,6 +52,7 @@ view SampleNote() {
   }
 
   <p class="sample-note">
+    if planner.is_unreadable { <strong>"Your saved week couldn’t be read. "</strong> }
     "This is a sample. Open a heading and make it yours, or "
     <button class="link" on.click={start()}>"start with an empty room"</button>
     ". Your hours stay in this browser."

@@ -16,6 +16,7 @@ var history = undo.History<(Week, Plan)>.new(max_steps: 200)
 live store = storage.slot("week", sample_week(), on.outside_change: @history.clear())
 
 pub live week = @store.value
+pub live is_unreadable = @store.is_unreadable
 pub live is_sample = @week == sample_week()
 pub live can_undo = @history.can_undo()
 pub live can_redo = @history.can_redo()

@@ -49,6 +49,7 @@ test "a saved week that's damaged gives the sample, and is kept" {
   tab.set_reduced_motion(true)
   tab.store(:local, "week", `{"headings":7}`)
   tab.visit("/")
+  expect tab.is_visible("Your saved week couldn’t be read.")
   open_heading(tab, "Sleep")
   enter(tab, "Time for Naps", "2")
   expect listed(tab)[0] == "Sleep 47h 30m"

@@ -27,7 +27,7 @@ pub view Toolbar() {
     >
       <Icon name={icons.redo_2}/>
     </button>
-    <menus.Menu class="ghost icon" aria-label="More">
+    <menus.Menu class="ghost icon" aria-label="More" popup_class="light">
       view label() { <Icon name={icons.ellipsis}/> }
       <menus.MenuItem on.click={save_picture()}>"Save a picture"</menus.MenuItem>
       <menus.MenuItem on.click={planner.copy_to_ideal()}>

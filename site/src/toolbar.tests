@@ -14,6 +14,7 @@ test "a parent starts with an empty room, and builds both weeks" {
   settle(tab)
   expect tags(tab) == "The living room: Bare floor 168h" and tab.is_focused("New heading")
   expect tab.count(css(".sample-note")) == 0
+  expect tab.is_visible("The floor is the week’s 168 hours, and the cat has all of them.")
 
   enter(tab, "New heading", "Sleep")
   tab.type("New activity", "Nights")

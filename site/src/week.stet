@@ -10,6 +10,7 @@ import ./minutes { Minutes, minutes_in_week }
 pub const max_headings = 12
 pub const max_activities = 12
 
+// A field takes 40 characters, and one of those can be four bytes.
 pub type Name = Text where 1 <= it.size <= 160
 
 pub table Plan | label: Str {

@@ -13,8 +13,8 @@ pub fn paint_tags(pen: Pen, scene: Scene) {
   pen.text_align = :center
   pen.text_baseline = :middle
 
-  // The one that's pointed at goes on top.
-  for tag in scene.tags().sorted_by(tag => tag.spot == scene.pointed_at) {
+  // The one that's pointed at goes on top, and the bare floor's next.
+  for tag in scene.tags().sorted_by(tag => (tag.spot == scene.pointed_at, tag.spot == :floor)) {
     center = tag.outline.center() else continue
     pixel = scene.lens.to_screen(scene.breeze.bend(center))
     if type_size_for(pen, scene, tag, center) is some(type_size) {
@@ -29,10 +29,21 @@ pub fn paint_tags(pen: Pen, scene: Scene) {
 // for anything else while it's pointed at.
 fn paint_on_a_string(pen: Pen, scene: Scene, tag: Tag, pixel: Point) {
   type_size = least_type_size + 2.0
-  lift = if pixel.y > scene.lens.size.y / 2.0 { -60.0 } else { 52.0 }
-  at = on_canvas(pen, scene, tag, pixel + Point { y: lift }, type_size)
+  at = on_canvas(pen, scene, tag, pixel + clearest_side(scene, tag), type_size)
   stroke(pen, "#fdf6e6", 1.5, Path2D("M{pixel.x} {pixel.y} L{at.x} {at.y}"))
   paint_tag(pen, tag, at, type_size)
+}
+
+// The way from a piece that leads farthest from the other tags. It ignores the breeze, so that the
+// answer doesn't flicker.
+fn clearest_side(scene: Scene, tag: Tag) -> Point {
+  start = scene.lens.to_screen(tag.outline.center() else Point {})
+  others =
+    scene.tags().filter_map(other => other.outline.center()).map(it => scene.lens.to_screen(it))
+  lift = if start.y > scene.lens.size.y / 2.0 { -44.0 } else { 44.0 }
+  sides = [0.0, -64.0, 64.0].map(x => Point { x, y: lift })
+  sides.max_by(side => others.map(other => other.distance_to(start + side)).min() else 0.0)
+    else sides[0]
 }
 
 // The largest size at which the tag fits its piece, if there is one.
