@@ -34,6 +34,10 @@ pub fn Camera.toward(self, goal: Camera, fraction: F64) -> Camera {
   Camera { low: @low.toward(goal.low, fraction), high: @high.toward(goal.high, fraction) }
 }
 
+pub fn Camera.is_near(self, other: Camera) -> Bool {
+  @low.distance_to(other.low) < 1.0 and @high.distance_to(other.high) < 1.0
+}
+
 // `size` is the canvas's, in pixels.
 pub fn Camera.lens(self, size: Point) -> Lens {
   scale = min(size.x / (@high.x - @low.x), size.y / (@high.y - @low.y))

@@ -15,6 +15,9 @@ import ./week { Home, Week }
 const gentle_breeze = 0.26
 const gust = 0.45
 
+// When only the breeze is moving, 30 frames a second are plenty, and spare the battery.
+const idle_frame_ms = 30.0
+
 data Click { spot: Spot?, is_touch: Bool }
 
 var fort = Fort()
@@ -74,6 +77,7 @@ fn animate(canvas: HTMLCanvasElement) {
   var last_frame = await Window.next_frame()
   loop {
     now = await Window.next_frame()
+    if now - last_frame < idle_frame_ms and is_idle() { continue }
     if Window.matches_media("(prefers-reduced-motion: reduce)") {
       skip_ahead()
     } else {
@@ -107,10 +111,17 @@ fn skip_ahead() {
   move_camera(1.0)
 }
 
+fn is_idle() -> Bool {
+  @gesture is none
+    and @fort.is_at_rest(planner.week, planner.plan)
+    and @camera.is_near(camera_goal())
+}
+
+fn camera_goal() -> Camera { @scene.shelter().map(Camera.around) else Camera.whole_room() }
+
 fn move_camera(fraction: F64) {
-  shelter = @scene.shelter()
-  @camera = @camera.toward(shelter.map(Camera.around) else Camera.whole_room(), fraction)
-  @dusk += ((if shelter is none { 0.0 } else { 1.0 }) - @dusk) * fraction
+  @camera = @camera.toward(camera_goal(), fraction)
+  @dusk += ((if @scene.shelter() is none { 0.0 } else { 1.0 }) - @dusk) * fraction
 }
 
 // Gives the canvas a pixel for each of the screen's.

@@ -45,7 +45,7 @@ pub fn stroke(pen: Pen, color: Str, width: F64, path: Path2D) {
 // The outline as the breeze has bent it.
 pub fn billowing(outline: Polygon, breeze: Breeze) -> Path2D {
   path = Path2D()
-  for point in outline.traced(8.0) {
+  for point in outline.traced(12.0) {
     bent = breeze.bend(point)
     path.line_to(bent.x, bent.y)
   }
