@@ -94,3 +94,15 @@ test "pressing things at random never breaks the page, and it always settles aga
   tab.run_random_steps(120)
   settle(tab)
 }
+
+test "the steppers and the form change only the ideal week while that's on show" {
+  tab = open_fort()
+  tab.click("Ideal week")
+  open_heading(tab, "Sleep")
+  tab.click("15 minutes more for Naps")
+  tab.type("New activity", "Lie-ins")
+  enter(tab, "Its time", "2")
+  expect listed(tab)[0] == "Sleep 57h 45m"
+  tab.click("This week")
+  expect listed(tab)[0] == "Sleep 46h 30m" and tab.value("Time for Lie-ins") == "0h"
+}

@@ -4,7 +4,8 @@ import test_tabs { BrowserTab, TestColor, css, wait }
 import ../fort { Fort }
 import ../helpers { enter, open_fort, open_heading, pixel_at, settle }
 import ../huddle { outline_of }
-import ../layout { floor_id }
+import ../layout { Piece, floor_id }
+import ../sample { sample_week }
 import ../week { Home, Name, Percent, Week }
 
 with test_tabs
@@ -98,4 +99,23 @@ test "half an hour of bare floor isn't hidden by its own tag" {
   // The tag's string ends at the center, and its paper is lighter than any floorboard.
   color = tab.color_at(css("#room"), pixel.x + 3.0, pixel.y + 2.0)
   expect is_wood(color) and color.r < 230
+}
+
+// The average of red, green and blue, a little way inside the piece's edge.
+fn brightness(tab: BrowserTab, piece: Piece) -> Int {
+  total = outline_of(piece).inset(40.0).spaced(20).sum(place => {
+    pixel = pixel_at(tab, place.x, place.y)
+    color = tab.color_at(css("#room"), pixel.x, pixel.y)
+    color.r + color.g + color.b
+  })
+
+  total / 60
+}
+
+test "patches are painted where the layout has them, each in its own shade" {
+  tab = open_with(sample_week())
+  var fort = Fort()
+  fort.come_to_rest(sample_week(), :actual)
+  work = fort.layout.blanket(sample_week().headings[1].id) else panic("Work has no blanket")
+  expect brightness(tab, work.patches[0]) > brightness(tab, work.patches[1]) + 30
 }
