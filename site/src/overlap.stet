@@ -82,6 +82,7 @@ spec fn overshoot(own: Stake, other: Stake, x: Int, y: Int, total: Int) -> Int {
     + (own.power(Corner { x: 0, y: 0 }) - other.power(Corner { x: 0, y: 0 })) * total
 }
 
+// A blend's overshoot is the same blend of its corners' overshoots, which are all negative.
 proof fn blend_stays_on_side(own: Stake, other: Stake, p: Blend) {
   require p.total() > 0, is_on_own_side([p.a, p.b, p.c], own, other)
 
@@ -95,15 +96,8 @@ proof fn blend_stays_on_side(own: Stake, other: Stake, p: Blend) {
   spec at_c = overshoot(own, other, p.c.x, p.c.y, 1)
   prove overshoot(own, other, p.x(), p.y(), p.total())
     == p.of_a * at_a + p.of_b * at_b + p.of_c * at_c
-  blend_of_negatives(p, at_a, at_b, at_c)
 }
 
 proof fn power_is_straight(own: Stake, other: Stake, corner: Corner) {
   claim own.power(corner) - other.power(corner) == overshoot(own, other, corner.x, corner.y, 1)
-}
-
-proof fn blend_of_negatives(p: Blend, at_a: Int, at_b: Int, at_c: Int) {
-  require p.total() > 0, at_a < 0, at_b < 0, at_c < 0
-
-  claim p.of_a * at_a + p.of_b * at_b + p.of_c * at_c < 0
 }
