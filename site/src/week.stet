@@ -42,6 +42,8 @@ pub type Week { pub readonly headings: List<Heading>, next_id: Int }
   claim every later in 0..@headings.size {
     every earlier in 0..later { @headings[earlier].id < @headings[later].id }
   }
+  // No other change, even one that's added later, alters the time of an activity that it keeps.
+  claim every method except [set_minutes, copy_to_ideal] { keeps_surviving_times(old self, self) }
 
 pub Activity is Json
 pub Home is Json
@@ -106,6 +108,30 @@ fn Heading.position(self, id: Int) -> Size {
   @activities.find_where(activity => activity.id == id) else fail Refusal.gone
 }
 
+// Every activity has the time that it had before, in both weeks, and none has come or gone.
+spec fn keeps_times(before: Week, after: Week) -> Bool {
+  every heading_id: Int, id: Int, plan: Plan {
+    after.minutes_of(heading_id, id, plan) == before.minutes_of(heading_id, id, plan)
+  }
+}
+
+spec fn keeps_surviving_times(before: Week, after: Week) -> Bool {
+  every heading_id: Int, id: Int, plan: Plan {
+    if before.minutes_of(heading_id, id, plan) is some(had) {
+      (after.minutes_of(heading_id, id, plan) else had) == had
+    }
+  }
+}
+
+// As `keeps_times`, for all but one activity.
+spec fn keeps_other_times(before: Week, after: Week, heading_id: Int, id: Int) -> Bool {
+  every other_heading: Int, other: Int, plan: Plan {
+    (other_heading, other) == (heading_id, id)
+      or after.minutes_of(other_heading, other, plan)
+        == before.minutes_of(other_heading, other, plan)
+  }
+}
+
 // Returns the new heading's id.
 pub fn Week.add_heading(edit self, name: Name, fabric: Fabric, home: Home) -> Int {
   claim fails == (old @headings.size == max_headings)
@@ -113,6 +139,8 @@ pub fn Week.add_heading(edit self, name: Name, fabric: Fabric, home: Home) -> In
   claim if succeeds {
     @headings == old @headings + [Heading { id: result, name, fabric, home }]
   }
+
+  claim keeps_times(old self, self)
 
   if @headings.size == max_headings { fail Refusal.too_many }
   @headings.push(Heading { id: @next_id, name, fabric, home })
@@ -122,8 +150,15 @@ pub fn Week.add_heading(edit self, name: Name, fabric: Fabric, home: Home) -> In
 
 // Adds an activity that has no time yet, and returns its id.
 pub fn Week.add_activity(edit self, heading_id: Int, name: Name) -> Int {
+  claim succeeds == (old @heading(heading_id) is some(it) and it.activities.size < max_activities)
   claim if fails { identical(self, old self) }
   claim every plan: Plan { @assigned(plan) == old @assigned(plan) }
+  claim if succeeds {
+    keeps_other_times(old self, self, heading_id, result) and every plan: Plan {
+      (old self).minutes_of(heading_id, result, plan) is none
+        and @minutes_of(heading_id, result, plan) == 0
+    }
+  }
 
   at = @position(heading_id)
   if @headings[at].activities.size == max_activities { fail Refusal.too_many }
@@ -134,6 +169,19 @@ pub fn Week.add_activity(edit self, heading_id: Int, name: Name) -> Int {
 
 // The minutes of one activity, or none if there's no such activity.
 pub fn Week.minutes_of(self, heading_id: Int, id: Int, plan: Plan) -> Minutes? {
+  // Many claims are stated by this function, so this one ties it to what's stored.
+  claim every heading in @headings {
+    every activity in heading.activities {
+      if (heading.id, activity.id) == (heading_id, id) {
+        result == if plan == :actual { activity.actual } else { activity.ideal }
+      }
+    }
+  }
+
+  claim (result is not none) == any heading in @headings {
+    heading.id == heading_id and heading.activities.any(activity => activity.id == id)
+  }
+
   heading = try @heading(heading_id)
   (try heading.activities.first_where(activity => activity.id == id)).minutes(plan)
 }
@@ -171,6 +219,11 @@ pub fn Week.copy_to_ideal(edit self) {
   claim every heading in @headings { heading.activities.all(activity => activity.gain() == 0) }
   claim @assigned(:actual) == old @assigned(:actual)
 
+  // Each time in this week stays as it was, and the ideal week gets it too.
+  claim every heading_id: Int, id: Int, plan: Plan {
+    @minutes_of(heading_id, id, plan) == old @minutes_of(heading_id, id, :actual)
+  }
+
   @headings = @headings.map(with_ideal_copied)
 }
 
@@ -184,12 +237,25 @@ fn with_ideal_copied(heading: Heading) -> Heading {
 }
 
 pub fn Week.remove_heading(edit self, id: Int) {
-  claim if succeeds { @heading(id) is none }
+  claim succeeds == (old @heading(id) is not none)
+  claim if fails { identical(self, old self) }
+  claim @heading(id) is none
+  claim every other: Int { other == id or @heading(other) == old @heading(other) }
+
+  // Its time goes back to the bare floor.
+  claim every plan: Plan {
+    @bare_floor(plan) == old @bare_floor(plan) + (old @heading(id)?.minutes(plan) else 0)
+  }
 
   _ = @headings.remove(@position(id))
 }
 
 pub fn Week.remove_activity(edit self, heading_id: Int, id: Int) {
+  claim succeeds == (old @minutes_of(heading_id, id, :actual) is not none)
+  claim if fails { identical(self, old self) }
+  claim every plan: Plan { @minutes_of(heading_id, id, plan) is none }
+  claim keeps_other_times(old self, self, heading_id, id)
+
   // Its time goes back to the bare floor.
   claim every plan: Plan {
     @bare_floor(plan) == old @bare_floor(plan) + (old @minutes_of(heading_id, id, plan) else 0)
@@ -199,16 +265,48 @@ pub fn Week.remove_activity(edit self, heading_id: Int, id: Int) {
   _ = @headings[at].activities.remove(@headings[at].position(id))
 }
 
-pub fn Week.rename_heading(edit self, id: Int, name: Name) { @headings[@position(id)].name = name }
+pub fn Week.rename_heading(edit self, id: Int, name: Name) {
+  claim succeeds == (old @heading(id) is not none)
+  claim @heading(id) == (old @heading(id)).map(it => Heading { ..it, name })
+  claim every other: Int { other == id or @heading(other) == old @heading(other) }
+  claim keeps_times(old self, self)
+
+  @headings[@position(id)].name = name
+}
 
 pub fn Week.set_fabric(edit self, id: Int, fabric: Fabric) {
+  claim succeeds == (old @heading(id) is not none)
+  claim @heading(id) == (old @heading(id)).map(it => Heading { ..it, fabric })
+  claim every other: Int { other == id or @heading(other) == old @heading(other) }
+  claim keeps_times(old self, self)
+
   @headings[@position(id)].fabric = fabric
 }
 
-pub fn Week.set_home(edit self, id: Int, home: Home) { @headings[@position(id)].home = home }
+pub fn Week.set_home(edit self, id: Int, home: Home) {
+  claim succeeds == (old @heading(id) is not none)
+  claim @heading(id) == (old @heading(id)).map(it => Heading { ..it, home })
+  claim every other: Int { other == id or @heading(other) == old @heading(other) }
+  claim keeps_times(old self, self)
+
+  @headings[@position(id)].home = home
+}
 
 pub fn Week.rename_activity(edit self, heading_id: Int, id: Int, name: Name) {
+  claim succeeds == (old @minutes_of(heading_id, id, :actual) is not none)
+  claim if fails { identical(self, old self) }
+  claim keeps_times(old self, self)
+  claim if succeeds { @name_of(heading_id, id) == name }
+  claim every other_heading: Int, other: Int {
+    (other_heading, other) == (heading_id, id)
+      or @name_of(other_heading, other) == old @name_of(other_heading, other)
+  }
+
   at = @position(heading_id)
   row = @headings[at].position(id)
   @headings[at].activities[row].name = name
+}
+
+spec fn Week.name_of(self, heading_id: Int, id: Int) -> Name? {
+  (try (try @heading(heading_id)).activities.first_where(activity => activity.id == id)).name
 }
