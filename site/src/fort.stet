@@ -1,16 +1,14 @@
 // The fort as it moves: blankets that spread over the room, each with its patches.
 import math { pi }
-import ./huddle { Cloth, Huddle, Wish }
+import ./huddle { Cloth, Huddle, Wish, pegged }
 import ./layout { Blanket, Layout, floor_id, room_depth, room_width }
+import ./pegs { Pegs }
 import ./point { Point }
 import ./polygon { Line, Polygon }
 import ./week { Heading, Home, Plan, Week }
 
 pub const floor_home = Home { across: 50, down: 96 }
 
-// A blanket is tied to its home, which is the same in both plans. That's what keeps it in its own
-// part of the room when they're switched.
-const blanket_loyalty = 0.5
 const patch_loyalty = 0.35
 
 // Each second, what's left of a move shrinks by a factor of e this many times.
@@ -25,7 +23,9 @@ const patch_homes = [
 ]
 
 pub type Fort {
-  blankets: Huddle = Huddle { loyalty: blanket_loyalty },
+  pegs: Pegs = Pegs(),
+  wishes: List<Wish> = [],
+  blankets: Huddle = Huddle { loyalty: pegged },
   patches: Map<Int, Huddle> = Map(),
   age: F64 = 0.0,
   week: Week = Week(),
@@ -47,9 +47,14 @@ pub fn Fort.is_at_rest(self, week: Week, plan: Plan) -> Bool {
 pub fn Fort.advance(edit self, week: Week, plan: Plan, seconds: F64) {
   fraction = 1.0 - (-briskness * seconds).exp()
   room = Polygon.rectangle(F64(room_width), F64(room_depth))
-  (@week, @plan) = (week, plan)
+  if @wishes.is_empty() or @plan != plan or @week != week {
+    @pegs.rehearse(room, blanket_wishes(week, :actual))
+    @wishes = @pegs.pegged(blanket_wishes(week, plan))
+    (@week, @plan) = (week, plan)
+  }
+
   @age += seconds
-  @blankets.advance(room, blanket_wishes(week, plan), fraction)
+  @blankets.advance(room, @wishes, fraction)
   @patches.retain((id, _) => @blankets.cloths.any(cloth => cloth.wish.id == id))
 
   var proposed = List<Blanket>()

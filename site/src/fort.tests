@@ -1,3 +1,5 @@
+import random
+import ./furnishing { roomiest_home }
 import ./huddle { outline_of }
 import ./measure
 import ./minutes { Minutes }
@@ -135,4 +137,75 @@ test "when every blanket changes by a quarter, each stays near its place and kee
       }
     }
   }
+}
+
+// The week that a parent gets by adding headings to an empty room. Each has its minutes in this
+// week and in the ideal one.
+fn furnished(times: [(Int, Int)]) -> Week {
+  var week = Week()
+  for (actual, ideal) in times {
+    heading = week.add_heading("Heading", :teal, roomiest_home(week))
+    id = week.add_activity(heading, "Activity")
+    week.set_minutes(heading, id, :actual, actual)
+    week.set_minutes(heading, id, :ideal, ideal)
+  }
+
+  week
+}
+
+// Up to a dozen headings of very uneven sizes, which fill at least half of this week. Each changes
+// by up to a quarter in the ideal one, as far as the floor allows.
+fn drawn_times(seed: Int) -> List<(Int, Int)> {
+  var rng = random.new(seed)
+  count = 1 + rng.below(12)
+  sizes = List.filled_by(count, _ => (rng.normal() * 1.2).exp())
+  scale = (5040.0 + 5028.0 * rng.float()) / sizes.sum(size => size)
+  var times = sizes.map(size => (size * scale).to_int_clamped(1)).map(it => (it, it - it / 4))
+  var floor = 10_080 - times.sum(it => it.1)
+  for edit time in times {
+    more = min(floor, rng.below(time.0 / 2 + 1))
+    time.1 += more
+    floor -= more
+  }
+
+  times
+}
+
+fn farthest_move(from: Fort, to: Fort, week: Week) -> F64 {
+  shown = week.headings.filter(heading => heading.minutes(:actual) > 0)
+  shown.map(it => center_of(from, it.id).distance_to(center_of(to, it.id))).max() else 0.0
+}
+
+fn expect_to_return(week: Week) {
+  before = at_rest(week, :actual)
+  var fort = copy before
+  fort.come_to_rest(week, :ideal)
+  fort.come_to_rest(week, :actual)
+  expect farthest_move(before, fort, week) < 0.1
+}
+
+test "switching back returns each of a parent's own blankets" (seed: Int) {
+  expect_to_return(furnished(drawn_times(seed)))
+}
+
+test "switching back returns any blanket, however different the ideal week is" (plots: [Plot]) {
+  set_time_limit(3m)
+  expect_to_return(week_of(plots))
+}
+
+// While the pins followed their blankets, each of these came back some 600 from where it began.
+test "a small blanket that's beside a huge one doesn't slip round it for good" {
+  expect_to_return(furnished([(1032, 918), (670, 763), (8099, 6295)]))
+  expect_to_return(furnished([(1168, 1061), (400, 470), (7458, 5821)]))
+}
+
+test "switching to and fro in the middle of a slide ends in the same places" {
+  week = furnished([(1032, 918), (670, 763), (8099, 6295)])
+  var fort = Fort()
+  for frame in 0..600 {
+    fort.advance(week, if frame < 300 and frame % 100 > 60 { :ideal } else { :actual }, 1.0 / 60.0)
+  }
+
+  expect fort.is_at_rest(week, :actual)
+  expect farthest_move(at_rest(week, :actual), fort, week) < 0.1
 }

@@ -15,6 +15,9 @@ pub data Cloth { wish: Wish, girth: F64, pin: Pin, outline: Polygon = Polygon {}
 // center, which keeps the cloth plump.
 pub data Huddle { loyalty: F64, cloths: List<Cloth> = [], is_still: Bool = false }
 
+// The loyalty of a pin that goes right to its home.
+pub const pegged = 1.0
+
 // A cloth appears at this girth, and goes when it has shrunk below it.
 const least_girth = 0.3
 
@@ -33,6 +36,10 @@ pub fn Huddle.advance(edit self, region: Polygon, wishes: [Wish], fraction: F64)
 
   @cloths.retain(cloth => cloth.girth >= least_girth)
   @fit_seams(region)
+}
+
+pub fn Huddle.cloth(self, id: Int) -> read Cloth? {
+  @cloths.first_where(cloth => cloth.wish.id == id)
 }
 
 fn Huddle.take_wishes(edit self, wishes: [Wish]) {
@@ -59,7 +66,12 @@ fn Cloth.grow(edit self, fraction: F64) -> Bool {
 // Returns false if the pin was already about where it belongs.
 fn Cloth.drift(edit self, loyalty: F64, fraction: F64) -> Bool {
   goal = in_room((@outline.center() else @pin.at).toward(@wish.home, loyalty))
-  if @pin.at.distance_to(goal) < 0.5 { return false }
+  if @pin.at.distance_to(goal) < 0.5 {
+    // A pegged pin lands exactly, so that it doesn't matter which way it came.
+    if loyalty == pegged { @pin.at = goal }
+    return false
+  }
+
   @pin.at = @pin.at.toward(goal, fraction)
   true
 }
