@@ -24,7 +24,6 @@ const patch_homes = [
 
 pub type Fort {
   pegs: Pegs = Pegs(),
-  wishes: List<Wish> = [],
   blankets: Huddle = Huddle { loyalty: pegged },
   patches: Map<Int, Huddle> = Map(),
   age: F64 = 0.0,
@@ -38,6 +37,7 @@ pub fn Fort.new() -> Fort { Fort {} }
 // Whether the last step was for this week and moved nothing, so that there's no need for another.
 pub fn Fort.is_at_rest(self, week: Week, plan: Plan) -> Bool {
   @age >= seconds_to_unfold
+    and @pegs.is_still()
     and @blankets.is_still
     and @patches.all((_, huddle) => huddle.is_still)
     and @plan == plan
@@ -47,14 +47,10 @@ pub fn Fort.is_at_rest(self, week: Week, plan: Plan) -> Bool {
 pub fn Fort.advance(edit self, week: Week, plan: Plan, seconds: F64) {
   fraction = 1.0 - (-briskness * seconds).exp()
   room = Polygon.rectangle(F64(room_width), F64(room_depth))
-  if @wishes.is_empty() or @plan != plan or @week != week {
-    @pegs.rehearse(room, blanket_wishes(week, :actual))
-    @wishes = @pegs.pegged(blanket_wishes(week, plan))
-    (@week, @plan) = (week, plan)
-  }
-
+  (@week, @plan) = (week, plan)
   @age += seconds
-  @blankets.advance(room, @wishes, fraction)
+  @pegs.advance(room, blanket_wishes(week, :actual), blanket_wishes(week, plan))
+  @blankets.advance(room, @pegs.wishes, fraction)
   @patches.retain((id, _) => @blankets.cloths.any(cloth => cloth.wish.id == id))
 
   var proposed = List<Blanket>()

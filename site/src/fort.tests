@@ -176,6 +176,55 @@ fn farthest_move(from: Fort, to: Fort, week: Week) -> F64 {
   shown.map(it => center_of(from, it.id).distance_to(center_of(to, it.id))).max() else 0.0
 }
 
+// The farthest that a blanket moves when the ideal week is shown.
+fn move_in_switch(week: Week) -> F64 {
+  before = at_rest(week, :actual)
+  var after = copy before
+  after.come_to_rest(week, :ideal)
+  expect measure.is_settled(after.layout, week, :ideal)
+  farthest_move(before, after, week)
+}
+
+test "when a parent's own blankets change by up to a quarter, each stays near its place" {
+  set_time_limit(3m)
+  for seed in 0..800 {
+    expect move_in_switch(furnished(drawn_times(seed))) < 1260.0 / 5.0
+  }
+}
+
+test "nine uneven blankets stay near their places, and come back to them" {
+  week = furnished([
+    (750, 720), (30, 30), (300, 330), (1425, 1305), (510, 435), (1065, 1305), (390, 405),
+    (3450, 2595), (300, 315),
+  ])
+
+  expect move_in_switch(week) < 126.0
+  expect_to_return(week)
+}
+
+// Unless they're steered, each of these weeks moves a blanket 300 or more.
+test "a huge blanket that grows doesn't squirt a small one along the wall" {
+  for week in [
+    furnished([(8370, 9470), (392, 414), (152, 127), (66, 57)]),
+    furnished([
+      (36, 45), (338, 416), (223, 249), (159, 176), (76, 81), (6890, 8550), (81, 61), (304, 228),
+      (365, 274),
+    ]),
+  ] {
+    expect move_in_switch(week) < 1260.0 / 5.0
+    expect_to_return(week)
+  }
+}
+
+test "a steered ideal week is the same at every visit, and at any frame rate" {
+  week = furnished([(8370, 9470), (392, 414), (152, 127), (66, 57)])
+  first = at_rest(week, :ideal)
+  var fort = copy first
+  fort.come_to_rest(week, :actual)
+  for _ in 0..300 { fort.advance(week, :ideal, 1.0 / 60.0) }
+  expect fort.is_at_rest(week, :ideal) and farthest_move(first, fort, week) < 0.1
+}
+
 fn expect_to_return(week: Week) {
   before = at_rest(week, :actual)
   var fort = copy before

@@ -98,7 +98,7 @@ fn free_place(wanted: Point, taken: [Pin]) -> Point {
   place
 }
 
-fn in_room(point: Point) -> Point { to_point(to_corner(point)) }
+pub fn in_room(point: Point) -> Point { to_point(to_corner(point)) }
 
 pub fn Cloth.piece(self) -> Piece {
   weight = (@pin.weight * F64(ticks * ticks)).round().to_int_clamped(-max_weight, max_weight)
