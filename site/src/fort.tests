@@ -104,6 +104,15 @@ test "the fullest and most lopsided weeks settle" {
   expect_to_settle(week_of([crumbs, Plot { ..crumbs, activities: [(10_080, 1), (0, 10_080)] }]))
 }
 
+test "a tiny patch that creeps along a wall comes to rest too" {
+  corner = Home { across: 0, down: 0 }
+  expect_to_settle(week_of([
+    Plot { home: corner, activities: [(6, 0), (14, 0)] },
+    Plot { home: corner, activities: [(13, 0), (14, 0)] },
+    Plot { home: Home { across: 1, down: 1 }, activities: [(2, 0), (9643, 0), (388, 0)] },
+  ]))
+}
+
 // The sample, with an ideal week in which each heading is a quarter smaller or larger, as far as
 // the floor allows. The bits of `growers` say which.
 fn reshuffled(growers: Int) -> Week {

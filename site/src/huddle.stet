@@ -12,8 +12,16 @@ pub data Wish { id: Int, minutes: Int, home: Point }
 pub data Cloth { wish: Wish, girth: F64, pin: Pin, outline: Polygon = Polygon {} }
 
 // `loyalty` is how near a pin stays to its home, from 0 to 1. The rest of it follows its cloth's
-// center, which keeps the cloth plump.
-pub data Huddle { loyalty: F64, cloths: List<Cloth> = [], is_still: Bool = false }
+// center, which keeps the cloth plump. `fidgeting` adds up the steps since a wish last changed.
+pub data Huddle {
+  loyalty: F64,
+  cloths: List<Cloth> = [],
+  fidgeting: F64 = 0.0,
+  is_still: Bool = false,
+}
+
+// A tiny cloth can creep along a wall for minutes, so the pins stop after about six seconds.
+const most_fidgeting = 20.0
 
 // The loyalty of a pin that goes right to its home.
 pub const pegged = 1.0
@@ -27,10 +35,11 @@ const hem = 1.0 / F64(ticks)
 // Moves everything a fraction of the way to where it's going, and then fits the seams.
 pub fn Huddle.advance(edit self, region: Polygon, wishes: [Wish], fraction: F64) {
   @take_wishes(wishes)
+  @fidgeting += fraction
   @is_still = true
   for edit cloth in @cloths {
     has_grown = cloth.grow(fraction)
-    has_drifted = cloth.drift(@loyalty, fraction)
+    has_drifted = @fidgeting < most_fidgeting and cloth.drift(@loyalty, fraction)
     if has_grown or has_drifted { @is_still = false }
   }
 
@@ -44,13 +53,15 @@ pub fn Huddle.cloth(self, id: Int) -> read Cloth? {
 
 fn Huddle.take_wishes(edit self, wishes: [Wish]) {
   for edit cloth in @cloths {
-    cloth.wish = wishes.first_where(wish => wish.id == cloth.wish.id)
-      else Wish { ..cloth.wish, minutes: 0 }
+    wish = wishes.first_where(it => it.id == cloth.wish.id) else Wish { ..cloth.wish, minutes: 0 }
+    if wish != cloth.wish { @fidgeting = 0.0 }
+    cloth.wish = wish
   }
 
   for wish in wishes {
     if wish.minutes > 0 and not @cloths.any(cloth => cloth.wish.id == wish.id) {
       @cloths.push(Cloth { wish, girth: least_girth, pin: Pin { at: wish.home } })
+      @fidgeting = 0.0
     }
   }
 }
