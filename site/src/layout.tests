@@ -31,3 +31,23 @@ test "a corner that's on a seam or over it is dropped" {
   expect trimmed.blankets[0].patches[0].corners.map(corner => corner.x) == [0, 0]
   expect trimmed.blankets[1].piece.corners.size == 4
 }
+
+fn kept(places: [(Across, Down)]) -> List<(Int, Int)> {
+  piece = Piece { ..strip(1, 0, 0, 1), corners: places.map(((x, y)) => Corner { x, y }) }
+  layout = Layout([Blanket { piece, patches: [piece] }])
+  expect layout.blankets[0].patches == [layout.blankets[0].piece]
+  layout.blankets[0].piece.corners.map(corner => (Int(corner.x), Int(corner.y)))
+}
+
+test "a doubled corner, a straight one or a dent is dropped, and the rest are kept" {
+  square = [(0, 0), (90, 0), (90, 90), (0, 90)]
+  expect kept([(0, 0), (0, 0), (90, 0), (90, 90), (0, 90)]) == square
+  expect kept([(0, 0), (90, 0), (90, 40), (90, 90), (0, 90), (0, 0)]).sorted() == square.sorted()
+  expect kept([(40, 1), (90, 0), (90, 90), (0, 90), (0, 0)]).sorted() == square.sorted()
+}
+
+test "an outline that goes round twice, or backward, or in a star, covers nothing" {
+  expect kept([(0, 0), (90, 0), (0, 90), (0, 0), (90, 0), (0, 90)]) == []
+  expect kept([(0, 0), (0, 90), (90, 90), (90, 0)]).size < 3
+  expect kept([(50, 0), (80, 90), (0, 35), (100, 35), (20, 90)]) == []
+}
