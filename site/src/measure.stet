@@ -1,34 +1,60 @@
 // Measures a layout against the week, to say whether it has settled.
-import ./layout { Blanket, Layout, Piece, floor_id, room_depth, room_width, ticks }
+import ./area { area, fan_area }
+import ./layout { Blanket, Layout, floor_id, room_depth, room_width, ticks }
 import ./minutes { minutes_in_week }
 import ./week { Heading, Plan, Week }
 
 // How far an area may be from its hours, as a percentage of those hours.
 pub const tolerance_percent = 1
 
-// Areas are in half square ticks, which makes every polygon's a whole number.
+// Areas are in half square ticks, as in area.stet.
 const room_area = 2 * room_width * ticks * room_depth * ticks
 const area_of_a_minute = room_area / minutes_in_week
 
-// This is the shoelace formula.
-fn area(piece: Piece) -> Int {
+// The area of a heading's blanket, or of the bare floor. It's zero if there's none.
+fn blanket_area(layout: Layout, id: Int) -> Int {
+  claim result == covered_by_blanket(layout, id)
+
   var total = 0
-  for i, from in piece.corners {
-    to = piece.corners[(i + 1) % piece.corners.size]
-    total += from.x * to.y - to.x * from.y
+  for blanket in layout.blankets {
+    if blanket.piece.id == id { total += area(blanket.piece.corners) }
   }
 
   total
 }
 
-// The area of a heading's blanket, or of the bare floor. It's zero if there's none.
-pub fn blanket_area(layout: Layout, id: Int) -> Int {
-  layout.blankets.filter(blanket => blanket.piece.id == id).sum(blanket => area(blanket.piece))
+fn patch_area(layout: Layout, heading_id: Int, id: Int) -> Int {
+  claim result == covered_by_patch(layout, heading_id, id)
+
+  var total = 0
+  for blanket in layout.blankets {
+    if blanket.piece.id != heading_id { continue }
+    for patch in blanket.patches {
+      if patch.id == id { total += area(patch.corners) }
+    }
+  }
+
+  total
 }
 
-pub fn patch_area(layout: Layout, heading_id: Int, id: Int) -> Int {
-  blanket = layout.blanket(heading_id) else return 0
-  blanket.patches.filter(patch => patch.id == id).sum(area)
+spec fn covered_by_blanket(layout: Layout, id: Int) -> Int {
+  layout.blankets.sum(it => if it.piece.id == id { fan_area(it.piece.corners) } else { 0 })
+}
+
+spec fn covered_by_patch(layout: Layout, heading_id: Int, id: Int) -> Int {
+  layout.blankets.sum(blanket => {
+    if blanket.piece.id != heading_id { return 0 }
+    blanket.patches.sum(it => if it.id == id { fan_area(it.corners) } else { 0 })
+  })
+}
+
+// The piece is the bare floor, or else it and all of its patches are in the week.
+spec fn is_in_week(blanket: Blanket, week: Week) -> Bool {
+  blanket.piece.id == floor_id or any heading in week.headings {
+    heading.id == blanket.piece.id and every patch in blanket.patches {
+      any it in heading.activities { it.id == patch.id }
+    }
+  }
 }
 
 // The area's share of the room is within the tolerance of the minutes' share of the week.
@@ -46,19 +72,22 @@ pub fn fits(measured: Int, minutes: Int) -> Bool {
 
 pub fn is_settled(layout: Layout, week: Week, plan: Plan) -> Bool {
   claim result
-    == (is_in_proportion(blanket_area(layout, floor_id), week.bare_floor(plan))
+    == (is_in_proportion(covered_by_blanket(layout, floor_id), week.bare_floor(plan))
       and every heading in week.headings {
-        is_in_proportion(blanket_area(layout, heading.id), heading.minutes(plan))
+        is_in_proportion(covered_by_blanket(layout, heading.id), heading.minutes(plan))
           and every activity in heading.activities {
-            is_in_proportion(patch_area(layout, heading.id, activity.id), activity.minutes(plan))
+            is_in_proportion(
+              covered_by_patch(layout, heading.id, activity.id),
+              activity.minutes(plan),
+            )
           }
       }
-      and every blanket in layout.blankets { is_accounted_for(blanket, week) })
+      and every blanket in layout.blankets { is_in_week(blanket, week) })
 
   // A settled room never hides unassigned time, or a heading that has any.
-  claim if result and week.bare_floor(plan) > 0 { blanket_area(layout, floor_id) > 0 }
+  claim if result and week.bare_floor(plan) > 0 { covered_by_blanket(layout, floor_id) > 0 }
   claim every heading in week.headings {
-    if result and heading.minutes(plan) > 0 { blanket_area(layout, heading.id) > 0 }
+    if result and heading.minutes(plan) > 0 { covered_by_blanket(layout, heading.id) > 0 }
   }
 
   fits(blanket_area(layout, floor_id), week.bare_floor(plan))

@@ -1,4 +1,4 @@
-import ./layout { Across, Corner, Stake }
+import ./layout { Across, Corner, Piece, Stake }
 import ./week { Home }
 
 // The week has 42 hours of email, which is a quarter of the room: 315 of its 1260 units.
