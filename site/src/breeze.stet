@@ -5,6 +5,11 @@
 // No eddy crosses a wall. So the billowing undoes nothing that's true of the Layout.
 import ./layout { room_depth, room_width }
 import ./point { Point }
+import ./polygon { Polygon }
+
+// Its strength in a settled room, and while the blankets are shuffling.
+pub const gentle_breeze = 0.26
+pub const gust = 0.45
 
 // `strength` is the most that an eddy's middle turns, in radians.
 pub data Breeze { time: F64 = 0.0, strength: F64 = 0.0 }
@@ -29,6 +34,25 @@ pub fn Breeze.unbend(self, bent: Point) -> Point {
   var point = bent
   for grid in reverse grids { point = grid.twist(point, @time, -@strength) }
   point
+}
+
+// A quadratic curve, which starts where the one before it ends.
+pub data Curve { control: Point, end: Point }
+
+// The edge that's painted for a piece. Straight lines between bent points would cut across the
+// bends, and make a small piece a few percent too large or too small. A thin piece has less to
+// spare, so it gets shorter curves.
+pub fn Breeze.billow(self, outline: Polygon) -> List<Curve> {
+  if outline.area() <= 0.0 { return [] }
+
+  thickness = 2.0 * outline.area() / outline.perimeter()
+  points = outline.traced((6.0 * thickness.sqrt()).clamp(1.5, 12.0))
+  bent = points.map(point => @bend(point))
+  List.filled_by(points.size, i => {
+    next = (i + 1) % points.size
+    middle = @bend(points[i].toward(points[next], 0.5))
+    Curve { control: middle * 2.0 - bent[i].toward(bent[next], 0.5), end: bent[next] }
+  })
 }
 
 fn Grid.twist(self, point: Point, time: F64, strength: F64) -> Point {

@@ -1,4 +1,10 @@
-import ./polygon { Polygon }
+import random
+import ./fort { Fort }
+import ./furnishing { roomiest_home }
+import ./huddle { outline_of }
+import ./layout { Piece, floor_id }
+import ./measure
+import ./week { Home, Percent, Week }
 
 type Across = Int where 0 <= it <= room_width
 type Down = Int where 0 <= it <= room_depth
@@ -22,4 +28,94 @@ test "bending changes no area" (x: Across, y: Down, time: u8) {
 test "a seam really does move" {
   point = Point { x: 150.0, y: 100.0 }
   expect gale(10).bend(point).distance_to(gale(40).bend(point)) > 10.0
+}
+
+// Points along the curves, close enough together that the lines between them add no error.
+fn flattened(curves: [Curve]) -> Polygon {
+  var corners = List<Point>()
+  for i, curve in curves {
+    start = curves[(i + curves.size - 1) % curves.size].end
+    for step in 0..24 {
+      along = F64(step) / 24.0
+      corners.push(
+        start.toward(curve.control, along).toward(curve.control.toward(curve.end, along), along)
+      )
+    }
+  }
+
+  Polygon { corners }
+}
+
+// A settled layout may be off by 0.75%, so the painting must add less than a quarter of 1%. No two
+// outlines overlap, so two painted pieces can do so only as far as they stray from their own.
+fn expect_true_to_size(piece: Piece, minutes: Int, breeze: Breeze) {
+  outline = outline_of(piece)
+  painted = flattened(breeze.billow(outline))
+  expect (painted.area() / outline.area() - 1.0).abs() < 0.0024
+  expect (painted.area() / (F64(minutes) * 100.0) - 1.0).abs() < 0.01
+  expect painted.corners.all(point => outline.clearance(breeze.unbend(point)) > -0.15)
+}
+
+fn expect_all_true_to_size(week: Week, breeze: Breeze) {
+  var fort = Fort()
+  fort.come_to_rest(week, :actual)
+  expect measure.is_settled(fort.layout, week, :actual)
+  for blanket in fort.layout.blankets {
+    id = blanket.piece.id
+    minutes = if id == floor_id {
+      some(Int(week.bare_floor(:actual)))
+    } else {
+      week.heading(id)?.minutes(:actual)
+    }
+
+    expect_true_to_size(blanket.piece, minutes else 0, breeze)
+    for patch in blanket.patches {
+      expect_true_to_size(patch, week.minutes_of(id, patch.id, :actual) else 0, breeze)
+    }
+  }
+}
+
+// Many of its activities take only a minute or two, and lie beside ones that take days.
+fn lopsided_week(seed: Int) -> Week {
+  var rng = random.new(seed), week = Week()
+  for _ in 0..=rng.below(12) {
+    heading = week.add_heading("Heading", :teal, roomiest_home(week))
+    spread = 1.0 + 7.5 * rng.float()
+    for _ in 0..=rng.below(12) {
+      minutes = min((spread * rng.float()).exp().to_int_clamped(), week.bare_floor(:actual))
+      week.set_minutes(heading, week.add_activity(heading, "Activity"), :actual, minutes)
+    }
+  }
+
+  week
+}
+
+fn strongest(tenths: u8) -> Breeze { Breeze { time: F64(tenths) / 10.0, strength: gust } }
+
+test "every piece is painted to its own size, within its own outline" (seed: Int, time: u8) {
+  set_time_limit(3m)
+  expect_all_true_to_size(lopsided_week(seed), strongest(time))
+}
+
+test "so is one minute of bare floor, as a wedge or as a thread" (
+  across: Percent,
+  down: Percent,
+  time: u8,
+) {
+  for home in [Home { across, down }, Home { across: 50, down }] {
+    var week = Week()
+    heading = week.add_heading("Heading", :teal, home)
+    week.set_minutes(heading, week.add_activity(heading, "Activity"), :actual, 10_079)
+    expect_all_true_to_size(week, strongest(time))
+  }
+}
+
+test "and a minute's thread that crosses the room between two blankets" (time: u8) {
+  var week = Week()
+  for (across, minutes) in [(20, 4000), (50, 1), (80, 6079)] {
+    heading = week.add_heading("Heading", :teal, Home { across: Percent(across), down: 50 })
+    week.set_minutes(heading, week.add_activity(heading, "Activity"), :actual, minutes)
+  }
+
+  expect_all_true_to_size(week, strongest(time))
 }

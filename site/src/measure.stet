@@ -7,6 +7,10 @@ import ./week { Heading, Plan, Week }
 // How far an area may be from its hours, as a percentage of those hours.
 pub const tolerance_percent = 1
 
+// A layout is measured before it billows, so it may use only this many hundredths of the tolerance.
+// The rest is left for the painting.
+const layouts_share = 75
+
 // Areas are in half square ticks, as in area.stet.
 const room_area = 2 * room_width * ticks * room_depth * ticks
 const area_of_a_minute = room_area / minutes_in_week
@@ -57,32 +61,37 @@ spec fn is_in_week(blanket: Blanket, week: Week) -> Bool {
   }
 }
 
-// The area's share of the room is within the tolerance of the minutes' share of the week.
-spec fn is_in_proportion(measured: Int, minutes: Int) -> Bool {
-  100 * (measured * minutes_in_week - minutes * room_area).abs()
-    <= tolerance_percent * minutes * room_area
+// The area's share of the room is this near to the minutes' share of the week, in hundredths of the
+// tolerance.
+spec fn is_within(hundredths: Int, measured: Int, minutes: Int) -> Bool {
+  100 * 100 * (measured * minutes_in_week - minutes * room_area).abs()
+    <= hundredths * tolerance_percent * minutes * room_area
 }
 
-pub fn fits(measured: Int, minutes: Int) -> Bool {
-  claim result == is_in_proportion(measured, minutes)
+spec fn are_all_within(hundredths: Int, layout: Layout, week: Week, plan: Plan) -> Bool {
+  is_within(hundredths, covered_by_blanket(layout, floor_id), week.bare_floor(plan))
+    and every heading in week.headings {
+      is_within(hundredths, covered_by_blanket(layout, heading.id), heading.minutes(plan))
+        and every it in heading.activities {
+          is_within(hundredths, covered_by_patch(layout, heading.id, it.id), it.minutes(plan))
+        }
+    }
+}
+
+fn fits(measured: Int, minutes: Int) -> Bool {
+  claim result == is_within(layouts_share, measured, minutes)
 
   (measured - minutes * area_of_a_minute).abs()
-    <= minutes * (area_of_a_minute / 100 * tolerance_percent)
+    <= minutes * (area_of_a_minute / 100 * tolerance_percent / 100 * layouts_share)
 }
 
 pub fn is_settled(layout: Layout, week: Week, plan: Plan) -> Bool {
   claim result
-    == (is_in_proportion(covered_by_blanket(layout, floor_id), week.bare_floor(plan))
-      and every heading in week.headings {
-        is_in_proportion(covered_by_blanket(layout, heading.id), heading.minutes(plan))
-          and every activity in heading.activities {
-            is_in_proportion(
-              covered_by_patch(layout, heading.id, activity.id),
-              activity.minutes(plan),
-            )
-          }
-      }
+    == (are_all_within(layouts_share, layout, week, plan)
       and every blanket in layout.blankets { is_in_week(blanket, week) })
+
+  // It's never called settled with an area outside the tolerance that the page shows.
+  claim if result { are_all_within(100, layout, week, plan) }
 
   // A settled room never hides unassigned time, or a heading that has any.
   claim if result and week.bare_floor(plan) > 0 { covered_by_blanket(layout, floor_id) > 0 }

@@ -30,7 +30,7 @@ fn strip(id: Int, stake_x: Across, left: Across, right: Across) -> Piece {
   }
 }
 
-// The seam is well clear of the blanket, which leaves the floor a little small but within 1%.
+// The seam is well clear of the blanket, which leaves the floor a little small but within 0.75%.
 fn room(blanket: Across, patch: Across, floor_ends: Across = room_width * ticks) -> Layout {
   Layout([
     Blanket { piece: strip(work, 0, 0, blanket), patches: [strip(email, 0, 0, patch)] },
@@ -43,11 +43,12 @@ test "a quarter of the room measures 42 hours" {
   expect in_minutes(patch_area(room(quarter, quarter / 2), work, email)) == 1260.0
 }
 
-test "a blanket that's exactly 1% off is settled, and one that's a tick more isn't" {
+// The last quarter of the 1% is left for the billowing.
+test "a blanket that's exactly 0.75% off is settled, and one that's a tick more isn't" {
   for (width, expected) in [
-    (3_181_500, true), (3_181_501, false), (3_118_500, true), (3_118_499, false),
+    (3_173_625, true), (3_173_626, false), (3_126_375, true), (3_126_374, false),
   ] {
-    expect is_settled(room(width, 3_118_500), email_week(), :actual) == expected
+    expect is_settled(room(width, 3_126_375), email_week(), :actual) == expected
   }
 }
 

@@ -32,6 +32,10 @@ pub fn Polygon.area(self) -> F64 {
   doubled / 2.0
 }
 
+pub fn Polygon.perimeter(self) -> F64 {
+  List.filled_by(@corners.size, i => @edge(i)).sum(((from, to)) => from.distance_to(to))
+}
+
 // The center of mass, or none if there's no area.
 pub fn Polygon.center(self) -> Point? {
   var total = 0.0, moment = Point {}
@@ -148,7 +152,7 @@ pub fn Polygon.rounded(self, reach: F64) -> Polygon {
 // This many points, evenly spaced round the outline.
 pub fn Polygon.spaced(self, count: Int) -> List<Point> {
   edges = List.filled_by(@corners.size, i => @edge(i))
-  step = edges.sum(((from, to)) => from.distance_to(to)) / F64(count)
+  step = @perimeter() / F64(count)
   var points = List<Point>(), along = 0.0
   for (from, to) in edges {
     length = from.distance_to(to)

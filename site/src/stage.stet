@@ -1,6 +1,6 @@
 // The canvas, and the loop that moves and paints the fort.
 import browser
-import ./breeze { Breeze }
+import ./breeze { Breeze, gentle_breeze, gust }
 import ./camera { Camera }
 import ./fort { Fort, home_at }
 import ./gesture { Gesture }
@@ -11,9 +11,6 @@ import ./planner
 import ./point { Point }
 import ./scene { Scene, Spot }
 import ./week { Home, Week }
-
-const gentle_breeze = 0.26
-const gust = 0.45
 
 // When only the breeze is moving, 30 frames a second are plenty, and spare the battery.
 const idle_frame_ms = 30.0

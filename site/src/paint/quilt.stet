@@ -6,7 +6,7 @@ import ../huddle { outline_of }
 import ../layout { Blanket, Piece }
 import ../point { Point }
 import ../polygon { Polygon }
-import ./shapes { Pen, billowing, fill, stroke }
+import ./shapes { Pen, billowing, edge_of, fill, stroke }
 import ./prints { Prints }
 
 const thread = "rgb(255 246 222 / 0.8)"
@@ -29,7 +29,7 @@ pub fn paint_shadow(pen: Pen, outlines: [Polygon], breeze: Breeze) {
 pub fn paint_blanket(pen: Pen, prints: Prints, blanket: Blanket, fabric: Fabric, breeze: Breeze) {
   outline = outline_of(blanket.piece)
   grain = grain_of(outline)
-  edge = billowing(outline, breeze)
+  edge = edge_of(outline, breeze)
   top = billowing(outline.rounded(34.0 * grain), breeze)
 
   // What shows at the rounded corners is the blanket's own shaded side, and never the floor.
@@ -57,7 +57,7 @@ fn paint_patches(
   for patch in patches {
     outline = outline_of(patch)
     center = breeze.bend(outline.center() else continue)
-    path = billowing(outline, breeze)
+    path = edge_of(outline, breeze)
     (lighter, turn) = shades[patch.id % shades.size]
     fill(pen, fabric.color(lighter: lighter, turn: turn), path)
     prints.lay(pen, path, patch.id + 6, center.x, center.y, grain)

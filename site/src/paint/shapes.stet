@@ -42,7 +42,21 @@ pub fn stroke(pen: Pen, color: Str, width: F64, path: Path2D) {
   pen.stroke(path)
 }
 
-// The outline as the breeze has bent it.
+// The edge of a blanket or a patch, as the breeze has bent it.
+pub fn edge_of(outline: Polygon, breeze: Breeze) -> Path2D {
+  path = Path2D()
+  curves = breeze.billow(outline)
+  start = curves.last()?.end else return path
+  path.move_to(start.x, start.y)
+  for curve in curves {
+    path.quadratic_curve_to(curve.control.x, curve.control.y, curve.end.x, curve.end.y)
+  }
+
+  path.close_path()
+  path
+}
+
+// The same for trimmings, such as stitches. It's quicker, and can be off by a unit.
 pub fn billowing(outline: Polygon, breeze: Breeze) -> Path2D {
   path = Path2D()
   for point in outline.traced(12.0) {
