@@ -1,7 +1,9 @@
 // Steps that several files of page tests share.
+import json
 import test_tabs { BrowserTab, becomes_true, css, open_blank_tab }
 import ./camera { Camera }
 import ./point { Point }
+import ./week { Week }
 
 pub const settled = "Settled: every area is within 1% of its hours"
 pub const shuffling = "Shuffling until every area is within 1% of its hours"
@@ -13,6 +15,18 @@ pub fn open_fort(is_animated: Bool = false) -> BrowserTab {
   tab.set_frame_rate(4)
   tab.set_reduced_motion(not is_animated)
   tab.visit("/")
+  tab
+}
+
+// Opens the page with this week saved, and waits for it to settle.
+pub fn open_with(week: Week, pixel_ratio: F64 = 1.0) -> BrowserTab {
+  tab = open_blank_tab()
+  tab.set_frame_rate(4)
+  tab.set_reduced_motion(true)
+  tab.resize(1280, 800, pixel_ratio: pixel_ratio)
+  tab.store(:local, "week", json.encode(week))
+  tab.visit("/")
+  settle(tab)
   tab
 }
 

@@ -2,7 +2,7 @@
 import json
 import test_tabs { BrowserTab, TestColor, css, wait }
 import ../fort { Fort }
-import ../helpers { enter, open_fort, open_heading, pixel_at, settle }
+import ../helpers { enter, open_fort, open_heading, open_with, pixel_at, settle }
 import ../huddle { outline_of }
 import ../layout { Piece, floor_id }
 import ../sample { sample_week }
@@ -43,14 +43,6 @@ fn is_wood(color: TestColor) -> Bool { color.r > color.g + 12 and color.g > colo
 
 fn percent(all: [TestColor], matches: fn(TestColor) -> Bool) -> F64 {
   F64(all.count(matches)) / 4.0
-}
-
-fn open_with(week: Week) -> BrowserTab {
-  tab = open_fort()
-  tab.store(:local, "week", json.encode(week))
-  tab.reload()
-  settle(tab)
-  tab
 }
 
 // A tag hides about 1% of the floor, and the points miss by about as much again.

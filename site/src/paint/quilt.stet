@@ -32,15 +32,24 @@ pub fn paint_blanket(pen: Pen, prints: Prints, blanket: Blanket, fabric: Fabric,
   edge = edge_of(outline, breeze)
   top = billowing(outline.rounded(34.0 * grain), breeze)
 
-  // What shows at the rounded corners is the blanket's own shaded side, and never the floor.
-  fill(pen, fabric.color(lighter: -26), edge)
+  corners = Path2D()
+  corners.add_path(edge)
+  corners.add_path(top)
+
   pen.save()
-  pen.clip(top)
-  fill(pen, fabric.color(), top)
+  pen.clip(edge)
+  fill(pen, fabric.color(), edge)
   paint_patches(pen, prints, blanket.patches, fabric, breeze, grain)
   paint_folds(pen, outline, blanket.piece.id, breeze)
   shade(pen, top, 64.0 * grain, 6)
-  stroke(pen, fabric.color(lighter: -14), 7.0 * grain, top)
+
+  // The corners are rounded off with shadow. A small patch may lie wholly in one, so it has to show
+  // through that and the hem.
+  pen.global_alpha = 0.55
+  pen.fill_style = fabric.color(lighter: -30)
+  pen.fill(corners, :evenodd)
+  stroke(pen, fabric.color(lighter: -18), 7.0 * grain, top)
+  pen.global_alpha = 1.0
   stitch(pen, billowing(outline.inset(8.0 * grain).rounded(28.0 * grain), breeze), grain)
   pen.restore()
 }

@@ -1,0 +1,93 @@
+// Finds where a small piece is painted, by painting the room twice with only that piece's cloth
+// changed. The pixels that differ are the piece's.
+import test_tabs { TestColor, css }
+import ../breeze { gentle_breeze }
+import ../fort { Fort }
+import ../helpers { open_with, pixel_at }
+import ../week { Home, Percent, Week }
+
+with test_tabs
+
+// There are about two and a half pixels to a unit of the room.
+fn colors_at(week: Week, places: [Point]) -> List<TestColor> {
+  tab = open_with(week, pixel_ratio: 4.0)
+  origin = pixel_at(tab, 0.0, 0.0)
+  scale = pixel_at(tab, 1.0, 0.0).x - origin.x
+  colors = places.map(place => {
+    pixel = origin + Breeze { strength: gentle_breeze }.bend(place) * scale
+    tab.color_at(css("#room"), pixel.x, pixel.y)
+  })
+
+  tab.close()
+  colors
+}
+
+// Points that are this far outside each edge.
+fn around(outline: Polygon, distance: F64) -> List<Point> {
+  List.filled_by(outline.corners.size, i => outline.edge(i)).flat_map(((from, to)) => {
+    outward = Point { x: to.y - from.y, y: from.x - to.x } / from.distance_to(to)
+    [0.1, 0.3, 0.5, 0.7, 0.9].map(along => from.toward(to, along) + outward * distance)
+  })
+}
+
+// The piece's cloth reaches to within `seam` of its edge, and is nowhere a unit beyond it.
+fn expect_painted_in_place(piece: Piece, seam: F64, week: Week, recolored: Week) {
+  outline = outline_of(piece)
+  inside = outline.inset(seam).traced(2.0)
+  places = inside + around(outline, 1.0)
+  (before, after) = (colors_at(week, places), colors_at(recolored, places))
+  is_changed = List.filled_by(places.size, i => before[i] != after[i])
+  expect inside.size >= 8 and is_changed[..inside.size].count(it => not it) == 0
+  expect is_changed[inside.size..].count(it => it) == 0
+}
+
+fn blanket_in(week: Week, id: Int) -> Blanket {
+  var fort = Fort()
+  fort.come_to_rest(week, :actual)
+  fort.layout.blanket(id) else panic("there's no such blanket")
+}
+
+// The second heading takes one minute, and is squeezed among larger ones.
+fn with_a_scrap(fabric: Fabric) -> Week {
+  var week = Week()
+  for (cloth, across, down, minutes) in [
+    (Fabric.moss, 20, 20, 3500),
+    (fabric, 50, 45, 1),
+    (Fabric.teal, 80, 20, 3000),
+    (Fabric.plum, 50, 80, 3579),
+  ] {
+    home = Home { across: Percent(across), down: Percent(down) }
+    heading = week.add_heading("Heading", cloth, home)
+    week.set_minutes(heading, week.add_activity(heading, "Activity"), :actual, minutes)
+  }
+
+  week
+}
+
+test "a one-minute blanket is painted up to its seams, and neither over nor under its neighbors" {
+  set_time_limit(2m)
+  week = with_a_scrap(:tomato)
+  scrap = blanket_in(week, week.headings[1].id)
+  expect_painted_in_place(scrap.piece, 0.7, week, with_a_scrap(:sky))
+}
+
+// A patch's shade and print come from its id, so skipping an id changes them.
+fn with_a_corner_patch(skips_an_id: Bool) -> Week {
+  var week = Week()
+  heading = week.add_heading("Heading", :sky, Home { across: 50, down: 20 })
+  week.set_minutes(heading, week.add_activity(heading, "Days"), :actual, 9000)
+  if skips_an_id {
+    week.remove_activity(heading, week.add_activity(heading, "Nothing"))
+  }
+
+  week.set_minutes(heading, week.add_activity(heading, "A minute"), :actual, 1)
+  week
+}
+
+test "a one-minute patch isn't lost in a huge blanket's rounded corner" {
+  set_time_limit(2m)
+  week = with_a_corner_patch(false)
+  patch = blanket_in(week, week.headings[0].id).patches[1]
+  expect outline_of(patch).corners.any(corner => corner.length() < 1.0)
+  expect_painted_in_place(patch, 1.6, week, with_a_corner_patch(true))
+}
