@@ -7,10 +7,13 @@ import widgets/tooltips
 import ./comparison
 import ./measure { tolerance_percent }
 import ./notebook { Notebook }
+import ./paint/lettering { Ink, Lettering }
 import ./planner
 import ./stage { Stage }
 import ./toolbar { Toolbar }
 import ./week { Plan }
+
+with Lettering = Ink {}
 
 type Shortcut = undo | redo | crawl_out
 

@@ -7,6 +7,7 @@ import ../scene { Scene }
 import ./cat { paint_cat }
 import ./shapes { Pen }
 import ./gains { paint_gains }
+import ./lettering { Lettering }
 import ./lights { paint_dusk, paint_highlight }
 import ./tags { paint_tags }
 import ./prints { Prints }
@@ -15,7 +16,7 @@ import ./room { paint_room }
 
 pub fn paint(pen: Pen, prints: Prints, scene: Scene, pixel_ratio: F64) {
   lens = scene.lens
-  pen.reset()
+  Lettering.wipe(pen)
   pen.line_join = :round
   pen.line_cap = :round
   pen.scale(pixel_ratio, pixel_ratio)

@@ -3,6 +3,7 @@ import browser
 import ../minutes { signed, written }
 import ../point { Point }
 import ../scene { Scene, Tag }
+import ./lettering { Lettering }
 import ./shapes { Pen, box, stroke }
 
 const serif = `"Iowan Old Style", Palatino, Georgia, "Liberation Serif", serif`
@@ -94,10 +95,10 @@ fn paint_tag(pen: Pen, tag: Tag, at: Point, type_size: F64) {
   )
   pen.fill_style = "#35253a"
   pen.font = name_font(type_size)
-  pen.fill_text(shortened(tag.name), at.x, at.y - type_size * 0.45)
+  Lettering.write(pen, shortened(tag.name), at - Point { y: type_size * 0.45 })
   pen.fill_style = "#5f4c58"
   pen.font = hours_font(type_size)
-  pen.fill_text(written(tag.minutes), at.x, at.y + type_size * 0.64)
+  Lettering.write(pen, written(tag.minutes), at + Point { y: type_size * 0.64 })
   if tag.gain != 0 {
     paint_gain(pen, tag.gain, Point { x: at.x, y: corner.y + size.y }, type_size)
   }
@@ -111,7 +112,7 @@ fn paint_gain(pen: Pen, gain: Int, at: Point, type_size: F64) {
   (paper, ink) = if gain > 0 { ("#ffd25e", "#35253a") } else { ("#3b3558", "#f3eeff") }
   box(pen, paper, at.x - width / 2.0, at.y - 2.0, width, height, height / 2.0)
   pen.fill_style = ink
-  pen.fill_text(signed(gain), at.x, at.y - 1.5 + height / 2.0)
+  Lettering.write(pen, signed(gain), at + Point { y: height / 2.0 - 1.5 })
 }
 
 fn name_font(type_size: F64) -> Text { "600 {type_size}px {serif}" }

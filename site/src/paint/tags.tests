@@ -1,0 +1,152 @@
+// Reads the words that are written on the canvas.
+import test_tabs { BrowserTab, css, wait }
+import ../fort { Fort }
+import ../helpers { enter, open_fort, open_heading, open_with, pixel_at, settle }
+import ../huddle { outline_of }
+import ../sample { sample_week }
+import ../week { Home, Percent, Plan, Week }
+
+data Line { text: Text, at: Point }
+
+// Keeps the latest frame's lines.
+type Reader { lines: List<Line> = [] }
+
+Reader is Lettering {
+  fn wipe(edit self, pen: Pen) { @lines.clear() }
+  fn write(edit self, pen: Pen, text: Str, at: Point) { @lines.push(Line { text, at }) }
+}
+
+// Lines that are stacked one under another are one tag, as in "Sleep/55h 30m/+9h".
+fn tags_in(lines: [Line]) -> List<Line> {
+  var tags = List<Line>()
+  for i, line in lines {
+    if i > 0 and line.at.x == lines[i - 1].at.x and 9.0 < line.at.y - lines[i - 1].at.y < 24.0 {
+      tags[tags.size - 1].text += "/{line.text}"
+    } else {
+      tags.push(line)
+    }
+  }
+
+  tags
+}
+
+fn words(lines: [Line]) -> List<Text> { tags_in(lines).map(tag => tag.text) }
+
+// The heading whose blanket is under each tag in the sample week.
+fn blankets_under(tab: BrowserTab, lines: [Line], plan: Plan) -> List<Text> {
+  var fort = Fort()
+  fort.come_to_rest(sample_week(), plan)
+  origin = pixel_at(tab, 0.0, 0.0)
+  scale = pixel_at(tab, 1.0, 0.0).x - origin.x
+  tags_in(lines).map(tag => {
+    place = (tag.at - origin) / scale
+    under = fort.layout.blankets.first_where(it => outline_of(it.piece).clearance(place) > 0.0)
+      else panic("a tag is outside the room")
+    sample_week().heading(under.piece.id).map(it => "{it.name}") else "Bare floor"
+  })
+}
+
+const sample_names: List<Text> = ["Sleep", "Work", "Kids", "Chores", "Play", "Me", "Bare floor"]
+
+test "each tag gives the name and the time of what it lies on"
+    with test_tabs, Lettering = Reader {} {
+  tab = open_with(sample_week())
+  expect words(Lettering.lines) == [
+    "Sleep/46h 30m", "Work/44h 30m", "Kids/22h 30m", "Chores/21h 30m", "Play/6h 30m", "Me/10h 15m",
+    "Bare floor/16h 15m",
+  ]
+  expect blankets_under(tab, Lettering.lines, :actual) == sample_names
+}
+
+test "in the ideal week, it gives the gain or loss too" with test_tabs, Lettering = Reader {} {
+  tab = open_with(sample_week())
+  tab.click("Ideal week")
+  settle(tab)
+  expect words(Lettering.lines) == [
+    "Sleep/55h 30m/+9h", "Work/35h/−9h 30m", "Kids/23h/+30m", "Chores/12h 30m/−9h",
+    "Play/16h 30m/+10h", "Me/13h 30m/+3h 15m", "Bare floor/12h/−4h 15m",
+  ]
+  expect blankets_under(tab, Lettering.lines, :ideal) == sample_names
+}
+
+test "inside a blanket, the patches' tags follow each edit" with test_tabs, Lettering = Reader {} {
+  tab = open_with(sample_week())
+  open_heading(tab, "Work")
+  wait(1s)
+  expect words(Lettering.lines) == ["Actual work/20h", "Meetings/12h", "Email/7h 30m", "Commute/5h"]
+
+  enter(tab, "Time for Email", "3h")
+  enter(tab, "Name of Meetings", "Café meetings that could have been mail")
+  tab.click("Ideal week")
+  settle(tab)
+  expect words(Lettering.lines)
+    == ["Actual work/24h/+4h", "Café meetings that cou…/5h/−7h", "Email/3h", "Commute/3h/−2h"]
+}
+
+// One heading has all of this week but these minutes, and an hour less in the ideal one.
+fn all_but(minutes: Int, across: Int, down: Int) -> Week {
+  var week = Week()
+  heading = week.add_heading("Work", :teal, Home { across: Percent(across), down: Percent(down) })
+  id = week.add_activity(heading, "All of it")
+  week.set_minutes(heading, id, :actual, 10_080 - minutes)
+  week.set_minutes(heading, id, :ideal, 10_020 - minutes)
+  week
+}
+
+// These homes squeeze the floor into each near corner, and into a thread along two of the walls.
+test "one minute of bare floor has a tag, on top and in full view"
+    with test_tabs, Lettering = Reader {} {
+  set_time_limit(2m)
+  for (across, down) in [(12, 16), (88, 16), (50, 16), (50, 100)] {
+    tab = open_with(all_but(1, across, down))
+    for (width, height) in [(1280, 800), (360, 740)] {
+      tab.resize(width, height)
+      wait(1s)
+      expect words(Lettering.lines) == ["Work/167h 59m", "Bare floor/1m"]
+      canvas = tab.bounding_box(css("#room"))
+      for line in Lettering.lines {
+        expect 30.0 < line.at.x < canvas.width - 30.0 and 6.0 < line.at.y < canvas.height - 6.0
+      }
+    }
+
+    tab.close()
+  }
+}
+
+test "a full week has no tag for the floor, until it gives some back"
+    with test_tabs, Lettering = Reader {} {
+  tab = open_with(all_but(0, 12, 16))
+  expect words(Lettering.lines) == ["Work/168h"]
+  tab.click("Ideal week")
+  settle(tab)
+  expect words(Lettering.lines) == ["Work/167h/−1h", "Bare floor/1h/+1h"]
+}
+
+test "a tiny blanket has a tag while its row is pointed at" with test_tabs, Lettering = Reader {} {
+  var week = all_but(61, 12, 16)
+  tea = week.add_heading("Tea", :rose, Home { across: 88, down: 16 })
+  week.set_minutes(tea, week.add_activity(tea, "Sipping"), :actual, 1)
+  tab = open_with(week)
+  expect words(Lettering.lines) == ["Work/166h 59m", "Bare floor/1h"]
+  tab.hover(css(".name", text: "Tea"))
+  wait(1s)
+  expect words(Lettering.lines) == ["Work/166h 59m", "Bare floor/1h", "Tea/1m"]
+}
+
+// How many pixels round a place on a tag are far darker than its paper.
+fn ink_at(tab: BrowserTab, middle: Point, rows: Int) -> Int {
+  pixels = List.filled_by(31 * rows, i => middle + Point { x: F64(i % 31 - 15), y: F64(i / 31) })
+  pixels.count(pixel => tab.color_at(css("#room"), pixel.x, pixel.y).r < 170)
+}
+
+// The Reader paints nothing, so this one goes without it.
+test "the name, the time and the gain each leave ink on their paper" with test_tabs {
+  var week = all_but(5000, 50, 16)
+  week.set_minutes(week.headings[0].id, week.headings[0].activities[0].id, :ideal, 10_080)
+  tab = open_with(week)
+  tab.click("Ideal week")
+  settle(tab)
+  middle = pixel_at(tab, 630.0, 400.0)
+  for line in [-10.0, 10.0, 30.0] { expect 10 < ink_at(tab, middle + Point { y: line }, 4) < 90 }
+  for gap in [-21.0, 20.0] { expect ink_at(tab, middle + Point { y: gap }, 1) == 0 }
+}
