@@ -37,11 +37,52 @@ pub fn Tag.former_outline(self) -> Polygon? {
 
 // From outside, the blankets and the bare floor have tags. From inside, the patches do.
 pub fn Scene.tags(self) -> List<Tag> {
+  claim every tag in result { @tells_truth(tag) }
+
+  // However small it is, a piece of bare floor has its tag.
+  claim if @inside is none and @layout.blankets.any(blanket => blanket.piece.id == floor_id) {
+    result.any(tag => tag.spot == :floor)
+  }
+
   if @inside is some(id) { return @patch_tags(id) }
   @layout.blankets.filter_map(blanket => @blanket_tag(blanket.piece))
 }
 
+// The tag has the name, the time and the gain of what it's for, added up from the activities.
+spec fn Scene.tells_truth(self, tag: Tag) -> Bool {
+  match tag.spot {
+    :floor => {
+      actual = 10_080 - @week.headings.sum(heading => heading.minutes(:actual))
+      ideal = 10_080 - @week.headings.sum(heading => heading.minutes(:ideal))
+      tag.name == "Bare floor" and @has_figures(tag, actual, ideal)
+    }
+    :blanket(id) => any heading in @week.headings {
+      heading.id == id
+        and tag.name == heading.name
+        and @has_figures(
+          tag,
+          heading.activities.sum(it => it.actual),
+          heading.activities.sum(it => it.ideal),
+        )
+    }
+    :patch(id) => any heading in @week.headings {
+      heading.id == @inside and any it in heading.activities {
+        it.id == id and tag.name == it.name and @has_figures(tag, it.actual, it.ideal)
+      }
+    }
+  }
+}
+
+spec fn Scene.has_figures(self, tag: Tag, actual: Int, ideal: Int) -> Bool {
+  match @plan {
+    :actual => tag.minutes == actual and tag.gain == 0
+    :ideal => tag.minutes == ideal and tag.gain == ideal - actual
+  }
+}
+
 fn Scene.blanket_tag(self, piece: Piece) -> Tag? {
+  claim if result is some(tag) { @tells_truth(tag) }
+
   outline = outline_of(piece)
   if piece.id == floor_id {
     return Tag {
