@@ -2,7 +2,8 @@
 //
 // It bends the whole floor at once, by twisting round eddies of it to and fro. A twist only slides
 // each ring of an eddy along itself, so it changes no area and never puts two points in one place.
-// No eddy crosses a wall. So the billowing undoes nothing that's true of the Layout.
+// No eddy crosses a wall. So the billowing undoes nothing that's true of the Layout, as far as
+// the painted curves follow it.
 import ./layout { room_depth, room_width }
 import ./point { Point }
 import ./polygon { Polygon }
