@@ -95,3 +95,22 @@ test "an interrupted touch moves nothing, and a second finger is ignored" {
   tab.cancel_touch()
   expect tab.count(css(".dragging")) == 0 and tab.is_disabled("Undo")
 }
+
+// Whose blankets are by the left wall, and just right of the middle.
+fn arrangement(tab: BrowserTab) -> List<Text> {
+  settle(tab)
+  [heading_at(tab, 60.0, 300.0), heading_at(tab, 740.0, 480.0)]
+}
+
+test "the room is as it was left when the page is opened again" {
+  tab = open_fort()
+  settle(tab)
+  point_at_floor(tab, 200.0, 300.0)
+  tab.pointer_down()
+  point_at_floor(tab, 630.0, 400.0)
+  tab.pointer_up()
+  wait(500ms)
+  left = arrangement(tab)
+  tab.reload()
+  expect arrangement(tab) == left
+}
