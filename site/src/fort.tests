@@ -267,3 +267,49 @@ test "switching to and fro in the middle of a slide ends in the same places" {
   expect fort.is_at_rest(week, :actual)
   expect farthest_move(at_rest(week, :actual), fort, week) < 0.1
 }
+
+// Something that a parent does. The heading is counted round the list.
+type Step = drag(heading: u8, Home) | retime(heading: u8, Minutes) | switch
+
+fn take_step(edit week: Week, edit plan: Plan, step: Step) {
+  match step {
+    :drag(n, home) => week.set_home(week.headings[Int(n) % week.headings.size].id, home)
+    :retime(n, minutes) => {
+      heading = copy week.headings[Int(n) % week.headings.size]
+      room = heading.minutes(plan) + week.bare_floor(plan)
+      week.set_minutes(heading.id, heading.activities[0].id, plan, minutes.clamp(1, room))
+    }
+    :switch => plan = if plan == :actual { :ideal } else { :actual }
+  }
+}
+
+// So a reload, another tab, Undo and a drag that's called off all show the same room.
+test "a week's blankets lie in the same places, however it came about" (
+  seed: Int,
+  steps: List<(Step, u8)>,
+) {
+  set_time_limit(3m)
+  var week = furnished(drawn_times(seed)), plan = Plan.actual
+  var fort = at_rest(week, plan)
+  for (step, frames) in steps[..min(steps.size, 8)] {
+    take_step(edit week, edit plan, step)
+    for _ in 0..frames % 8 { fort.advance(week, plan, 0.1) }
+  }
+
+  fort.come_to_rest(week, plan)
+  expect measure.is_settled(fort.layout, week, plan)
+  expect farthest_move(at_rest(week, plan), fort, week) < 0.1
+}
+
+test "a quarter of an hour less makes a small difference to the room" {
+  set_time_limit(3m)
+  for seed in 0..200 {
+    var week = furnished(drawn_times(seed)), plan = Plan.actual
+    before = at_rest(week, plan)
+    minutes = week.headings[0].minutes(plan)
+    take_step(edit week, edit plan, :retime(0, Minutes(max(minutes - 15, 1))))
+    var after = copy before
+    after.come_to_rest(week, plan)
+    expect farthest_move(before, after, week) < 126.0
+  }
+}
