@@ -13,6 +13,9 @@ import ./polygon { Polygon }
 const loyalty = 0.5
 const rehearsal_pace = 0.55
 
+// More rounds would make the blankets a little plumper, but let a small edit tip one far away.
+const rehearsal_rounds = 5
+
 // In the ideal week, a blanket is steered back if it would move more than an eighth of the room.
 const leash = 160.0
 
@@ -34,15 +37,14 @@ data Search { preview: Huddle, rng: Rng, tugs_left: Int }
 
 pub fn Pegs.new() -> Pegs { Pegs {} }
 
-pub fn Pegs.is_still(self) -> Bool { @rehearsal.is_still and @search is none }
+pub fn Pegs.is_still(self) -> Bool { @search is none }
 
 // Does one frame's share of the work. The steps don't depend on how long a frame takes, so neither
 // does where the pegs end up.
 pub fn Pegs.advance(edit self, room: Polygon, this_week: [Wish], shown: [Wish]) {
-  if @this_week != this_week or not @rehearsal.is_still {
-    // This carries on from the last rehearsal, so that a small edit makes a small difference.
+  if @this_week != this_week {
     @this_week = this_week
-    @rehearsal.advance(room, this_week, rehearsal_pace)
+    @rehearsal = rehearsed(room, this_week)
     @peg(room, shown)
   } else if @shown != shown {
     @peg(room, shown)
@@ -51,12 +53,20 @@ pub fn Pegs.advance(edit self, room: Polygon, this_week: [Wish], shown: [Wish]) 
   }
 }
 
+// This always starts from the homes, so that a week lies the same way however it came about.
+fn rehearsed(room: Polygon, this_week: [Wish]) -> Huddle {
+  var rehearsal = Huddle { loyalty }
+  rehearsal.advance(room, this_week, 1.0)
+  for _ in 0..rehearsal_rounds { rehearsal.advance(room, this_week, rehearsal_pace) }
+  rehearsal
+}
+
 // A blanket that has no time this week is pegged at its home.
 fn Pegs.peg(edit self, room: Polygon, shown: [Wish]) {
   @shown = shown
   @wishes = shown.map(it => Wish { ..it, home: @rehearsal.cloth(it.id)?.pin.at else it.home })
   @search = none
-  if shown == @this_week or not @rehearsal.is_still { return }
+  if shown == @this_week { return }
 
   var preview = Huddle { loyalty: pegged }
   preview.advance(room, @wishes, 1.0)
