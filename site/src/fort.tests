@@ -313,3 +313,20 @@ test "a quarter of an hour less makes a small difference to the room" {
     expect farthest_move(before, after, week) < 126.0
   }
 }
+
+// The farthest that a blanket gets from its place at any moment, on the way to another week.
+fn farthest_swing(from: Fort, week: Week, plan: Plan) -> F64 {
+  var fort = copy from, farthest = 0.0
+  for _ in 0..120 {
+    fort.advance(week, plan, 1.0 / 60.0)
+    farthest = max(farthest, farthest_move(from, fort, week))
+  }
+
+  farthest
+}
+
+test "a minute's change to a steered ideal week doesn't throw a blanket away and back" {
+  before = at_rest(furnished([(8370, 9470), (392, 414), (152, 127), (66, 57)]), :ideal)
+  week = furnished([(8370, 9470), (392, 413), (152, 127), (66, 57)])
+  expect farthest_swing(before, week, :ideal) < 20.0
+}
