@@ -330,3 +330,19 @@ test "a minute's change to a steered ideal week doesn't throw a blanket away and
   week = furnished([(8370, 9470), (392, 413), (152, 127), (66, 57)])
   expect farthest_swing(before, week, :ideal) < 20.0
 }
+
+// The ideal week hands the same times to the headings in reverse, so most of these are steered.
+test "after a small edit to either week, no blanket goes much farther than where it ends up" {
+  set_time_limit(3m)
+  for seed in 0..60 {
+    times = drawn_times(seed)
+    first = furnished(List.filled_by(times.size, i => (times[i].0, times[times.size - 1 - i].0)))
+    for shown in Plan.all {
+      var week = copy first, plan = shown
+      before = at_rest(week, plan)
+      take_step(edit week, edit plan, :retime(0, Minutes(week.headings[0].minutes(plan) - 1)))
+      expect farthest_swing(before, week, plan)
+        < farthest_move(before, at_rest(week, plan), week) + 20.0
+    }
+  }
+}
