@@ -2,7 +2,7 @@
 import math { pi }
 import ./huddle { Cloth, Huddle, Wish, pegged }
 import ./layout { Blanket, Layout, floor_id, room_depth, room_width }
-import ./pegs { Pegs }
+import ./pegs
 import ./point { Point }
 import ./polygon { Line, Polygon }
 import ./week { Heading, Home, Plan, Week }
@@ -23,7 +23,7 @@ const patch_homes = [
 ]
 
 pub type Fort {
-  pegs: Pegs = Pegs(),
+  wishes: List<Wish> = [],
   blankets: Huddle = Huddle { loyalty: pegged },
   patches: Map<Int, Huddle> = Map(),
   age: F64 = 0.0,
@@ -37,7 +37,6 @@ pub fn Fort.new() -> Fort { Fort {} }
 // Whether the last step was for this week and moved nothing, so that there's no need for another.
 pub fn Fort.is_at_rest(self, week: Week, plan: Plan) -> Bool {
   @age >= seconds_to_unfold
-    and @pegs.is_still()
     and @blankets.is_still
     and @patches.all((_, huddle) => huddle.is_still)
     and @plan == plan
@@ -47,10 +46,13 @@ pub fn Fort.is_at_rest(self, week: Week, plan: Plan) -> Bool {
 pub fn Fort.advance(edit self, week: Week, plan: Plan, seconds: F64) {
   fraction = 1.0 - (-briskness * seconds).exp()
   room = Polygon.rectangle(F64(room_width), F64(room_depth))
+  if @wishes.is_empty() or @week != week or @plan != plan {
+    @wishes = pegs.peg(room, blanket_wishes(week, :actual), blanket_wishes(week, plan))
+  }
+
   (@week, @plan) = (week, plan)
   @age += seconds
-  @pegs.advance(room, blanket_wishes(week, :actual), blanket_wishes(week, plan))
-  @blankets.advance(room, @pegs.wishes, fraction)
+  @blankets.advance(room, @wishes, fraction)
   @patches.retain((id, _) => @blankets.cloths.any(cloth => cloth.wish.id == id))
 
   var proposed = List<Blanket>()
