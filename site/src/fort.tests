@@ -225,6 +225,14 @@ test "a huge blanket that grows doesn't squirt a small one along the wall" {
   }
 }
 
+// Tugging at the strays' own pegs leaves one of them 300 from its place.
+test "a blanket that's hemmed in is steered back too" {
+  week =
+    furnished([(7715, 5872), (13, 15), (380, 340), (389, 428), (723, 582), (37, 30), (370, 390)])
+
+  expect move_in_switch(week) < 1260.0 / 5.0
+}
+
 test "a steered ideal week is the same at every visit, and at any frame rate" {
   week = furnished([(8370, 9470), (392, 414), (152, 127), (66, 57)])
   first = at_rest(week, :ideal)
