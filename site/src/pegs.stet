@@ -4,6 +4,7 @@
 // switch could tip it from one to another for good. So the pins only do that in a rehearsal of this
 // week, out of sight, and are then pegged there for both weeks. Nothing here remembers an earlier
 // layout, and pins and areas leave the seams no choice, so a week always lies the same way.
+import math { tau }
 import random { Rng }
 import ./huddle { Huddle, Wish, in_room, pegged }
 import ./layout { floor_id }
@@ -23,6 +24,10 @@ const leash = 160.0
 const slack = 10.0
 const most_tugs = 60
 
+// One that's still this far beyond is hemmed in, and gets as many tugs again, which also jostle
+// another peg. That's a last resort, since it lets a small edit make a large difference.
+const hemmed_in = 50.0
+
 // What the blankets wish for in the week that's on show, with their pegs for homes.
 pub fn peg(room: Polygon, this_week: [Wish], shown: [Wish]) -> List<Wish> {
   var rehearsal = Huddle { loyalty }
@@ -41,13 +46,19 @@ fn steered(room: Polygon, rehearsal: Huddle, take wishes: List<Wish>) -> List<Wi
   var rng = random.new(0)
   var preview = Huddle { loyalty: pegged }
   preview.advance(room, wishes, 1.0)
-  for _ in 0..most_tugs {
-    if straying(rehearsal, preview) < slack { break }
+  for n in 0..2 * most_tugs {
+    is_jostling = n >= most_tugs
+    if straying(rehearsal, preview) < (if is_jostling { hemmed_in } else { slack }) { break }
 
-    tugged = wishes.map(wish => {
+    var tugged = wishes.map(wish => {
       way = way_back(rehearsal, preview, wish.id) else return wish
       Wish { ..wish, home: in_room(wish.home + tug(way, edit rng)) }
     })
+
+    if is_jostling {
+      edit jostled = tugged[rng.below(tugged.size)]
+      jostled.home = in_room(jostled.home + tug(Point.at_angle(rng.float() * tau) * leash, edit rng))
+    }
 
     var trial = copy preview
     trial.advance(room, tugged, 1.0)
