@@ -100,3 +100,11 @@ test "clicking a patch goes to its time" {
   tab.click(css("#room"))
   expect tab.is_focused("Time for Nights")
 }
+
+test "a time that's typed but not entered outlasts a reload" {
+  tab = open_fort()
+  open_heading(tab, "Sleep")
+  tab.type("Time for Naps", "3")
+  tab.reload()
+  expect listed(tab)[0] == "Sleep 48h 30m"
+}
