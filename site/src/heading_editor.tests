@@ -1,4 +1,4 @@
-import test_tabs { css }
+import test_tabs { BrowserTab, css }
 import ./helpers { click_floor, enter, last_notice, listed, open_fort, open_heading, settle, tags }
 
 with test_tabs
@@ -107,4 +107,49 @@ test "a time that's typed but not entered outlasts a reload" {
   tab.type("Time for Naps", "3")
   tab.reload()
   expect listed(tab)[0] == "Sleep 48h 30m"
+}
+
+type Leaving = reload | hide | close
+
+// Each text suits both a name and a time, and is written back the same.
+test "what's typed in any kind of field is saved, however the page is left" {
+  set_time_limit(2m)
+  for i, leaving in Leaving.all {
+    for j, field in [
+      ".activity:first-child .quiet",
+      ".activity:first-child .time",
+      "details input",
+    ] {
+      typed = "{i + 1}h {j + 1}m"
+      tab = open_settings()
+      tab.type(css(field), typed)
+      match leaving {
+        :reload => tab.reload()
+        :hide => tab.hide()
+        :close => tab.close()
+      }
+
+      later = open_settings()
+      expect later.value(css(field)) == typed
+      later.close()
+      if leaving != :close { tab.close() }
+    }
+  }
+}
+
+fn open_settings() -> BrowserTab {
+  tab = open_fort()
+  tab.click(css(".heading:first-child .summary"))
+  tab.click(css(".blanket-settings summary"))
+  tab
+}
+
+test "a field that's half typed keeps the focus while the page is hidden" {
+  tab = open_fort()
+  open_heading(tab, "Sleep")
+  tab.type("New activity", "Snoo")
+  tab.hide()
+  tab.show()
+  expect tab.is_focused("New activity") and tab.value("New activity") == "Snoo"
+  expect tab.is_disabled("Undo")
 }
