@@ -122,15 +122,29 @@ test "a full week has no tag for the floor, until it gives some back"
   expect words(Lettering.lines) == ["Work/167h/−1h", "Bare floor/1h/+1h"]
 }
 
-test "a tiny blanket has a tag while its row is pointed at" with test_tabs, Lettering = Reader {} {
+fn with_a_minute_of_tea() -> Week {
   var week = all_but(61, 12, 16)
   tea = week.add_heading("Tea", :rose, Home { across: 88, down: 16 })
   week.set_minutes(tea, week.add_activity(tea, "Sipping"), :actual, 1)
-  tab = open_with(week)
+  week
+}
+
+test "a tiny blanket has a tag while its row is pointed at" with test_tabs, Lettering = Reader {} {
+  tab = open_with(with_a_minute_of_tea())
   expect words(Lettering.lines) == ["Work/166h 59m", "Bare floor/1h"]
   tab.hover(css(".name", text: "Tea"))
   wait(1s)
   expect words(Lettering.lines) == ["Work/166h 59m", "Bare floor/1h", "Tea/1m"]
+}
+
+test "a tiny blanket has a tag while its row has the focus" with test_tabs, Lettering = Reader {} {
+  tab = open_with(with_a_minute_of_tea())
+  tab.press_in("New heading", "shift+tab")
+  wait(1s)
+  expect words(Lettering.lines) == ["Work/166h 59m", "Bare floor/1h", "Tea/1m"]
+  tab.press("tab")
+  wait(1s)
+  expect words(Lettering.lines) == ["Work/166h 59m", "Bare floor/1h"]
 }
 
 // How many pixels round a place on a tag are far darker than its paper.
