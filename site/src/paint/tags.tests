@@ -147,6 +147,31 @@ test "a tiny blanket has a tag while its row has the focus" with test_tabs, Lett
   expect words(Lettering.lines) == ["Work/166h 59m", "Bare floor/1h"]
 }
 
+// The piece that's lit up has its tag painted last.
+fn lit_up(lines: [Line]) -> Text { (words(lines).last() else "").cut('/').0 }
+
+test "each control in a row lights up that row's piece, even with the mouse resting on another"
+    with test_tabs, Lettering = Reader {} {
+  set_time_limit(2m)
+  tab = open_with(sample_week())
+  tab.hover(css("#room"))
+  tab.focus("New heading")
+  for heading in reverse sample_week().headings {
+    tab.press("shift+tab")
+    wait(500ms)
+    expect lit_up(Lettering.lines) == heading.name
+  }
+
+  tab.press("enter")
+  for activity in sample_week().headings[0].activities {
+    for _ in 0..tab.count(css(".activity:first-child > :is(input, button)")) {
+      tab.press("tab")
+      wait(500ms)
+      expect lit_up(Lettering.lines) == activity.name
+    }
+  }
+}
+
 // How many pixels round a place on a tag are far darker than its paper.
 fn ink_at(tab: BrowserTab, middle: Point, rows: Int) -> Int {
   pixels = List.filled_by(31 * rows, i => middle + Point { x: F64(i % 31 - 15), y: F64(i / 31) })
