@@ -67,6 +67,8 @@ view ActivityRow(heading_id: Int, activity: Activity) {
     class="activity"
     on.pointerenter={stage.single_out(:patch(activity.id))}
     on.pointerleave={stage.single_out(none)}
+    on.focusin={stage.single_out(:patch(activity.id))}
+    on.focusout={stage.single_out(none)}
   >
     <input
       class="quiet"

@@ -106,6 +106,8 @@ view HeadingRow(heading: Heading) {
       aria-expanded={@is_open}
       on.pointerenter={stage.single_out(:blanket(heading.id))}
       on.pointerleave={stage.single_out(none)}
+      on.focus={stage.single_out(:blanket(heading.id))}
+      on.blur={stage.single_out(none)}
       on.click={if @is_open { planner.crawl_out() } else { planner.crawl_into(heading.id) }}
     >
       <Swatch fabric={heading.fabric}/>

@@ -51,8 +51,12 @@ live pointed_at: Spot? = if @gesture is some(held) {
   @singled_out
 }
 
-// Lights up a piece while its row in the list is pointed at.
-pub fn single_out(spot: Spot?) { @singled_out = spot }
+// Lights up a piece while its row in the list is pointed at or has the focus. A pointer that's
+// resting on the room gives way until it moves.
+pub fn single_out(spot: Spot?) {
+  @singled_out = spot
+  if spot is not none { @pointer = none }
+}
 
 // The week as it would be if the blanket that's being dragged were dropped now.
 fn week_in_hand() -> Week {
