@@ -114,3 +114,22 @@ test "the room is as it was left when the page is opened again" {
   tab.reload()
   expect arrangement(tab) == left
 }
+
+// Presses a button in an open heading's settings, with only the keyboard.
+fn move_by_keys(tab: BrowserTab, heading: Str, ways: [Str], presses: Int) {
+  tab.press_in(css("button.summary", showing: heading), "enter")
+  tab.press_in(css(".blanket-settings summary"), "enter")
+  for way in ways {
+    tab.focus(way)
+    for _ in 0..presses { tab.press("enter") }
+  }
+
+  tab.press("escape")
+  settle(tab)
+}
+
+test "the keyboard can move a blanket, as a drag does" {
+  tab = open_fort()
+  move_by_keys(tab, "Chores", ["Move left", "Move up"], 8)
+  expect heading_at(tab, 60.0, 60.0) == "Chores" and tags(tab) == whole_room
+}
