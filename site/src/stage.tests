@@ -1,5 +1,7 @@
+import json
 import test_tabs { BrowserTab, css, wait }
 import ./helpers { click_floor, open_fort, pixel_at, point_at_floor, settle, tags }
+import ./sample { sample_week }
 
 with test_tabs
 
@@ -132,4 +134,23 @@ test "the keyboard can move a blanket, as a drag does" {
   tab = open_fort()
   move_by_keys(tab, "Chores", ["Move left", "Move up"], 8)
   expect heading_at(tab, 60.0, 60.0) == "Chores" and tags(tab) == whole_room
+}
+
+fn saved_week(tab: BrowserTab) -> Week { json.decode<Week>(tab.stored(:local, "week") else "") }
+
+test "the keyboard can take a blanket to each corner that a drag can, and changes nothing else" {
+  set_time_limit(2m)
+  chores = sample_week().headings[3].id
+  tab = open_fort()
+  for (ways, home) in [
+    (["Move left", "Move up"], Home { across: 0, down: 0 }),
+    (["Move right", "Move up"], Home { across: 100, down: 0 }),
+    (["Move right", "Move down"], Home { across: 100, down: 100 }),
+    (["Move left", "Move down"], Home { across: 0, down: 100 }),
+  ] {
+    move_by_keys(tab, "Chores", ways, 10)
+    var expected = sample_week()
+    expected.set_home(chores, home)
+    expect saved_week(tab) == expected
+  }
 }
