@@ -307,6 +307,9 @@ button.summary:hover { background: rgb(200 150 80 / 0.12) }
   box-shadow: inset 0 0 0 2px var(--ink), inset 0 0 0 4px white;
 }
 
+.moves { display: grid; grid-column: 1 / -1; grid-template-columns: repeat(4, 1fr); gap: 3px }
+.moves button { padding-inline: 0; font-size: inherit }
+
 /* On a narrow screen the list goes under the room, and the whole page scrolls. */
 @media (max-width: 900px) {
   .page { display: block; height: auto; min-height: 100dvh }

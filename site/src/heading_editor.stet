@@ -8,6 +8,14 @@ import ./week { Activity, Heading, max_activities }
 
 const step = 15
 
+// The numbers are hundredths of the room's width and depth.
+table Way | x: Int | y: Int {
+  left | -10 | 0
+  up | 0 | -10
+  down | 0 | 10
+  right | 10 | 0
+}
+
 pub view HeadingEditor(heading: Heading) {
   <div class="editor">
     <ul class="activities" tabindex="-1">
@@ -26,7 +34,7 @@ pub view HeadingEditor(heading: Heading) {
 
 view BlanketSettings(heading: Heading) {
   <details class="blanket-settings">
-    <summary>"Rename, recolor or remove"</summary>
+    <summary>"Rename, recolor, move or remove"</summary>
     <div>
       <input
         aria-label="Heading’s name"
@@ -49,8 +57,23 @@ view BlanketSettings(heading: Heading) {
           </button>
         }
       </div>
+      <MoveButtons heading_id={heading.id}/>
     </div>
   </details>
+}
+
+// These do for a keyboard what dragging does for a mouse.
+view MoveButtons(heading_id: Int) {
+  <div class="moves">
+    for way in Way.all {
+      <button
+        class="small"
+        on.click={planner.shift_home(heading_id, way.x, way.y)}
+      >
+        "Move {way.name}"
+      </button>
+    }
+  </div>
 }
 
 pub view Swatch(fabric: Fabric) {

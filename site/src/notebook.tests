@@ -26,7 +26,7 @@ test "a new heading is ready for its first activity, which gives it a blanket" {
 test "a heading is renamed, recolored and removed, and its hours go back to the floor" {
   tab = open_fort()
   open_heading(tab, "Chores")
-  tab.click("Rename, recolor or remove")
+  tab.click("Rename, recolor, move or remove")
   enter(tab, "Heading’s name", "Housework")
   tab.click("Plum")
   expect listed(tab)[3] == "Housework 21h 30m" and tab.attribute("Plum", "aria-pressed") == "true"

@@ -154,6 +154,17 @@ pub fn set_fabric(id: Int, fabric: Fabric) { change(it => it.set_fabric(id, fabr
 
 pub fn set_home(id: Int, home: Home) { change(it => it.set_home(id, home)) }
 
+// Moves a blanket's home by hundredths of the room, as far as the walls allow.
+pub fn shift_home(id: Int, across: Int, down: Int) {
+  change(it => {
+    home = it.heading(id)?.home else fail Refusal.gone
+    it.set_home(id, Home {
+      across: (home.across + across).clamp(0, 100),
+      down: (home.down + down).clamp(0, 100),
+    })
+  })
+}
+
 pub fn remove_heading(id: Int) {
   if not change(it => it.remove_heading(id)) { return }
   crawl_out()

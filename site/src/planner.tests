@@ -38,7 +38,7 @@ test "a blanket that another tab removes lets out whoever was in it" {
   open_heading(first, "Sleep")
   open_heading(second, "Sleep")
   expect first.is_visible("Crawl out")
-  second.click("Rename, recolor or remove")
+  second.click("Rename, recolor, move or remove")
   second.click("Remove blanket")
   expect not first.is_visible("Crawl out")
   settle(first)
