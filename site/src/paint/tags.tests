@@ -172,6 +172,21 @@ test "each control in a row lights up that row's piece, even with the mouse rest
   }
 }
 
+// The lines whose middles are under the Crawl out button, or within half a line of it.
+fn covered(tab: BrowserTab, lines: [Line]) -> List<Text> {
+  (canvas, button) = (tab.bounding_box(css("#room")), tab.bounding_box("Crawl out"))
+  corner = Point { x: button.x + button.width - canvas.x, y: button.y + button.height - canvas.y }
+  lines.filter(line => line.at.x < corner.x + 6.0 and line.at.y < corner.y + 6.0).map(it => it.text)
+}
+
+test "on a phone, the way out doesn't cover a patch's tag" with test_tabs, Lettering = Reader {} {
+  tab = open_with(sample_week())
+  tab.resize(360, 740)
+  open_heading(tab, "Sleep")
+  wait(1s)
+  expect words(Lettering.lines).has("Nights/42h") and covered(tab, Lettering.lines) == []
+}
+
 // How many pixels round a place on a tag are far darker than its paper.
 fn ink_at(tab: BrowserTab, middle: Point, rows: Int) -> Int {
   pixels = List.filled_by(31 * rows, i => middle + Point { x: F64(i % 31 - 15), y: F64(i / 31) })
