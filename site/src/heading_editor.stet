@@ -10,10 +10,10 @@ const step = 15
 
 // The numbers are hundredths of the room's width and depth.
 table Way | x: Int | y: Int {
-  left | -10 | 0
-  up | 0 | -10
-  down | 0 | 10
-  right | 10 | 0
+  left    | -10    | 0
+  up      | 0      | -10
+  down    | 0      | 10
+  right   | 10     | 0
 }
 
 pub view HeadingEditor(heading: Heading) {
@@ -66,10 +66,7 @@ view BlanketSettings(heading: Heading) {
 view MoveButtons(heading_id: Int) {
   <div class="moves">
     for way in Way.all {
-      <button
-        class="small"
-        on.click={planner.shift_home(heading_id, way.x, way.y)}
-      >
+      <button class="small" on.click={planner.shift_home(heading_id, way.x, way.y)}>
         "Move {way.name}"
       </button>
     }

@@ -57,7 +57,8 @@ fn steered(room: Polygon, rehearsal: Huddle, take wishes: List<Wish>) -> List<Wi
 
     if is_jostling {
       edit jostled = tugged[rng.below(tugged.size)]
-      jostled.home = in_room(jostled.home + tug(Point.at_angle(rng.float() * tau) * leash, edit rng))
+      jostled.home =
+        in_room(jostled.home + tug(Point.at_angle(rng.float() * tau) * leash, edit rng))
     }
 
     var trial = copy preview
