@@ -187,6 +187,30 @@ test "on a phone, the way out doesn't cover a patch's tag" with test_tabs, Lette
   expect words(Lettering.lines).has("Nights/42h") and covered(tab, Lettering.lines) == []
 }
 
+// Each pixel along the button's lower edge is in the dusk, so none of the blanket is behind it.
+fn is_button_in_the_dark(tab: BrowserTab) -> Bool {
+  (canvas, button) = (tab.bounding_box(css("#room")), tab.bounding_box("Crawl out"))
+  every step in 0..=4 {
+    x = button.x - canvas.x + button.width * F64(step) / 4.0
+    color = tab.color_at(css("#room"), x, button.y - canvas.y + button.height)
+    max(color.r, max(color.g, color.b)) < 110
+  }
+}
+
+test "the way out covers no part of any blanket that's crawled into, on any screen"
+    with test_tabs, Lettering = Reader {} {
+  set_time_limit(2m)
+  tab = open_with(sample_week())
+  for (width, height) in [(360, 740), (740, 360), (1280, 800)] {
+    tab.resize(width, height)
+    for name in sample_names[..6] {
+      open_heading(tab, name)
+      wait(500ms)
+      expect covered(tab, Lettering.lines) == [] and is_button_in_the_dark(tab)
+    }
+  }
+}
+
 // How many pixels round a place on a tag are far darker than its paper.
 fn ink_at(tab: BrowserTab, middle: Point, rows: Int) -> Int {
   pixels = List.filled_by(31 * rows, i => middle + Point { x: F64(i % 31 - 15), y: F64(i / 31) })
