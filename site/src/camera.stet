@@ -30,6 +30,12 @@ pub fn Camera.around(outline: Polygon) -> Camera {
   Camera { low: middle - reach, high: middle + reach }
 }
 
+// The same view, with this many pixels to spare above it on a canvas of this size.
+pub fn Camera.with_headroom(self, pixels: F64, size: Point) -> Camera {
+  scale = @lens(Point { ..size, y: max(size.y - pixels, 1.0) }).scale
+  Camera { ..self, low: @low - Point { y: pixels / scale } }
+}
+
 pub fn Camera.toward(self, goal: Camera, fraction: F64) -> Camera {
   Camera { low: @low.toward(goal.low, fraction), high: @high.toward(goal.high, fraction) }
 }

@@ -15,6 +15,9 @@ import ./week { Home, Week }
 // When only the breeze is moving, 30 frames a second are plenty, and spare the battery.
 const idle_frame_ms = 30.0
 
+// The Crawl out button lies over this many pixels at the top of the canvas.
+const button_headroom = 56.0
+
 data Click { spot: Spot?, is_touch: Bool }
 
 var fort = Fort()
@@ -118,7 +121,10 @@ fn is_idle() -> Bool {
     and @camera.is_near(camera_goal())
 }
 
-fn camera_goal() -> Camera { @scene.shelter().map(Camera.around) else Camera.whole_room() }
+fn camera_goal() -> Camera {
+  outline = @scene.shelter() else return Camera.whole_room()
+  Camera.around(outline).with_headroom(button_headroom, @canvas_size)
+}
 
 fn move_camera(fraction: F64) {
   @camera = @camera.toward(camera_goal(), fraction)
