@@ -1,4 +1,4 @@
-import test_tabs { open_blank_tab }
+import test_tabs { css, open_blank_tab }
 import ./helpers { enter, listed, open_fort, open_heading, settle }
 
 with test_tabs
@@ -62,4 +62,24 @@ test "when the browser can't save, the page says so" {
   open_heading(tab, "Sleep")
   enter(tab, "Time for Naps", "2")
   expect tab.screen().contains("saved")
+}
+
+test "Redo shows the week that it changes" {
+  tab = open_fort()
+  tab.click("Ideal week")
+  open_heading(tab, "Sleep")
+  enter(tab, "Time for Naps", "3")
+  tab.click("This week")
+  tab.click("Undo")
+  tab.click("Redo")
+  expect tab.texts(css("h2")) == ["Ideal week"] and tab.value("Time for Naps") == "3h"
+}
+
+test "Undo doesn't crawl into a blanket that was never opened" {
+  tab = open_fort()
+  tab.click("start with an empty room")
+  enter(tab, "New heading", "Dog")
+  tab.click("Undo")
+  tab.click("Undo")
+  expect listed(tab)[0] == "Sleep 46h 30m" and not tab.is_visible("Crawl out")
 }
