@@ -1,4 +1,5 @@
-import test_tabs { css, open_blank_tab }
+import random
+import test_tabs { css, open_blank_tab, role }
 import ./helpers { enter, listed, open_fort, open_heading, settle }
 
 with test_tabs
@@ -82,4 +83,49 @@ test "Undo doesn't crawl into a blanket that was never opened" {
   tab.click("Undo")
   tab.click("Undo")
   expect listed(tab)[0] == "Sleep 46h 30m" and not tab.is_visible("Crawl out")
+}
+
+// Each change is to a time, so it shows in the week that it was made in and in no other.
+test "Undo and Redo always show the week that they change, whichever was on show before" {
+  set_time_limit(2m)
+  var rng = random.new(0)
+  tab = open_fort()
+  open_heading(tab, "Sleep")
+  var done = List<Text>(), undone = List<Text>()
+  for _ in 0..40 {
+    shown = Plan.all[rng.below(2)].label
+    tab.click(role(:tab, shown))
+    roll = rng.below(5)
+    if roll < 2 and done.pop() is some(changed) {
+      tab.click("Undo")
+      expect tab.texts(css("h2")) == [changed]
+      undone.push(changed)
+    } else if roll < 4 and undone.pop() is some(changed) {
+      tab.click("Redo")
+      expect tab.texts(css("h2")) == [changed]
+      done.push(changed)
+    } else {
+      tab.click("15 minutes more for Naps")
+      done.push(shown)
+      undone.clear()
+    }
+  }
+}
+
+test "a blanket that has gone stays closed, whatever comes to have its id" {
+  set_time_limit(2m)
+  for is_other_tab in [false, true] {
+    (first, second) = (open_fort(), open_fort())
+    open_heading(first, "Sleep")
+    actor = if is_other_tab { second } else { first }
+    actor.click("More")
+    actor.click("Empty the room")
+    enter(actor, "New heading", "Dog")
+    expect first.is_visible("Crawl out") != is_other_tab
+    actor.click("Undo")
+    actor.click("Undo")
+    expect listed(first)[0] == "Sleep 46h 30m" and not first.is_visible("Crawl out")
+    first.close()
+    second.close()
+  }
 }
