@@ -9,8 +9,10 @@ import ./minutes { parse, written }
 import ./sample { sample_week }
 import ./week { Home, Name, Plan, Refusal, Week }
 
-// Undo also goes back to the plan that was on show, so that its effect can be seen.
+// Each version of the week is kept with the plan that was on show when it was made. Undo and Redo
+// go to that plan, so that their effect can be seen.
 var history = undo.History<(Week, Plan)>.new(max_steps: 200)
+var made_in = Plan.actual
 
 // Once another tab has made a change, Undo here would erase it.
 live store = storage.slot("week", sample_week(), on.outside_change: @history.clear())
@@ -26,6 +28,13 @@ var opened: Int? = none
 // The heading whose blanket has been crawled into.
 pub live inside: Int? = if @opened is some(id) { @week.heading(id)?.id } else { none }
 
+// Undo and starting over both hand out ids again, so one that has gone is forgotten.
+task forget_gone_heading {
+  restart on @inside
+
+  @opened = @inside
+}
+
 pub fn show(chosen: Plan) { @plan = chosen }
 pub fn crawl_into(id: Int) { @opened = id }
 pub fn crawl_out() { @opened = none }
@@ -39,7 +48,11 @@ fn change(make_change: pure fn(edit Week) fails Refusal) -> ignorable Bool {
     return false
   }
 
-  if @week != before { @history.record((before, @plan)) }
+  if @week != before {
+    @history.record((before, @made_in))
+    @made_in = @plan
+  }
+
   true
 }
 
@@ -47,7 +60,7 @@ pub type Direction = back | forward
 
 pub fn travel(direction: Direction) {
   @store.read_again()
-  var state = (copy @week, copy @plan)
+  var state = (copy @week, copy @made_in)
   has_moved = match direction {
     :back => @history.undo(edit state)
     :forward => @history.redo(edit state)
@@ -55,7 +68,8 @@ pub fn travel(direction: Direction) {
 
   if not has_moved { return }
   @store.set(state.0)
-  @plan = state.1
+  @plan = if direction == :back { @made_in } else { state.1 }
+  @made_in = state.1
 }
 
 fn warn(text: Str) { toasts.show(text, kind: :warning) }
