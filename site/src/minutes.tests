@@ -33,3 +33,5 @@ test "anything else is refused" {
 }
 
 test "no text gives a negative length" (typed: Text) { expect (parse(typed) else 0) >= 0 }
+
+test "a comma in a large number of minutes isn't a decimal point" { expect parse("1,200m") == 1200 }
