@@ -35,3 +35,15 @@ test "anything else is refused" {
 test "no text gives a negative length" (typed: Text) { expect (parse(typed) else 0) >= 0 }
 
 test "a comma in a large number of minutes isn't a decimal point" { expect parse("1,200m") == 1200 }
+
+test "every length in a week reads right as minutes, however its thousands are marked" {
+  for minutes in 0..=minutes_in_week {
+    for mark in ["", ",", "."] {
+      expect parse("{minutes.with_commas().replace(",", mark)} min") == minutes
+    }
+  }
+}
+
+test "a decimal comma or point still works in hours, and in a few minutes" {
+  expect ["1,250", "1.250h", "2,5m", "0,500m x 2", "1,25m x 4"].map(parse) == [75, 75, 3, 1, 5]
+}
