@@ -55,5 +55,20 @@ fn parse_amount(text: Str) -> (F64, Str, Str)? {
   number_end = text.bytes.skip(0, digits)
   after = text[number_end..].trim()
   unit_end = after.bytes.skip(0, letters)
-  (try text[..number_end].to_float(), after[..unit_end], after[unit_end..].trim())
+  (number, unit) = (text[..number_end], after[..unit_end])
+  plain = if is_minutes(unit) and has_thousands(number) {
+    number.replace(".", "")
+  } else {
+    "{number}"
+  }
+
+  (try plain.to_float(), unit, after[unit_end..].trim())
+}
+
+// Nobody counts thousandths of a minute, so the mark in "1,200m" or "1.200m" sets off thousands.
+fn has_thousands(number: Str) -> Bool {
+  number.cut('.') is (whole, some(rest))
+    and rest.size == 3
+    and not rest.has('.')
+    and (whole.parse_digits(10) else 0) > 0
 }

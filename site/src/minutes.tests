@@ -26,7 +26,7 @@ test "a fraction of a minute is rounded" {
 
 test "anything else is refused" {
   for typed in [
-    "", "h", "-2", "7:5", "7:75", "2 days", "30m 2h", "1h 2h", "1 2", "2x", "1e3", "½",
+    "", "h", "-2", "7:5", "7:75", "2 days", "30m 2h", "1h 2h", "1 2", "2x", "1e3", "½", "1.2.3m",
   ] {
     expect parse(typed) is none
   }
