@@ -37,7 +37,24 @@ pub fn Tag.former_outline(self) -> Polygon? {
 
 // From outside, the blankets and the bare floor have tags. From inside, the patches do.
 pub fn Scene.tags(self) -> List<Tag> {
-  claim every tag in result { @tells_truth(tag) }
+  claim every tag in result { @tells_truth(tag) and @lies_on_own_piece(tag) }
+
+  // Every blanket in the week has a tag, and so does every patch of the one that's crawled into.
+  claim if @inside is none {
+    every blanket in @layout.blankets {
+      @week.heading(blanket.piece.id) is none
+        or result.any(tag => tag.spot == :blanket(blanket.piece.id))
+    }
+  }
+
+  claim if @inside is some(id)
+      and @week.heading(id) is some(heading)
+      and @layout.blanket(id) is some(blanket) {
+    every activity in heading.activities {
+      blanket.patches.all(patch => patch.id != activity.id)
+        or result.any(tag => tag.spot == :patch(activity.id))
+    }
+  }
 
   // However small it is, a piece of bare floor has its tag.
   claim if @inside is none and @layout.blankets.any(blanket => blanket.piece.id == floor_id) {
@@ -71,6 +88,22 @@ spec fn Scene.tells_truth(self, tag: Tag) -> Bool {
       }
     }
   }
+}
+
+// The tag has the outline of the piece that it names.
+spec fn Scene.lies_on_own_piece(self, tag: Tag) -> Bool {
+  any blanket in @layout.blankets {
+    match tag.spot {
+      :floor => outlines(tag, blanket.piece, floor_id)
+      :blanket(id) => outlines(tag, blanket.piece, id)
+      :patch(id) => blanket.piece.id == @inside
+        and any patch in blanket.patches { outlines(tag, patch, id) }
+    }
+  }
+}
+
+spec fn outlines(tag: Tag, piece: Piece, id: Int) -> Bool {
+  piece.id == id and identical(tag.outline, outline_of(piece))
 }
 
 spec fn Scene.has_figures(self, tag: Tag, actual: Int, ideal: Int) -> Bool {
