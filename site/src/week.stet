@@ -132,6 +132,18 @@ spec fn keeps_other_times(before: Week, after: Week, heading_id: Int, id: Int) -
   }
 }
 
+// The headings and activities have the same order, names, fabrics and homes as before.
+spec fn keeps_all_but_times(before: Week, after: Week) -> Bool {
+  after.headings.size == before.headings.size and every i, was in before.headings {
+    now = after.headings[i]
+    (now.id, now.name, now.fabric, now.home) == (was.id, was.name, was.fabric, was.home)
+      and now.activities.size == was.activities.size
+      and every j, it in was.activities {
+        now.activities[j].id == it.id and now.activities[j].name == it.name
+      }
+  }
+}
+
 // Returns the new heading's id.
 pub fn Week.add_heading(edit self, name: Name, fabric: Fabric, home: Home) -> Int {
   claim fails == (old @headings.size == max_headings)
@@ -193,6 +205,7 @@ pub fn Week.set_minutes(edit self, heading_id: Int, id: Int, plan: Plan, minutes
   spec before = old @minutes_of(heading_id, id, plan)
   claim succeeds == (before is some(had) and minutes <= had + old @bare_floor(plan))
   claim if fails { identical(self, old self) }
+  claim keeps_all_but_times(old self, self)
   claim if succeeds { @minutes_of(heading_id, id, plan) == minutes }
   claim if succeeds {
     @bare_floor(plan) == old @bare_floor(plan) + (before else 0) - minutes
@@ -218,6 +231,7 @@ pub fn Week.set_minutes(edit self, heading_id: Int, id: Int, plan: Plan, minutes
 pub fn Week.copy_to_ideal(edit self) {
   claim every heading in @headings { heading.activities.all(activity => activity.gain() == 0) }
   claim @assigned(:actual) == old @assigned(:actual)
+  claim keeps_all_but_times(old self, self)
 
   // Each time in this week stays as it was, and the ideal week gets it too.
   claim every heading_id: Int, id: Int, plan: Plan {
