@@ -32,3 +32,9 @@ test "pins get their shares from anywhere, even outside the region" (wishes: [(u
     expect (area - wanted).abs() <= wanted * 1e-4
   }
 }
+
+test "a pin that starts with only a speck in a corner still gets its share" {
+  pins = [pin_at(1066.0, 652.0), pin_at(-200.0, -200.0), pin_at(916.0, 604.0)]
+  expect balanced_areas(pins, [2.0, 1.0, 17.0]).map(area => (area / 100.0).round())
+    == [600.0, 300.0, 5100.0]
+}
