@@ -1,3 +1,5 @@
+import random
+
 type Share = Int where 1 <= it <= 10_080
 
 fn pin_at(x: F64, y: F64) -> Pin { Pin { at: Point { x, y } } }
@@ -18,7 +20,7 @@ test "one pin gets everything, and no pins get nothing" {
   expect balanced_areas([], []) == []
 }
 
-test "pins get their shares from anywhere, even outside the region" (wishes: [(u8, u8, Share)]) {
+fn pins_and_shares(wishes: [(u8, u8, Share)]) -> (List<Pin>, List<F64>) {
   var pins = List<Pin>(), shares = List<F64>()
   for (x, y, share) in wishes[..min(wishes.size, 13)] {
     pin = pin_at(F64(x) * 6.0 - 200.0, F64(y) * 4.0 - 200.0)
@@ -27,9 +29,41 @@ test "pins get their shares from anywhere, even outside the region" (wishes: [(u
     shares.push(F64(share))
   }
 
+  (pins, shares)
+}
+
+fn expect_to_balance(pins: [Pin], shares: [F64]) {
   for i, area in balanced_areas(pins, shares) {
     wanted = 600_000.0 * shares[i] / shares.sum(share => share)
     expect (area - wanted).abs() <= wanted * 1e-4
+  }
+}
+
+test "pins get their shares from anywhere, even outside the region" (wishes: [(u8, u8, Share)]) {
+  (pins, shares) = pins_and_shares(wishes)
+  expect_to_balance(pins, shares)
+}
+
+// Finds by bisection the weight that leaves the first pin this much area.
+fn squeezed(take pins: List<Pin>, area: F64) -> List<Pin> {
+  var low = -1e7, high = 1e7
+  for _ in 0..50 {
+    pins[0].weight = (low + high) / 2.0
+    has_more = cells(Polygon.rectangle(1000.0, 600.0), pins)[0].area() > area
+    if has_more { high = pins[0].weight } else { low = pins[0].weight }
+  }
+
+  pins
+}
+
+test "pins get their shares, however little one of them has at first" {
+  var rng = random.new(0)
+  for _ in 0..1000 {
+    (pins, shares) = pins_and_shares(List.filled_by(3 + rng.below(4), _ => {
+      (u8(rng.below(256)), u8(rng.below(256)), Share(1 + rng.below(10_080)))
+    }))
+
+    expect_to_balance(squeezed(pins, 1000.0 * 0.1.pow(10.0 * rng.float())), shares)
   }
 }
 
