@@ -10,6 +10,7 @@ pub data Pin { at: Point, weight: F64 = 0.0 }
 
 const most_rounds = 80
 const close_enough = 1e-5
+const least_start = 1e-3
 
 fn seam(own: Pin, other: Pin) -> Line {
   distance = own.at.distance_to(other.at)
@@ -41,8 +42,13 @@ pub fn balance(region: Polygon, edit pins: List<Pin>, shares: [F64]) {
   scale = region.area() / shares.sum(share => share)
   wanted = shares.map(share => share * scale)
 
-  // Newton's method can't grow a cell that's been squeezed to nothing.
-  if cells(region, pins).any(cell => cell.area() < 1e-6) { start_over(region, edit pins) }
+  // Newton's method can't grow a cell that's been squeezed to nothing, and its steps shrink with a
+  // cell that nearly has.
+  current = cells(region, pins)
+  if any i in 0..pins.size { current[i].area() < least_start * wanted[i] } {
+    start_over(region, edit pins)
+  }
+
   for _ in 0..most_rounds {
     if not improve(region, edit pins, wanted) { return }
   }
