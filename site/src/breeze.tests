@@ -119,3 +119,22 @@ test "and a minute's thread that crosses the room between two blankets" (time: u
 
   expect_all_true_to_size(week, strongest(time))
 }
+
+fn dragged_about(take week: Week, seed: Int) -> Week {
+  var rng = random.new(seed)
+  for heading in copy week.headings {
+    week.set_home(heading.id, Home {
+      across: Percent(rng.below(101)),
+      down: Percent(rng.below(101)),
+    })
+  }
+
+  week
+}
+
+// With longer curves, the first paints a minute 0.29% off, and the second strays by 0.16.
+test "and the pieces of two weeks whose blankets have been dragged about" {
+  for seed in [1090, 2041] {
+    expect_all_true_to_size(dragged_about(lopsided_week(seed), seed), strongest(u8.wrap(seed)))
+  }
+}
