@@ -138,3 +138,8 @@ test "and the pieces of two weeks whose blankets have been dragged about" {
     expect_all_true_to_size(dragged_about(lopsided_week(seed), seed), strongest(u8.wrap(seed)))
   }
 }
+
+test "and every piece, wherever the blankets are dragged" (seed: Int, time: u8) {
+  set_time_limit(3m)
+  expect_all_true_to_size(dragged_about(lopsided_week(seed), seed), strongest(time))
+}
