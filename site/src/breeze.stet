@@ -41,13 +41,14 @@ pub fn Breeze.unbend(self, bent: Point) -> Point {
 pub data Curve { control: Point, end: Point }
 
 // The edge that's painted for a piece. Straight lines between bent points would cut across the
-// bends, and make a small piece a few percent too large or too small. A thin piece has less to
-// spare, so it gets shorter curves.
+// bends, and make a small piece a few percent too large or too small. A thin or small piece has
+// less to spare, so it gets shorter curves.
 pub fn Breeze.billow(self, outline: Polygon) -> List<Curve> {
   if outline.area() <= 0.0 { return [] }
 
   thickness = 2.0 * outline.area() / outline.perimeter()
-  points = outline.traced((6.0 * thickness.sqrt()).clamp(1.5, 12.0))
+  step = min(5.0 * thickness.sqrt(), 0.5 * outline.area().sqrt())
+  points = outline.traced(step.clamp(1.25, 10.0))
   bent = points.map(point => @bend(point))
   List.filled_by(points.size, i => {
     next = (i + 1) % points.size

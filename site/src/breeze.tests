@@ -132,9 +132,9 @@ fn dragged_about(take week: Week, seed: Int) -> Week {
   week
 }
 
-// With longer curves, the first paints a minute 0.29% off, and the second strays by 0.16.
-test "and the pieces of two weeks whose blankets have been dragged about" {
-  for seed in [1090, 2041] {
+// With longer curves, these paint a minute over 0.25% off, or stray by over 0.15.
+test "and the pieces of three weeks whose blankets have been dragged about" {
+  for seed in [1090, 2041, 19_559] {
     expect_all_true_to_size(dragged_about(lopsided_week(seed), seed), strongest(u8.wrap(seed)))
   }
 }
