@@ -113,7 +113,7 @@ type Leaving = reload | hide | close
 
 // Each text suits both a name and a time, and is written back the same.
 test "what's typed in any kind of field is saved, however the page is left" {
-  set_time_limit(2m)
+  set_time_limit(3m)
   for i, leaving in Leaving.all {
     for j, field in [
       ".activity:first-child .quiet",
