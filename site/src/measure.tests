@@ -65,3 +65,27 @@ test "the last scrap of a removed blanket isn't settled" {
   expect is_settled(Layout([floor]), Week(), :actual)
   expect not is_settled(Layout([floor, Blanket { piece: strip(work, 0, 0, 9) }]), Week(), :actual)
 }
+
+// Email has all of Work but ten minutes, which go to Calls.
+fn is_settled_with_calls(left: Across, right: Across) -> Bool {
+  var week = email_week()
+  calls = week.add_activity(work, "Calls")
+  week.set_minutes(work, email, :actual, 2510)
+  week.set_minutes(work, calls, :actual, 10)
+  layout = Layout([
+    Blanket {
+      piece: strip(work, 0, 0, quarter),
+      patches: [strip(email, 0, 0, 3_137_000), strip(calls, 6_274_500, left, right)],
+    },
+    Blanket { piece: strip(floor_id, 640 * ticks, 321 * ticks, room_width * ticks) },
+  ])
+
+  expect heading_fits(layout, week.headings[0], :actual)
+  expect fits(blanket_area(layout, floor_id), 7560)
+  is_settled(layout, week, :actual)
+}
+
+test "a patch that's hidden in the gap beside its blanket isn't settled" {
+  expect is_settled_with_calls(3_137_500, 3_150_000)
+  expect not is_settled_with_calls(3_160_000, 3_172_500)
+}
