@@ -56,7 +56,7 @@ pub proof fn rectangle_is_width_times_depth(left: Across, right: Across, top: Do
 pub data Place { x: Int, y: Int, parts: Int } where parts > 0
 
 // This is positive if the place is to the right of someone who walks from one corner to the other.
-spec fn side(from: Corner, to: Corner, place: Place) -> Int {
+pub spec fn side(from: Corner, to: Corner, place: Place) -> Int {
   (to.x - from.x) * (place.y - from.y * place.parts)
     - (to.y - from.y) * (place.x - from.x * place.parts)
 }

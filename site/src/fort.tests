@@ -72,12 +72,20 @@ fn expect_to_settle(week: Week) {
     fort.come_to_rest(week, plan)
     expect measure.is_settled(fort.layout, week, plan)
     expect fort.is_at_rest(week, plan)
-    for blanket in fort.layout.blankets {
-      outline = outline_of(blanket.piece)
-      for patch in blanket.patches {
-        expect outline_of(patch).corners.all(corner => is_inside(corner, outline))
-      }
+    expect_patches_in_blankets(fort)
+  }
+}
+
+// A Layout trims a patch that strays over a seam, so this looks for missing cloth too.
+fn expect_patches_in_blankets(fort: Fort) {
+  for blanket in fort.layout.blankets {
+    outline = outline_of(blanket.piece)
+    for patch in blanket.patches {
+      expect outline_of(patch).corners.all(corner => is_inside(corner, outline))
     }
+
+    quilted = blanket.patches.sum(patch => outline_of(patch).area())
+    expect blanket.patches.is_empty() or quilted.is_near(outline.area(), 5.0)
   }
 }
 
@@ -307,6 +315,57 @@ test "a week's blankets lie in the same places, however it came about" (
   fort.come_to_rest(week, plan)
   expect measure.is_settled(fort.layout, week, plan)
   expect farthest_move(at_rest(week, plan), fort, week) < 0.1
+}
+
+// Each heading also gets up to three patches of a few minutes, which could hide in a narrow gap.
+fn with_scraps(take week: Week, seed: Int) -> Week {
+  var rng = random.new(seed)
+  for heading in copy week.headings {
+    for _ in 0..rng.below(4) {
+      id = week.add_activity(heading.id, "Scrap")
+      for plan in Plan.all {
+        week.set_minutes(heading.id, id, plan, min(rng.below(12), week.bare_floor(plan)))
+      }
+    }
+  }
+
+  week
+}
+
+// The room unfolds, and then has a drag, a new time, a switch and a removal, each of which may cut
+// the one before it short.
+fn expect_patches_in_blankets_throughout(seed: Int) {
+  var rng = random.new(seed), fort = Fort()
+  var week = with_scraps(furnished(drawn_times(seed)), seed), plan = Plan.actual
+  heading = copy week.headings[rng.below(week.headings.size)]
+  for stage in 0..5 {
+    match stage {
+      0 => {}
+      1 => week.set_home(heading.id, home_at(Point {
+        x: 1260.0 * rng.float(),
+        y: 800.0 * rng.float(),
+      }))
+      2 => week.set_minutes(
+        heading.id,
+        heading.activities[0].id,
+        plan,
+        rng.below(heading.activities[0].actual),
+      )
+      3 => plan = :ideal
+      else => week.remove_heading(heading.id)
+    }
+
+    seconds = [1.0 / 60.0, 0.1, 0.25][rng.below(3)]
+    for _ in 0..30 {
+      fort.advance(week, plan, seconds)
+      expect_patches_in_blankets(fort)
+    }
+  }
+}
+
+test "each patch is in its own blanket in every frame, and not just at rest" (seed: Int) {
+  set_time_limit(3m)
+  expect_patches_in_blankets_throughout(seed)
 }
 
 test "a quarter of an hour less makes a small difference to the room" {

@@ -1,6 +1,6 @@
 // Measures a layout against the week, to say whether it has settled.
-import ./area { area, fan_area }
-import ./layout { Blanket, Layout, floor_id, room_depth, room_width, ticks }
+import ./area { Place, area, fan_area, side }
+import ./layout { Blanket, Corner, Layout, floor_id, room_depth, room_width, ticks }
 import ./minutes { minutes_in_week }
 import ./week { Heading, Plan, Week }
 
@@ -10,6 +10,9 @@ pub const tolerance_percent = 1
 // A layout is measured before it billows, so it may use only this many hundredths of the tolerance.
 // The rest is left for the painting.
 const layouts_share = 75
+
+// Rounding may put a patch this many ticks outside its blanket, which is a thousandth of a unit.
+const hair = 10
 
 // Areas are in half square ticks, as in area.stet.
 const room_area = 2 * room_width * ticks * room_depth * ticks
@@ -61,6 +64,33 @@ spec fn is_in_week(blanket: Blanket, week: Week) -> Bool {
   }
 }
 
+// Both are convex, so a patch is in its blanket if its corners are.
+spec fn has_patches_within(blanket: Blanket) -> Bool {
+  every patch in blanket.patches {
+    every corner in patch.corners { is_within_a_hair(corner, blanket.piece.corners) }
+  }
+}
+
+// A step of ten ticks across and down brings it inside any edge. That alone would let it be far
+// beyond a sharp tip, so it's no farther than that from the box round the outline either.
+spec fn is_within_a_hair(corner: Corner, outline: [Corner]) -> Bool {
+  outline.any(it => it.x - corner.x <= 10)
+    and outline.any(it => corner.x - it.x <= 10)
+    and outline.any(it => it.y - corner.y <= 10)
+    and outline.any(it => corner.y - it.y <= 10)
+    and every i, from in outline {
+      to = outline[(i + 1) % outline.size]
+      steps_inside(from, to, corner, -10, -10)
+        or steps_inside(from, to, corner, -10, 10)
+        or steps_inside(from, to, corner, 10, -10)
+        or steps_inside(from, to, corner, 10, 10)
+    }
+}
+
+spec fn steps_inside(from: Corner, to: Corner, corner: Corner, across: i8, down: i8) -> Bool {
+  side(from, to, Place { x: corner.x + across, y: corner.y + down, parts: 1 }) >= 0
+}
+
 // The area's share of the room is this near to the minutes' share of the week, in hundredths of the
 // tolerance.
 spec fn is_within(hundredths: Int, measured: Int, minutes: Int) -> Bool {
@@ -88,7 +118,7 @@ fn fits(measured: Int, minutes: Int) -> Bool {
 pub fn is_settled(layout: Layout, week: Week, plan: Plan) -> Bool {
   claim result
     == (are_all_within(layouts_share, layout, week, plan)
-      and every blanket in layout.blankets { is_in_week(blanket, week) })
+      and every blanket in layout.blankets { is_in_week(blanket, week) and has_patches_within(blanket) })
 
   // It's never called settled with an area outside the tolerance that the page shows.
   claim if result { are_all_within(100, layout, week, plan) }
