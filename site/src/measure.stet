@@ -1,6 +1,6 @@
 // Measures a layout against the week, to say whether it has settled.
 import ./area { Place, area, fan_area, side }
-import ./layout { Blanket, Corner, Layout, floor_id, room_depth, room_width, ticks }
+import ./layout { Blanket, Corner, Layout, floor_id, room_depth, room_width, ticks, turn }
 import ./minutes { minutes_in_week }
 import ./week { Heading, Plan, Week }
 
@@ -117,8 +117,9 @@ fn fits(measured: Int, minutes: Int) -> Bool {
 
 pub fn is_settled(layout: Layout, week: Week, plan: Plan) -> Bool {
   claim result
-    == (are_all_within(layouts_share, layout, week, plan)
-      and every blanket in layout.blankets { is_in_week(blanket, week) and has_patches_within(blanket) })
+    == (are_all_within(layouts_share, layout, week, plan) and every blanket in layout.blankets {
+      is_in_week(blanket, week) and has_patches_within(blanket)
+    })
 
   // It's never called settled with an area outside the tolerance that the page shows.
   claim if result { are_all_within(100, layout, week, plan) }
@@ -131,7 +132,9 @@ pub fn is_settled(layout: Layout, week: Week, plan: Plan) -> Bool {
 
   fits(blanket_area(layout, floor_id), week.bare_floor(plan))
     and week.headings.all(heading => heading_fits(layout, heading, plan))
-    and layout.blankets.all(blanket => is_accounted_for(blanket, week))
+    and layout.blankets.all(
+      blanket => is_accounted_for(blanket, week) and holds_its_patches(blanket)
+    )
 }
 
 fn heading_fits(layout: Layout, heading: Heading, plan: Plan) -> Bool {
@@ -144,4 +147,22 @@ fn is_accounted_for(blanket: Blanket, week: Week) -> Bool {
   if blanket.piece.id == floor_id { return true }
   heading = week.heading(blanket.piece.id) else return false
   blanket.patches.all(patch => heading.activities.any(activity => activity.id == patch.id))
+}
+
+fn holds_its_patches(blanket: Blanket) -> Bool {
+  blanket.patches.all(patch => patch.corners.all(corner => holds(blanket.piece.corners, corner)))
+}
+
+fn holds(outline: [Corner], corner: Corner) -> Bool {
+  claim result == is_within_a_hair(corner, outline)
+
+  outline.any(it => it.x <= corner.x + hair)
+    and outline.any(it => it.x >= corner.x - hair)
+    and outline.any(it => it.y <= corner.y + hair)
+    and outline.any(it => it.y >= corner.y - hair)
+    and every i, from in outline { is_behind(from, outline[(i + 1) % outline.size], corner) }
+}
+
+fn is_behind(from: Corner, to: Corner, corner: Corner) -> Bool {
+  turn(from, to, corner) >= -hair * ((to.x - from.x).abs() + (to.y - from.y).abs())
 }

@@ -89,3 +89,15 @@ test "a patch that's hidden in the gap beside its blanket isn't settled" {
   expect is_settled_with_calls(3_137_500, 3_150_000)
   expect not is_settled_with_calls(3_160_000, 3_172_500)
 }
+
+test "a patch may be a thousandth of a unit over its blanket's edge, and not a tick more" {
+  expect is_settled_with_calls(3_137_500, 3_150_010)
+  expect not is_settled_with_calls(3_137_500, 3_150_011)
+}
+
+test "the hair is no longer at the tip of a sliver" {
+  sliver = [Corner { x: 0, y: 0 }, Corner { x: 9_000_000, y: 500 }, Corner { x: 0, y: 1000 }]
+  expect holds(sliver, Corner { x: 9_000_010, y: 500 })
+  expect not holds(sliver, Corner { x: 9_000_011, y: 500 })
+  expect not holds([], Corner { x: 0, y: 0 })
+}
