@@ -1,9 +1,11 @@
 // Finds where a small piece is painted, by painting the room twice with only that piece's cloth
 // changed. The pixels that differ are the piece's.
-import test_tabs { TestColor, css }
+import test_tabs { BrowserTab, TestColor, css, wait }
 import ../breeze { gentle_breeze }
+import ../camera { Camera }
 import ../fort { Fort }
-import ../helpers { open_with, pixel_at }
+import ../helpers { open_heading, open_with, pixel_at }
+import ../sample { sample_week }
 import ../week { Home, Percent, Week }
 
 with test_tabs
@@ -90,4 +92,42 @@ test "a one-minute patch isn't lost in a huge blanket's rounded corner" {
   patch = blanket_in(week, week.headings[0].id).patches[1]
   expect outline_of(patch).corners.any(corner => corner.length() < 1.0)
   expect_painted_in_place(patch, 1.6, week, with_a_corner_patch(true))
+}
+
+// From inside a blanket, how bright the picture is at each of these places in the room.
+fn brightness_inside(tab: BrowserTab, outline: Polygon, places: [Point]) -> List<Int> {
+  canvas = tab.bounding_box(css("#room"))
+  size = Point { x: canvas.width, y: canvas.height.round() }
+  lens = Camera.around(outline).with_headroom(56.0, size).lens(size)
+  places.map(place => {
+    pixel = lens.to_screen(Breeze { strength: gentle_breeze }.bend(place))
+    color = tab.color_at(css("#room"), pixel.x, pixel.y)
+    color.r + color.g + color.b
+  })
+}
+
+// Walks in from each corner, past the hem and the stitches, and counts the walks that cross a line
+// which is darker than the cloth on both sides of it.
+fn crossed_corners(tab: BrowserTab, outline: Polygon) -> Int {
+  walks = List.filled_by(outline.corners.size, i => {
+    (before, corner) = outline.edge(i)
+    (_, after) = outline.edge((i + 1) % outline.corners.size)
+    back = (before - corner) / corner.distance_to(before)
+    ahead = (after - corner) / corner.distance_to(after)
+    step = (back + ahead) * (0.5 * grain_of(outline) / ahead.cross(back))
+    brightness_inside(tab, outline, List.filled_by(24, n => corner + step * F64(n)))
+  })
+
+  walks.count(walk => any n in 6..19 {
+    (walk[n - 5..n - 1] + walk[n + 2..n + 6]).all(beside => beside > walk[n] + 20)
+  })
+}
+
+test "from inside, no dark arc crosses a corner of the sample's Me" {
+  set_time_limit(2m)
+  week = sample_week()
+  tab = open_with(week, pixel_ratio: 2.0)
+  open_heading(tab, "Me")
+  wait(500ms)
+  expect crossed_corners(tab, outline_of(blanket_in(week, week.headings[5].id).piece)) == 0
 }
