@@ -1,12 +1,13 @@
 // Finds where a small piece is painted, by painting the room twice with only that piece's cloth
 // changed. The pixels that differ are the piece's.
+import random
 import test_tabs { BrowserTab, TestColor, css, wait }
 import ../breeze { gentle_breeze }
 import ../camera { Camera }
 import ../fort { Fort }
 import ../helpers { open_heading, open_with, pixel_at }
 import ../sample { sample_week }
-import ../week { Home, Percent, Week }
+import ../week { Home, Name, Percent, Week }
 
 with test_tabs
 
@@ -130,4 +131,41 @@ test "from inside, no dark arc crosses a corner of the sample's Me" {
   open_heading(tab, "Me")
   wait(500ms)
   expect crossed_corners(tab, outline_of(blanket_in(week, week.headings[5].id).piece)) == 0
+}
+
+// Five blankets with drawn homes and times. Each is one patch, so no seam runs into a corner.
+fn plain_blankets(seed: Int) -> Week {
+  var rng = random.new(seed), week = Week()
+  for n in 0..5 {
+    home = Home { across: Percent(rng.below(101)), down: Percent(rng.below(101)) }
+    heading = week.add_heading(Name("Blanket {n}"), Fabric.all[rng.below(12)], home)
+    week.set_minutes(heading, week.add_activity(heading, "All"), :actual, 300 + rng.below(1700))
+  }
+
+  week
+}
+
+test "the edging and the line of light go right into every corner, whether it's sharp or blunt" {
+  set_time_limit(3m)
+  for seed in 0..2 {
+    week = plain_blankets(seed)
+    tab = open_with(week, pixel_ratio: 2.0)
+    for heading in week.headings {
+      outline = outline_of(blanket_in(week, heading.id).piece)
+      open_heading(tab, heading.name)
+      wait(500ms)
+      expect crossed_corners(tab, outline) == 0
+
+      tab.click("Crawl out")
+      tab.hover(css(".name", text: heading.name))
+      wait(500ms)
+      for corner in outline.inset(2.5).corners {
+        bent = Breeze { strength: gentle_breeze }.bend(corner)
+        pixel = pixel_at(tab, bent.x, bent.y)
+        expect tab.color_at(css("#room"), pixel.x, pixel.y).g > 225
+      }
+    }
+
+    tab.close()
+  }
 }
