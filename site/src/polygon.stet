@@ -132,23 +132,6 @@ pub fn Polygon.inset(self, distance: F64) -> Polygon {
   smaller
 }
 
-// Replaces each corner with a curve, which begins up to `reach` before it.
-pub fn Polygon.rounded(self, reach: F64) -> Polygon {
-  var corners = List<Point>()
-  for i in 0..@corners.size {
-    (before, corner) = @edge(i)
-    (_, after) = @edge((i + 1) % @corners.size)
-    start = corner.toward(before, min(0.5, reach / corner.distance_to(before)))
-    end = corner.toward(after, min(0.5, reach / corner.distance_to(after)))
-    for step in 0..=6 {
-      along = F64(step) / 6.0
-      corners.push(start.toward(corner, along).toward(corner.toward(end, along), along))
-    }
-  }
-
-  Polygon { corners }
-}
-
 // This many points, evenly spaced round the outline.
 pub fn Polygon.spaced(self, count: Int) -> List<Point> {
   edges = List.filled_by(@corners.size, i => @edge(i))

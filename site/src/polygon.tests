@@ -27,11 +27,10 @@ test "a polygon that's cut away altogether has no area, center or inside" {
   expect shape.clearance(Point {}) < 0.0
 }
 
-test "an inset or a rounded square stays inside the square" {
+test "an inset square stays inside the square" {
   square = Polygon.rectangle(10.0, 10.0)
   expect square.inset(2.0).area() == 36.0
-  expect square.rounded(3.0).corners.all(corner => square.clearance(corner) > -1e-9)
-  expect 93.0 < square.rounded(3.0).area() < 95.0
+  expect square.inset(2.0).corners.all(corner => square.clearance(corner).is_near(2.0, 1e-9))
 }
 
 test "points are spaced evenly, round corners too" {

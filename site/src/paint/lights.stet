@@ -20,11 +20,10 @@ pub fn paint_dusk(pen: Pen, scene: Scene) {
 
 fn paint_fairy_lights(pen: Pen, scene: Scene, outline: Polygon) {
   grain = grain_of(outline)
-  wire = outline.rounded(34.0 * grain)
   pen.save()
   pen.global_alpha = scene.dusk
-  stroke(pen, "#20182a", 1.6 * grain, billowing(wire, scene.breeze))
-  for i, place in wire.spaced(bulb_count) {
+  stroke(pen, "#20182a", 1.6 * grain, billowing(outline, scene.breeze))
+  for i, place in outline.spaced(bulb_count) {
     bulb = scene.breeze.bend(place)
     color = bulb_colors[i % bulb_colors.size]
     twinkle = 0.6 + 0.2 * (scene.breeze.time * 1.7 + F64(i) * 2.3).sin()
@@ -40,6 +39,6 @@ pub fn paint_highlight(pen: Pen, scene: Scene) {
   tag = scene.tags().first_where(tag => tag.spot == scene.pointed_at) else return
   if tag.spot == :floor { return }
   pixel = 1.0 / scene.lens.scale
-  path = billowing(tag.outline.inset(1.5 * pixel).rounded(16.0 * pixel), scene.breeze)
+  path = billowing(tag.outline.inset(1.5 * pixel), scene.breeze)
   stroke(pen, "rgb(255 244 214 / 0.95)", 3.0 * pixel, path)
 }

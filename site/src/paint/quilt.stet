@@ -30,27 +30,20 @@ pub fn paint_blanket(pen: Pen, prints: Prints, blanket: Blanket, fabric: Fabric,
   outline = outline_of(blanket.piece)
   grain = grain_of(outline)
   edge = edge_of(outline, breeze)
-  top = billowing(outline.rounded(34.0 * grain), breeze)
-
-  corners = Path2D()
-  corners.add_path(edge)
-  corners.add_path(top)
+  hem = billowing(outline, breeze)
 
   pen.save()
   pen.clip(edge)
   fill(pen, fabric.color(), edge)
   paint_patches(pen, prints, blanket.patches, fabric, breeze, grain)
   paint_folds(pen, outline, blanket.piece.id, breeze)
-  shade(pen, top, 64.0 * grain, 6)
+  shade(pen, hem, 64.0 * grain, 6)
 
-  // The corners are rounded off with shadow. A small patch may lie wholly in one, so it has to show
-  // through that and the hem.
+  // A small patch may lie wholly under the hem, so it has to show through.
   pen.global_alpha = 0.55
-  pen.fill_style = fabric.color(lighter: -30)
-  pen.fill(corners, :evenodd)
-  stroke(pen, fabric.color(lighter: -18), 7.0 * grain, top)
+  stroke(pen, fabric.color(lighter: -18), 7.0 * grain, hem)
   pen.global_alpha = 1.0
-  stitch(pen, billowing(outline.inset(8.0 * grain).rounded(28.0 * grain), breeze), grain)
+  stitch(pen, billowing(outline.inset(8.0 * grain), breeze), grain)
   pen.restore()
 }
 

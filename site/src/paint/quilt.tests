@@ -116,11 +116,12 @@ fn crossed_corners(tab: BrowserTab, outline: Polygon) -> Int {
     back = (before - corner) / corner.distance_to(before)
     ahead = (after - corner) / corner.distance_to(after)
     step = (back + ahead) * (0.5 * grain_of(outline) / ahead.cross(back))
-    brightness_inside(tab, outline, List.filled_by(24, n => corner + step * F64(n)))
+    brightness_inside(tab, outline, List.filled_by(30, n => corner + step * F64(n)))
   })
 
+  // Plain cloth is darker than a bulb, a stitch or a print, so this looks all the way in.
   walks.count(walk => any n in 6..19 {
-    (walk[n - 5..n - 1] + walk[n + 2..n + 6]).all(beside => beside > walk[n] + 20)
+    (walk[n - 5..n - 1] + walk[n + 2..]).all(beside => beside > walk[n] + 20)
   })
 }
 
