@@ -1,4 +1,5 @@
 import random
+import sim
 import ./furnishing { roomiest_home }
 import ./huddle { outline_of }
 import ./measure
@@ -412,4 +413,45 @@ test "after a small edit to either week, no blanket goes much farther than where
         < farthest_move(before, at_rest(week, plan), week) + 20.0
     }
   }
+}
+
+// All 144 activities. The ideal week hands out the same times in reverse, so it needs steering.
+fn full_week(sizes: [Int]) -> Week {
+  var week = Week()
+  for n, size in sizes {
+    heading = week.add_heading("Heading", :teal, roomiest_home(week))
+    for twelfths in 6..18 {
+      id = week.add_activity(heading, "Activity")
+      week.set_minutes(heading, id, :actual, size * twelfths / 12)
+      week.set_minutes(heading, id, :ideal, sizes[sizes.size - 1 - n] * twelfths / 12)
+    }
+  }
+
+  week
+}
+
+// The work in a step of a drag, as a multiple of that in a frame of a switch. A test's clock is
+// simulated, so this counts the memory that's asked for, which each cut of an outline adds to.
+fn cost_of_dragging(take week: Week, plan: Plan, is_animated: Bool) -> F64 {
+  var fort = at_rest(week, if plan == :ideal { :actual } else { :ideal })
+  fort.advance(week, plan, 1.0 / 60.0)
+  sliding = sim.bytes_allocated(() => {
+    for _ in 0..10 { fort.advance(week, plan, 1.0 / 60.0) }
+  })
+
+  fort.come_to_rest(week, plan)
+  dragging = sim.bytes_allocated(() => {
+    for step in 0..10 {
+      week.set_home(week.headings[0].id, home_at(Point { x: 120.0, y: 70.0 } * F64(step)))
+      if is_animated { fort.advance(week, plan, 1.0 / 60.0) } else { fort.come_to_rest(week, plan) }
+    }
+  })
+
+  F64(dragging) / F64(sliding)
+}
+
+test "a step of a drag in a full, steered ideal week is less work than three plain frames" {
+  set_time_limit(2m)
+  week = full_week([300, 4, 150, 9, 90, 14, 60, 20, 45, 6, 30, 100])
+  expect cost_of_dragging(week, :ideal, each(true, false)) < 3.0
 }
