@@ -455,3 +455,11 @@ test "a step of a drag in a full, steered ideal week is less work than three pla
   week = full_week([300, 4, 150, 9, 90, 14, 60, 20, 45, 6, 30, 100])
   expect cost_of_dragging(week, :ideal, each(true, false)) < 3.0
 }
+
+test "so is a step of a drag in any full week" (seed: Int, plan: Plan, is_animated: Bool) {
+  set_time_limit(3m)
+  var rng = random.new(seed)
+  sizes = List.filled_by(12, _ => (rng.normal() * 1.2).exp())
+  week = full_week(sizes.map(size => (800.0 * size / sizes.sum(it => it)).to_int_clamped(2)))
+  expect cost_of_dragging(week, plan, is_animated) < 3.0
+}
