@@ -22,6 +22,8 @@ const patch_homes = [
   (-2, 1),
 ]
 
+// A fort `is_rough` while a blanket is being dragged, when speed matters more than the exact
+// places.
 pub type Fort {
   wishes: List<Wish> = [],
   blankets: Huddle = Huddle { loyalty: pegged },
@@ -29,28 +31,32 @@ pub type Fort {
   age: F64 = 0.0,
   week: Week = Week(),
   plan: Plan = :actual,
+  is_rough: Bool = false,
   pub readonly layout: Layout = Layout([]),
 }
 
 pub fn Fort.new() -> Fort { Fort {} }
 
 // Whether the last step was for this week and moved nothing, so that there's no need for another.
-pub fn Fort.is_at_rest(self, week: Week, plan: Plan) -> Bool {
+pub fn Fort.is_at_rest(self, week: Week, plan: Plan, is_rough: Bool = false) -> Bool {
   @age >= seconds_to_unfold
     and @blankets.is_still
     and @patches.all((_, huddle) => huddle.is_still)
-    and @plan == plan
-    and @week == week
+    and @is_pegged_for(week, plan, is_rough)
 }
 
-pub fn Fort.advance(edit self, week: Week, plan: Plan, seconds: F64) {
+fn Fort.is_pegged_for(self, week: Week, plan: Plan, is_rough: Bool) -> Bool {
+  not @wishes.is_empty() and @plan == plan and @is_rough == is_rough and @week == week
+}
+
+pub fn Fort.advance(edit self, week: Week, plan: Plan, seconds: F64, is_rough: Bool = false) {
   fraction = 1.0 - (-briskness * seconds).exp()
   room = Polygon.rectangle(F64(room_width), F64(room_depth))
-  if @wishes.is_empty() or @week != week or @plan != plan {
-    @wishes = pegs.peg(room, blanket_wishes(week, :actual), blanket_wishes(week, plan))
+  if not @is_pegged_for(week, plan, is_rough) {
+    @wishes = pegs.peg(room, blanket_wishes(week, :actual), blanket_wishes(week, plan), is_rough)
   }
 
-  (@week, @plan) = (week, plan)
+  (@week, @plan, @is_rough) = (week, plan, is_rough)
   @age += seconds
   @blankets.advance(room, @wishes, fraction)
   @patches.retain((id, _) => @blankets.cloths.any(cloth => cloth.wish.id == id))
@@ -73,6 +79,11 @@ pub fn Fort.come_to_rest(edit self, week: Week, plan: Plan) {
     @advance(week, plan, 0.25)
     if @is_at_rest(week, plan) { return }
   }
+}
+
+// The same during a drag, in one long step.
+pub fn Fort.leap(edit self, week: Week, plan: Plan) {
+  if not @is_pegged_for(week, plan, true) { @advance(week, plan, 3.0, is_rough: true) }
 }
 
 fn blanket_wishes(week: Week, plan: Plan) -> List<Wish> {

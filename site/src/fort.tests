@@ -251,6 +251,16 @@ test "a steered ideal week is the same at every visit, and at any frame rate" {
   expect fort.is_at_rest(week, :ideal) and farthest_move(first, fort, week) < 0.1
 }
 
+test "a drag that ends at the same home leaves a steered week as it was" {
+  week = furnished([(8370, 9470), (392, 414), (152, 127), (66, 57)])
+  before = at_rest(week, :ideal)
+  var fort = copy before
+  for _ in 0..60 { fort.advance(week, :ideal, 0.25, is_rough: true) }
+  expect fort.is_at_rest(week, :ideal, is_rough: true) and not fort.is_at_rest(week, :ideal)
+  fort.come_to_rest(week, :ideal)
+  expect farthest_move(before, fort, week) < 0.1
+}
+
 fn expect_to_return(week: Week) {
   before = at_rest(week, :actual)
   var fort = copy before
@@ -310,7 +320,8 @@ test "a week's blankets lie in the same places, however it came about" (
   var fort = at_rest(week, plan)
   for (step, frames) in steps[..min(steps.size, 8)] {
     take_step(edit week, edit plan, step)
-    for _ in 0..frames % 8 { fort.advance(week, plan, 0.1) }
+    for _ in 0..frames % 8 { fort.advance(week, plan, 0.1, is_rough: step is :drag(_, _)) }
+    if frames >= 128 { fort.leap(week, plan) }
   }
 
   fort.come_to_rest(week, plan)
@@ -358,7 +369,7 @@ fn expect_patches_in_blankets_throughout(seed: Int) {
 
     seconds = [1.0 / 60.0, 0.1, 0.25][rng.below(3)]
     for _ in 0..30 {
-      fort.advance(week, plan, seconds)
+      fort.advance(week, plan, seconds, is_rough: stage == 1)
       expect_patches_in_blankets(fort)
     }
   }
@@ -443,7 +454,11 @@ fn cost_of_dragging(take week: Week, plan: Plan, is_animated: Bool) -> F64 {
   dragging = sim.bytes_allocated(() => {
     for step in 0..10 {
       week.set_home(week.headings[0].id, home_at(Point { x: 120.0, y: 70.0 } * F64(step)))
-      if is_animated { fort.advance(week, plan, 1.0 / 60.0) } else { fort.come_to_rest(week, plan) }
+      if is_animated {
+        fort.advance(week, plan, 1.0 / 60.0, is_rough: true)
+      } else {
+        fort.leap(week, plan)
+      }
     }
   })
 

@@ -33,6 +33,8 @@ var gesture: Gesture? = none
 // tap would land on whatever had scrolled under the finger.
 var pending_click: Click? = none
 
+live is_dragging = @gesture?.dragged() is not none
+
 // This measures the layout that's painted, so it turns false the moment that the week changes.
 pub live is_settled = measure.is_settled(@fort.layout, planner.week, planner.plan)
 
@@ -101,7 +103,10 @@ fn animate(canvas: HTMLCanvasElement) {
 
 fn advance(seconds: F64) {
   week = week_in_hand()
-  if not @fort.is_at_rest(week, planner.plan) { @fort.advance(week, planner.plan, seconds) }
+  if not @fort.is_at_rest(week, planner.plan, is_rough: @is_dragging) {
+    @fort.advance(week, planner.plan, seconds, is_rough: @is_dragging)
+  }
+
   wanted = if @is_settled { gentle_breeze } else { gust }
   @breeze.strength += (wanted - @breeze.strength) * min(seconds * 2.0, 1.0)
   @breeze.time += seconds * @breeze.strength / gentle_breeze
@@ -110,7 +115,12 @@ fn advance(seconds: F64) {
 
 fn skip_ahead() {
   week = week_in_hand()
-  if not @fort.is_at_rest(week, planner.plan) { @fort.come_to_rest(week, planner.plan) }
+  if @is_dragging {
+    @fort.leap(week, planner.plan)
+  } else if not @fort.is_at_rest(week, planner.plan) {
+    @fort.come_to_rest(week, planner.plan)
+  }
+
   @breeze = Breeze { strength: gentle_breeze }
   move_camera(1.0)
 }
@@ -190,7 +200,7 @@ pub view Stage() {
     class="surface"
     role="presentation"
     class.pointing={@pointed_at is some(:blanket(_) | :patch(_))}
-    class.dragging={@gesture?.dragged() is not none}
+    class.dragging={@is_dragging}
     on.pointerdown={press(event)}
     on.pointermove={follow(event)}
     on.pointerup={release(event)}
