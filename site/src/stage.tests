@@ -75,6 +75,44 @@ test "a dragged blanket stays where it's dropped, with the same hours, until tha
   expect heading_at(tab, 60.0, 60.0) == "Chores"
 }
 
+fn drag(tab: BrowserTab, from: (F64, F64), to: (F64, F64)) {
+  settle(tab)
+  point_at_floor(tab, from.0, from.1)
+  tab.pointer_down()
+  point_at_floor(tab, to.0, to.1)
+}
+
+test "Me lands on the middle of Sleep, in one step of Undo" {
+  tab = open_fort()
+  drag(tab, (166.0, 710.0), (227.0, 317.0))
+  tab.pointer_up()
+  settle(tab)
+  expect heading_at(tab, 227.0, 317.0) == "Me" and tags(tab) == whole_room
+  tab.click("Undo")
+  expect heading_at(tab, 227.0, 317.0) == "Sleep"
+  expect saved_week(tab) == sample_week() and tab.is_disabled("Undo")
+  tab.click("Redo")
+  tab.reload()
+  expect heading_at(tab, 227.0, 317.0) == "Me"
+}
+
+test "Escape puts every blanket back, with nothing to undo" {
+  set_time_limit(2m)
+  tab = open_fort()
+  drag(tab, (1012.0, 667.0), (1012.0, 275.0))
+  wait(500ms)
+  tab.press("escape")
+  tab.pointer_up()
+  for (name, x, y) in [
+    ("Sleep", 227.0, 317.0), ("Work", 1012.0, 275.0), ("Kids", 600.0, 190.0),
+    ("Chores", 1012.0, 667.0), ("Play", 620.0, 495.0), ("Me", 166.0, 710.0),
+  ] {
+    expect heading_at(tab, x, y) == name
+  }
+
+  expect tab.is_disabled("Undo")
+}
+
 test "Escape calls off a drag" {
   tab = open_fort()
   drag_chores_to_far_left(tab)
