@@ -5,7 +5,9 @@ import extra/undo
 import widgets/toasts
 import ./fabric { Fabric }
 import ./furnishing { fresh_fabric, roomiest_home }
+import ./landing
 import ./minutes { parse, written }
+import ./point { Point }
 import ./sample { sample_week }
 import ./week { Home, Name, Plan, Refusal, Week }
 
@@ -166,7 +168,10 @@ pub fn rename_heading(id: Int, typed: Str) {
 
 pub fn set_fabric(id: Int, fabric: Fabric) { change(it => it.set_fabric(id, fabric)) }
 
-pub fn set_home(id: Int, home: Home) { change(it => it.set_home(id, home)) }
+pub fn drop_blanket(id: Int, spot: Point) {
+  shown = @plan
+  change(it => landing.land(edit it, shown, id, spot))
+}
 
 // Moves a blanket's home by hundredths of the room, as far as the walls allow.
 pub fn shift_home(id: Int, across: Int, down: Int) {

@@ -10,7 +10,7 @@ import ./paint/prints { Prints }
 import ./planner
 import ./point { Point }
 import ./scene { Scene, Spot }
-import ./week { Home, Week }
+import ./week { Week }
 
 // When only the breeze is moving, 30 frames a second are plenty, and spare the battery.
 const idle_frame_ms = 30.0
@@ -66,14 +66,14 @@ pub fn single_out(spot: Spot?) {
 // The week as it would be if the blanket that's being dragged were dropped now.
 fn week_in_hand() -> Week {
   var week = copy planner.week
-  (id, home) = dropping_place() else return week
-  week.set_home(id, home) catch :gone { return planner.week }
+  (id, place) = dropping_place() else return week
+  week.set_home(id, home_at(place)) catch :gone { return planner.week }
   week
 }
 
-fn dropping_place() -> (Int, Home)? {
+fn dropping_place() -> (Int, Point)? {
   held = try @gesture
-  (try held.dragged(), home_at(@scene.lens.to_room(held.pixel)))
+  (try held.dragged(), @scene.lens.to_room(held.pixel))
 }
 
 fn animate(canvas: HTMLCanvasElement) {
@@ -166,7 +166,7 @@ fn follow(event: PointerEvent) {
 fn release(event: PointerEvent) {
   held = copy @gesture else return
   if held.pointer_id != event.id { return }
-  if dropping_place() is some((id, home)) { planner.set_home(id, home) }
+  if dropping_place() is some((id, place)) { planner.drop_blanket(id, place) }
   if held.is_click() {
     @pending_click = Click { spot: held.spot, is_touch: event.touch }
   }

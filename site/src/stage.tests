@@ -2,6 +2,7 @@ import json
 import test_tabs { BrowserTab, css, wait }
 import ./helpers { click_floor, open_fort, pixel_at, point_at_floor, settle, tags }
 import ./sample { sample_week }
+import ./week { Home }
 
 with test_tabs
 
