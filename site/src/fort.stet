@@ -9,6 +9,7 @@ import ./week { Heading, Home, Plan, Week }
 
 pub const floor_home = Home { across: 50, down: 96 }
 
+const whole_floor = Polygon.rectangle(F64(room_width), F64(room_depth))
 const patch_loyalty = 0.35
 
 // Each second, what's left of a move shrinks by a factor of e this many times.
@@ -45,20 +46,25 @@ pub fn Fort.is_at_rest(self, week: Week, plan: Plan, is_rough: Bool = false) -> 
     and @is_pegged_for(week, plan, is_rough)
 }
 
+// Whether the blankets have got to where this week's homes put them. Their areas are right all the
+// way there, so measuring those wouldn't tell.
+pub fn Fort.has_arrived(self, week: Week) -> Bool {
+  not @is_rough
+    and @week.headings.map(it => it.home) == week.headings.map(it => it.home)
+    and @blankets.cloths.all(cloth => cloth.pin.at.distance_to(cloth.wish.home) < 1.0)
+}
+
 fn Fort.is_pegged_for(self, week: Week, plan: Plan, is_rough: Bool) -> Bool {
   not @wishes.is_empty() and @plan == plan and @is_rough == is_rough and @week == week
 }
 
 pub fn Fort.advance(edit self, week: Week, plan: Plan, seconds: F64, is_rough: Bool = false) {
   fraction = 1.0 - (-briskness * seconds).exp()
-  room = Polygon.rectangle(F64(room_width), F64(room_depth))
-  if not @is_pegged_for(week, plan, is_rough) {
-    @wishes = pegs.peg(room, blanket_wishes(week, :actual), blanket_wishes(week, plan), is_rough)
-  }
+  if not @is_pegged_for(week, plan, is_rough) { @wishes = pegged_wishes(week, plan, is_rough) }
 
   (@week, @plan, @is_rough) = (week, plan, is_rough)
   @age += seconds
-  @blankets.advance(room, @wishes, fraction)
+  @blankets.advance(whole_floor, @wishes, fraction)
   @patches.retain((id, _) => @blankets.cloths.any(cloth => cloth.wish.id == id))
 
   var proposed = List<Blanket>()
@@ -84,6 +90,17 @@ pub fn Fort.come_to_rest(edit self, week: Week, plan: Plan) {
 // The same during a drag, in one long step.
 pub fn Fort.leap(edit self, week: Week, plan: Plan) {
   if not @is_pegged_for(week, plan, true) { @advance(week, plan, 3.0, is_rough: true) }
+}
+
+// Where the blankets would come to rest, without their patches.
+pub fn resting_blankets(week: Week, plan: Plan, is_rough: Bool) -> Huddle {
+  var blankets = Huddle { loyalty: pegged }
+  blankets.advance(whole_floor, pegged_wishes(week, plan, is_rough), 1.0)
+  blankets
+}
+
+fn pegged_wishes(week: Week, plan: Plan, is_rough: Bool) -> List<Wish> {
+  pegs.peg(whole_floor, blanket_wishes(week, :actual), blanket_wishes(week, plan), is_rough)
 }
 
 fn blanket_wishes(week: Week, plan: Plan) -> List<Wish> {

@@ -44,6 +44,15 @@ test "switching weeks keeps each blanket near its place, and switching back retu
   }
 }
 
+// If these move, so do the weeks that people have saved.
+test "the sample's blankets lie where they always have" {
+  week = sample_week()
+  fort = at_rest(week, :actual)
+  for (n, x, y) in [(0, 227.0, 317.0), (1, 1012.0, 275.0), (3, 1012.0, 667.0), (5, 166.0, 710.0)] {
+    expect center_of(fort, week.headings[n].id).distance_to(Point { x, y }) < 1.0
+  }
+}
+
 test "an empty week is all bare floor" {
   fort = at_rest(Week(), :actual)
   expect fort.layout.blankets.map(it => (it.piece.id, outline_of(it.piece).area()))
@@ -72,7 +81,7 @@ fn expect_to_settle(week: Week) {
   for plan in Plan.all {
     fort.come_to_rest(week, plan)
     expect measure.is_settled(fort.layout, week, plan)
-    expect fort.is_at_rest(week, plan)
+    expect fort.is_at_rest(week, plan) and fort.has_arrived(week)
     expect_patches_in_blankets(fort)
   }
 }

@@ -66,6 +66,21 @@ pub fn Polygon.clearance(self, point: Point) -> F64 {
   nearest
 }
 
+// How far a point is from the nearest part of the polygon. It's zero inside.
+pub fn Polygon.distance_to(self, point: Point) -> F64 {
+  if @clearance(point) >= 0.0 { return 0.0 }
+
+  var nearest = F64.infinity()
+  for i in 0..@corners.size {
+    (from, to) = @edge(i)
+    if from == to { continue }
+    along = (point - from).dot(to - from) / (to - from).dot(to - from)
+    nearest = min(nearest, point.distance_to(from.toward(to, along.clamp(0.0, 1.0))))
+  }
+
+  nearest
+}
+
 // Cuts away whatever is beyond the line.
 pub fn Polygon.cut(edit self, line: Line) {
   if @corners.all(corner => line.overshoot(corner) <= 0.0) { return }

@@ -20,6 +20,12 @@ test "clearance is positive inside and negative outside" {
   expect triangle().clearance(Point { x: 5.0, y: 5.0 }) < 0.0
 }
 
+test "the distance to a polygon is to its nearest edge or corner" {
+  expect triangle().distance_to(Point { x: 1.0, y: 2.0 }) == 0.0
+  expect triangle().distance_to(Point { x: 3.0, y: -2.0 }).is_near(2.0, 1e-9)
+  expect triangle().distance_to(Point { x: -3.0, y: -4.0 }).is_near(5.0, 1e-9)
+}
+
 test "a polygon that's cut away altogether has no area, center or inside" {
   var shape = triangle()
   shape.cut(Line { normal: Point { x: 1.0 }, offset: -1.0 })

@@ -36,7 +36,8 @@ var pending_click: Click? = none
 live is_dragging = @gesture?.dragged() is not none
 
 // This measures the layout that's painted, so it turns false the moment that the week changes.
-pub live is_settled = measure.is_settled(@fort.layout, planner.week, planner.plan)
+pub live is_settled =
+  @fort.has_arrived(planner.week) and measure.is_settled(@fort.layout, planner.week, planner.plan)
 
 live scene = Scene {
   week: planner.week,
@@ -84,7 +85,7 @@ fn animate(canvas: HTMLCanvasElement) {
   loop {
     now = await Window.next_frame()
     if now - last_frame < idle_frame_ms and is_idle() { continue }
-    if Window.matches_media("(prefers-reduced-motion: reduce)") {
+    if is_motion_reduced() {
       skip_ahead()
     } else {
       // A hidden tab gets no frames, so a long gap counts as a short one.
@@ -100,6 +101,8 @@ fn animate(canvas: HTMLCanvasElement) {
     painted = frame
   }
 }
+
+fn is_motion_reduced() -> Bool { Window.matches_media("(prefers-reduced-motion: reduce)") }
 
 fn advance(seconds: F64) {
   week = week_in_hand()
@@ -166,7 +169,11 @@ fn follow(event: PointerEvent) {
 fn release(event: PointerEvent) {
   held = copy @gesture else return
   if held.pointer_id != event.id { return }
-  if dropping_place() is some((id, place)) { planner.drop_blanket(id, place) }
+  if dropping_place() is some((id, place)) {
+    // A breeze that's blowing sways the floor to and fro, but a frozen one holds it to one side.
+    planner.drop_blanket(id, if is_motion_reduced() { @breeze.unbend(place) } else { place })
+  }
+
   if held.is_click() {
     @pending_click = Click { spot: held.spot, is_touch: event.touch }
   }

@@ -1,5 +1,5 @@
 import json
-import test_tabs { BrowserTab, css, wait }
+import test_tabs { BrowserTab, css, role, wait }
 import ./helpers { click_floor, open_fort, pixel_at, point_at_floor, settle, tags }
 import ./sample { sample_week }
 import ./week { Home }
@@ -95,6 +95,17 @@ test "Me lands on the middle of Sleep, in one step of Undo" {
   tab.click("Redo")
   tab.reload()
   expect heading_at(tab, 227.0, 317.0) == "Me"
+}
+
+test "in either week, the page says that it's settled only once the blanket has got there" {
+  set_time_limit(2m)
+  tab = open_fort(is_animated: true)
+  tab.click(role(:tab, each("This week", "Ideal week")))
+  drag(tab, (166.0, 740.0), (1012.0, 275.0))
+  tab.pointer_up()
+  settle(tab)
+  click_floor(tab, 1012.0, 275.0)
+  expect tags(tab).starts_with("Inside Me")
 }
 
 test "Escape puts every blanket back, with nothing to undo" {

@@ -144,6 +144,13 @@ spec fn keeps_all_but_times(before: Week, after: Week) -> Bool {
   }
 }
 
+// The headings are as they were, with every name and time, but for their homes.
+pub spec fn keeps_all_but_homes(before: Week, after: Week) -> Bool {
+  after.headings.size == before.headings.size and every i, was in before.headings {
+    after.headings[i] == Heading { ..was, home: after.headings[i].home }
+  }
+}
+
 // Returns the new heading's id.
 pub fn Week.add_heading(edit self, name: Name, fabric: Fabric, home: Home) -> Int {
   claim fails == (old @headings.size == max_headings)
@@ -304,6 +311,16 @@ pub fn Week.set_home(edit self, id: Int, home: Home) {
   claim keeps_times(old self, self)
 
   @headings[@position(id)].home = home
+}
+
+// The homes are in the headings' order.
+pub fn Week.set_homes(edit self, homes: [Home]) {
+  require homes.size == @headings.size
+
+  claim keeps_all_but_homes(old self, self)
+  claim every i, home in homes { @headings[i].home == home }
+
+  @headings = List.filled_by(homes.size, i => Heading { ..@headings[i], home: homes[i] })
 }
 
 pub fn Week.rename_activity(edit self, heading_id: Int, id: Int, name: Name) {
