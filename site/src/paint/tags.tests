@@ -1,10 +1,11 @@
 // Reads the words that are written on the canvas.
 import test_tabs { BrowserTab, css, wait }
 import ../fort { Fort }
+import ../furnishing { roomiest_home }
 import ../helpers { enter, open_fort, open_heading, open_with, pixel_at, settle }
 import ../huddle { outline_of }
 import ../sample { sample_week }
-import ../week { Home, Percent, Plan, Week }
+import ../week { Home, Name, Percent, Plan, Week }
 
 data Line { text: Text, at: Point }
 
@@ -145,6 +146,53 @@ test "a tiny blanket has a tag while its row has the focus" with test_tabs, Lett
   tab.press("tab")
   wait(1s)
   expect words(Lettering.lines) == ["Work/166h 59m", "Bare floor/1h"]
+}
+
+test "on a phone, every patch of Kids has a tag" with test_tabs, Lettering = Reader {} {
+  tab = open_with(sample_week())
+  tab.resize(390, 800)
+  open_heading(tab, "Kids")
+  wait(1s)
+  expect words(Lettering.lines) == [
+    "Meals together/8h",
+    "Bath and stories/5h 15m",
+    "School run/5h",
+    "Homework/3h",
+    "Finding shoes/1h 15m",
+  ]
+
+  tab.click("Ideal week")
+  wait(1s)
+  expect words(Lettering.lines)[4..] == ["Finding shoes/30m/−45m"]
+}
+
+test "a quarter of an hour's blanket has a tag" with test_tabs, Lettering = Reader {} {
+  tab = open_with(sample_week())
+  enter(tab, "New heading", "Partner")
+  tab.type("New activity", "Talking")
+  enter(tab, "Its time", "15m")
+  tab.click("Crawl out")
+  wait(1s)
+  painted = words(Lettering.lines)
+  expect painted.size == 8 and painted.has("Partner/15m") and painted.has("Bare floor/16h")
+}
+
+fn errands() -> Week {
+  var week = Week()
+  heading = week.add_heading("Errands", :midnight, roomiest_home(week))
+  for n in 1..=12 {
+    id = week.add_activity(heading, Name("Taking things to place {n}"))
+    week.set_minutes(heading, id, :actual, 60)
+  }
+
+  week
+}
+
+test "a dozen patches with long names each have a tag" with test_tabs, Lettering = Reader {} {
+  tab = open_with(errands())
+  open_heading(tab, "Errands")
+  wait(1s)
+  expect words(Lettering.lines).size == 12
 }
 
 // The piece that's lit up has its tag painted last.
