@@ -4,7 +4,7 @@ import ../minutes { signed, written }
 import ../point { Point }
 import ../scene { Scene, Tag }
 import ./lettering { Lettering }
-import ./shapes { Pen, box, stroke }
+import ./shapes { Pen, box }
 
 const serif = `"Iowan Old Style", Palatino, Georgia, "Liberation Serif", serif`
 const sans = `system-ui, "Liberation Sans", sans-serif`
@@ -31,7 +31,7 @@ pub fn paint_tags(pen: Pen, scene: Scene) {
 fn paint_on_a_string(pen: Pen, scene: Scene, tag: Tag, pixel: Point) {
   type_size = least_type_size + 2.0
   at = on_canvas(pen, scene, tag, pixel + clearest_side(scene, tag), type_size)
-  stroke(pen, "#fdf6e6", 1.5, Path2D("M{pixel.x} {pixel.y} L{at.x} {at.y}"))
+  Lettering.tie(pen, pixel, at)
   paint_tag(pen, tag, at, type_size)
 }
 
@@ -84,15 +84,8 @@ fn paint_tag(pen: Pen, tag: Tag, at: Point, type_size: F64) {
   size = size_of(pen, tag, type_size)
   corner = at - size / 2.0
   box(pen, "rgb(28 12 40 / 0.28)", corner.x + 1.0, corner.y + 2.5, size.x, size.y, 6.0)
-  box(
-    pen,
-    if tag.spot == :floor { "#f0dbb8" } else { "#fdf6e6" },
-    corner.x,
-    corner.y,
-    size.x,
-    size.y,
-    6.0,
-  )
+  paper = if tag.spot == :floor { "#f0dbb8" } else { "#fdf6e6" }
+  Lettering.lay_paper(pen, paper, corner, size, 6.0)
   pen.fill_style = "#35253a"
   pen.font = name_font(type_size)
   Lettering.write(pen, shortened(tag.name), at - Point { y: type_size * 0.45 })
@@ -110,7 +103,8 @@ fn paint_gain(pen: Pen, gain: Int, at: Point, type_size: F64) {
   width = pen.measure_text(signed(gain)).width + type_size * 0.8
   height = max(type_size, 13.0)
   (paper, ink) = if gain > 0 { ("#ffd25e", "#35253a") } else { ("#3b3558", "#f3eeff") }
-  box(pen, paper, at.x - width / 2.0, at.y - 2.0, width, height, height / 2.0)
+  corner = at - Point { x: width / 2.0, y: 2.0 }
+  Lettering.lay_paper(pen, paper, corner, Point { x: width, y: height }, height / 2.0)
   pen.fill_style = ink
   Lettering.write(pen, signed(gain), at + Point { y: height / 2.0 - 1.5 })
 }

@@ -1,5 +1,8 @@
 // Reads the words that are written on the canvas.
+import random
 import test_tabs { BrowserTab, css, wait }
+import ../breeze { Breeze, gentle_breeze }
+import ../camera { Camera }
 import ../fort { Fort }
 import ../furnishing { roomiest_home }
 import ../helpers { enter, open_fort, open_heading, open_with, pixel_at, settle }
@@ -9,12 +12,24 @@ import ../week { Home, Name, Percent, Plan, Week }
 
 data Line { text: Text, at: Point }
 
-// Keeps the latest frame's lines.
-type Reader { lines: List<Line> = [] }
+// A tag's paper or its badge's, with what's written on it.
+data Paper { low: Point, high: Point, lines: List<Text> = [] }
+
+// Keeps what's in the latest frame.
+type Reader { lines: List<Line> = [], papers: List<Paper> = [], strings: List<(Point, Point)> = [] }
 
 Reader is Lettering {
-  fn wipe(edit self, pen: Pen) { @lines.clear() }
-  fn write(edit self, pen: Pen, text: Str, at: Point) { @lines.push(Line { text, at }) }
+  fn wipe(edit self, pen: Pen) { self = Reader {} }
+  fn tie(edit self, pen: Pen, from: Point, to: Point) { @strings.push((from, to)) }
+
+  fn lay_paper(edit self, pen: Pen, color: Str, corner: Point, size: Point, radius: F64) {
+    @papers.push(Paper { low: corner, high: corner + size })
+  }
+
+  fn write(edit self, pen: Pen, text: Str, at: Point) {
+    @lines.push(Line { text, at })
+    @papers[@papers.size - 1].lines.push(text)
+  }
 }
 
 // Lines that are stacked one under another are one tag, as in "Sleep/55h 30m/+9h".
@@ -160,10 +175,12 @@ test "on a phone, every patch of Kids has a tag" with test_tabs, Lettering = Rea
     "Homework/3h",
     "Finding shoes/1h 15m",
   ]
+  expect_all_clear(tab, Lettering.papers)
 
   tab.click("Ideal week")
   wait(1s)
   expect words(Lettering.lines)[4..] == ["Finding shoes/30m/−45m"]
+  expect_all_clear(tab, Lettering.papers)
 }
 
 test "a quarter of an hour's blanket has a tag" with test_tabs, Lettering = Reader {} {
@@ -175,6 +192,7 @@ test "a quarter of an hour's blanket has a tag" with test_tabs, Lettering = Read
   wait(1s)
   painted = words(Lettering.lines)
   expect painted.size == 8 and painted.has("Partner/15m") and painted.has("Bare floor/16h")
+  expect_all_clear(tab, Lettering.papers)
 }
 
 fn errands() -> Week {
@@ -193,6 +211,7 @@ test "a dozen patches with long names each have a tag" with test_tabs, Lettering
   open_heading(tab, "Errands")
   wait(1s)
   expect words(Lettering.lines).size == 12
+  expect_all_clear(tab, Lettering.papers)
 }
 
 // The piece that's lit up has its tag painted last.
@@ -275,4 +294,128 @@ test "the name, the time and the gain each leave ink on their paper" with test_t
   middle = pixel_at(tab, 630.0, 400.0)
   for line in [-10.0, 10.0, 30.0] { expect 10 < ink_at(tab, middle + Point { y: line }, 4) < 90 }
   for gap in [-21.0, 20.0] { expect ink_at(tab, middle + Point { y: gap }, 1) == 0 }
+}
+
+fn Paper.is_badge(self) -> Bool { @lines.size == 1 }
+
+fn Paper.touches(self, other: Paper) -> Bool {
+  @low.x <= other.high.x
+    and other.low.x <= @high.x
+    and @low.y <= other.high.y
+    and other.low.y <= @high.y
+}
+
+// Every tag and badge is wholly in view, and touches no other tag's, nor Crawl out.
+fn expect_all_clear(tab: BrowserTab, papers: [Paper]) {
+  canvas = tab.bounding_box(css("#room"))
+  for i, it in papers {
+    expect it.low.x >= 0.0 and it.high.x <= canvas.width
+    expect it.low.y >= 0.0 and it.high.y <= canvas.height
+    earlier = papers[..if it.is_badge() { i - 1 } else { i }]
+    expect earlier.filter(other => other.touches(it)) == []
+  }
+
+  if not tab.is_visible("Crawl out") { return }
+  button = tab.bounding_box("Crawl out")
+  low = Point { x: button.x - canvas.x, y: button.y - canvas.y }
+  high = low + Point { x: button.width, y: button.height }
+  expect papers.filter(it => it.touches(Paper { low, high })) == []
+}
+
+// Up to a dozen headings, of which the first has up to a dozen activities. The names are short and
+// long, and the times run from a minute to half a day.
+fn wordy_week(seed: Int) -> Week {
+  var rng = random.new(seed), week = Week()
+  for n in 0..=max(rng.below(12), rng.below(12)) {
+    heading = week.add_heading(drawn_name(n, rng.below(4)), :teal, roomiest_home(week))
+    for m in 0..=if n == 0 { max(rng.below(12), rng.below(12)) } else { rng.below(4) } {
+      id = week.add_activity(heading, drawn_name(m, rng.below(4)))
+      for plan in Plan.all {
+        minutes = (6.6 * rng.float().sqrt()).exp().to_int_clamped()
+        week.set_minutes(heading, id, plan, min(minutes, week.bare_floor(plan)))
+      }
+    }
+  }
+
+  week
+}
+
+fn drawn_name(number: Int, length: Int) -> Name {
+  Name("{number} {["Tea", "Laundry", "Walking the dog", "Waiting for somebody to move"][length]}")
+}
+
+fn scene_on(tab: BrowserTab, week: Week, plan: Plan, inside: Int?) -> Scene {
+  var fort = Fort()
+  for shown in [Plan.actual, plan] {
+    if not fort.is_at_rest(week, shown) { fort.come_to_rest(week, shown) }
+  }
+
+  canvas = tab.bounding_box(css("#room"))
+  size = Point { x: canvas.width.round(), y: canvas.height.round() }
+  breeze = Breeze { strength: gentle_breeze }
+  lens = Camera.whole_room().lens(size)
+  scene = Scene { week, plan, layout: fort.layout, breeze, lens, inside }
+  outline = scene.shelter() else return scene
+  Scene { ..scene, lens: Camera.around(outline).with_headroom(56.0, size).lens(size) }
+}
+
+// Each tag lies on the piece that it names, or else its string leads there. This returns the pieces
+// that have none.
+fn untagged(scene: Scene, papers: [Paper], strings: [(Point, Point)]) -> List<Tag> {
+  var left = scene.tags()
+  for paper in papers.filter(it => not it.is_badge()) {
+    middle = paper.low.toward(paper.high, 0.5)
+    end = strings.first_where(it => it.1.distance_to(middle) < 0.01).map(it => it.0) else middle
+    at = left.find_where(tag => tag.spot == scene.spot_at(end)) else panic("a tag leads nowhere")
+    tag = left.remove(at)
+    expect paper.lines == [shortened(tag.name), written(tag.minutes)]
+  }
+
+  left
+}
+
+test "in drawn weeks, tags are clear and lead to their pieces, and only the smallest go without"
+    with test_tabs, Lettering = Reader {} {
+  set_time_limit(5m)
+  for seed in 0..12 {
+    (week, plan) = (wordy_week(seed), Plan.all[seed % 2])
+    tab = open_with(week)
+    if plan == :ideal { tab.click("Ideal week") }
+    for inside in [none, some(week.headings[0].id)] {
+      if inside is not none { tab.click(css(".heading:first-child .summary")) }
+      tab.hover(css("h1"))
+      for (width, height, room_for) in [(390, 800, 12), (300, 400, 2), (1280, 800, 13)] {
+        tab.resize(width, height)
+        wait(500ms)
+        scene = scene_on(tab, week, plan, inside)
+        expect_all_clear(tab, Lettering.papers)
+        without = untagged(scene, Lettering.papers, Lettering.strings)
+        shown = scene.tags().filter(tag => not without.has(tag))
+        for tag in without {
+          expect shown.size >= room_for and tag.spot != :floor
+          expect shown.all(it => it.spot == :floor or it.minutes >= tag.minutes)
+        }
+      }
+    }
+
+    tab.close()
+  }
+}
+
+test "at rest, crowded tags stay clear of each other in the breeze, and don't hop"
+    with test_tabs, Lettering = Reader {} {
+  set_time_limit(3m)
+  tab = open_with(errands())
+  open_heading(tab, "Errands")
+  wait(500ms)
+  tab.set_reduced_motion(false)
+  tab.set_frame_rate(10)
+  for _ in 0..70 {
+    before = copy Lettering.papers
+    wait(100ms)
+    after = copy Lettering.papers
+    expect_all_clear(tab, after)
+    expect after.map(it => it.lines) == before.map(it => it.lines)
+    expect every i, it in after { it.low.distance_to(before[i].low) < 5.0 }
+  }
 }
