@@ -12,6 +12,9 @@ import ./polygon { Polygon }
 pub const gentle_breeze = 0.26
 pub const gust = 0.45
 
+// The gentle breeze carries no point farther than this.
+pub const gentle_sway = 26.0
+
 // `strength` is the most that an eddy's middle turns, in radians.
 pub data Breeze { time: F64 = 0.0, strength: F64 = 0.0 }
 

@@ -25,6 +25,14 @@ test "bending changes no area" (x: Across, y: Down, time: u8) {
   expect bent.area().is_near(22_500.0, 1.0)
 }
 
+test "the gentle breeze keeps within its sway" {
+  for second in 0..63 {
+    breeze = Breeze { time: F64(second), strength: gentle_breeze }
+    places = List.filled_by(63 * 40, i => Point { x: F64(i % 63), y: F64(i / 63) } * 20.0)
+    expect (places.map(it => breeze.bend(it).distance_to(it)).max() else 0.0) < gentle_sway
+  }
+}
+
 test "a seam really does move" {
   point = Point { x: 150.0, y: 100.0 }
   expect gale(10).bend(point).distance_to(gale(40).bend(point)) > 10.0

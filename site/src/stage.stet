@@ -1,5 +1,7 @@
 // The canvas, and the loop that moves and paints the fort.
 import browser
+import page
+import ./board { Board, Rect }
 import ./breeze { Breeze, gentle_breeze, gust }
 import ./camera { Camera }
 import ./fort { Fort, home_at }
@@ -7,6 +9,7 @@ import ./gesture { Gesture }
 import ./measure
 import ./paint/picture
 import ./paint/prints { Prints }
+import ./paint/tags { TagPlaces }
 import ./planner
 import ./point { Point }
 import ./scene { Scene, Spot }
@@ -80,7 +83,8 @@ fn dropping_place() -> (Int, Point)? {
 fn animate(canvas: HTMLCanvasElement) {
   pen = canvas.get_context("2d") else return
   prints = Prints(pen)
-  var painted: (Scene, F64)? = none
+  var tag_places = TagPlaces()
+  var painted: (Scene, Board, F64)? = none
   var last_frame = await Window.next_frame()
   loop {
     now = await Window.next_frame()
@@ -96,8 +100,12 @@ fn animate(canvas: HTMLCanvasElement) {
     fit_to_element(canvas)
 
     // With reduced motion, most frames are the same as the last.
-    frame = (Scene { ..@scene, pointed_at: @pointed_at }, window.device_pixel_ratio)
-    if frame != painted { picture.paint(pen, prints, frame.0, frame.1) }
+    frame = (Scene { ..@scene, pointed_at: @pointed_at }, empty_board(), window.device_pixel_ratio)
+    if frame != painted {
+      placements = tag_places.find(pen, frame.0, camera_goal().lens(@canvas_size), frame.1)
+      picture.paint(pen, prints, frame.0, placements, frame.2)
+    }
+
     painted = frame
   }
 }
@@ -151,6 +159,22 @@ fn fit_to_element(canvas: HTMLCanvasElement) {
   (width, height) = (pixels.x.round().to_int_clamped(), pixels.y.round().to_int_clamped())
   if canvas.width != width { canvas.width = width }
   if canvas.height != height { canvas.height = height }
+}
+
+fn empty_board() -> Board {
+  Board(@canvas_size.x.to_int_clamped(), @canvas_size.y.to_int_clamped(), crawl_out_button())
+}
+
+// Its size depends on the device and the font.
+fn crawl_out_button() -> Rect? {
+  (button, canvas) = (try page.rect(".crawl-out"), try page.rect("#room"))
+  (left, top) = (button.x - canvas.x, button.y - canvas.y)
+  Rect {
+    left: left.floor().to_int_clamped(),
+    top: top.floor().to_int_clamped(),
+    right: (left + button.width).ceil().to_int_clamped(),
+    bottom: (top + button.height).ceil().to_int_clamped(),
+  }
 }
 
 fn press(event: PointerEvent) {

@@ -2,7 +2,7 @@
 // read what's written where.
 import browser
 import ../point { Point }
-import ./shapes { Pen, box, stroke }
+import ./shapes { Pen, box, oval, stroke }
 
 pub port Lettering {
   // Wipes the canvas for a new frame.
@@ -19,6 +19,7 @@ pub Ink is Lettering {
 
   fn tie(self, pen: Pen, from: Point, to: Point) {
     stroke(pen, "#fdf6e6", 1.5, Path2D("M{from.x} {from.y} L{to.x} {to.y}"))
+    oval(pen, "#fdf6e6", from.x, from.y, 2.0, 2.0)
   }
 
   fn lay_paper(self, pen: Pen, color: Str, corner: Point, size: Point, radius: F64) {

@@ -4,6 +4,7 @@ import ../fabric { Fabric }
 import ../huddle { outline_of }
 import ../layout { floor_id, room_depth, room_width }
 import ../scene { Scene }
+import ../tagging { Placement }
 import ./cat { paint_cat }
 import ./shapes { Pen }
 import ./gains { paint_gains }
@@ -14,7 +15,7 @@ import ./prints { Prints }
 import ./quilt { paint_blanket, paint_shadow }
 import ./room { paint_room }
 
-pub fn paint(pen: Pen, prints: Prints, scene: Scene, pixel_ratio: F64) {
+pub fn paint(pen: Pen, prints: Prints, scene: Scene, tags: [Placement], pixel_ratio: F64) {
   lens = scene.lens
   Lettering.wipe(pen)
   pen.line_join = :round
@@ -29,7 +30,7 @@ pub fn paint(pen: Pen, prints: Prints, scene: Scene, pixel_ratio: F64) {
   paint_dusk(pen, scene)
   paint_highlight(pen, scene)
   pen.restore()
-  paint_tags(pen, scene)
+  paint_tags(pen, scene, tags)
 }
 
 fn paint_fort(pen: Pen, prints: Prints, scene: Scene) {

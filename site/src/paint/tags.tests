@@ -145,22 +145,37 @@ fn with_a_minute_of_tea() -> Week {
   week
 }
 
-test "a tiny blanket has a tag while its row is pointed at" with test_tabs, Lettering = Reader {} {
+test "a tiny blanket has a tag, which goes on top while its row is pointed at or has the focus"
+    with test_tabs, Lettering = Reader {} {
   tab = open_with(with_a_minute_of_tea())
-  expect words(Lettering.lines) == ["Work/166h 59m", "Bare floor/1h"]
-  tab.hover(css(".name", text: "Tea"))
-  wait(1s)
-  expect words(Lettering.lines) == ["Work/166h 59m", "Bare floor/1h", "Tea/1m"]
-}
-
-test "a tiny blanket has a tag while its row has the focus" with test_tabs, Lettering = Reader {} {
-  tab = open_with(with_a_minute_of_tea())
+  at_rest = copy Lettering.lines
+  expect words(at_rest) == ["Work/166h 59m", "Tea/1m", "Bare floor/1h"]
   tab.press_in("New heading", "shift+tab")
   wait(1s)
   expect words(Lettering.lines) == ["Work/166h 59m", "Bare floor/1h", "Tea/1m"]
   tab.press("tab")
   wait(1s)
-  expect words(Lettering.lines) == ["Work/166h 59m", "Bare floor/1h"]
+  expect Lettering.lines == at_rest
+  tab.hover(css(".name", text: "Tea"))
+  wait(1s)
+  expect words(Lettering.lines) == ["Work/166h 59m", "Bare floor/1h", "Tea/1m"]
+  expect Lettering.lines.all(line => at_rest.has(line))
+}
+
+test "a piece that has no room for a tag gets one while it's lit up, and the rest stay put"
+    with test_tabs, Lettering = Reader {} {
+  var week = errands()
+  week.set_minutes(week.headings[0].id, week.headings[0].activities[0].id, :actual, 5)
+  tab = open_with(week)
+  open_heading(tab, "Errands")
+  tab.resize(300, 400)
+  wait(1s)
+  at_rest = copy Lettering.lines
+  expect words(at_rest).size >= 3 and words(at_rest).all(it => it.ends_with("/1h"))
+  tab.focus("Time for Taking things to place 1")
+  wait(1s)
+  expect Lettering.lines[..at_rest.size] == at_rest
+  expect words(Lettering.lines[at_rest.size..]) == ["Taking things to place 1/5m"]
 }
 
 test "on a phone, every patch of Kids has a tag" with test_tabs, Lettering = Reader {} {
