@@ -2,7 +2,7 @@
 // read what's written where.
 import browser
 import ../point { Point }
-import ./shapes { Pen, box, oval, stroke }
+import ./shapes { Pen, box, stroke }
 
 pub port Lettering {
   // Wipes the canvas for a new frame.
@@ -17,9 +17,9 @@ pub data Ink {}
 pub Ink is Lettering {
   fn wipe(self, pen: Pen) { pen.reset() }
 
+  // The smallest pieces are hardly wider than a string, so they have to show through it.
   fn tie(self, pen: Pen, from: Point, to: Point) {
-    stroke(pen, "#fdf6e6", 1.5, Path2D("M{from.x} {from.y} L{to.x} {to.y}"))
-    oval(pen, "#fdf6e6", from.x, from.y, 2.0, 2.0)
+    stroke(pen, "rgb(253 246 230 / 0.75)", 1.5, Path2D("M{from.x} {from.y} L{to.x} {to.y}"))
   }
 
   fn lay_paper(self, pen: Pen, color: Str, corner: Point, size: Point, radius: F64) {
