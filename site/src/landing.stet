@@ -14,7 +14,7 @@ import ./week { Home, Percent, Plan, Refusal, Week, keeps_all_but_homes }
 // The blanket should reach this far round the spot, so that the breeze doesn't blow it off.
 const widest_margin = 30.0
 
-// These keep the longest search to about a second. A round that has to steer is far slower.
+// The page waits for the search, so it has to end soon. A round that has to steer is far slower.
 const most_starts = 6
 const rough_rounds = 20
 const steered_rounds = 1
