@@ -153,3 +153,16 @@ test "a field that's half typed keeps the focus while the page is hidden" {
   expect tab.is_focused("New activity") and tab.value("New activity") == "Snoo"
   expect tab.is_disabled("Undo")
 }
+
+test "a daily habit can be typed with its number of times first" {
+  tab = open_fort()
+  open_heading(tab, "Sleep")
+  enter(tab, "Time for Nights", "7 x 8h")
+  expect tab.value("Time for Nights") == "56h"
+  enter(tab, "Time for Nights", "8h x 7h")
+  expect last_notice(tab).contains("isn’t a length of time")
+    and tab.value("Time for Nights") == "56h"
+  open_heading(tab, "Work")
+  enter(tab, "Time for Commute", "5 x 45m")
+  expect tab.value("Time for Commute") == "3h 45m"
+}

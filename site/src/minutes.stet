@@ -18,14 +18,18 @@ pub fn signed(minutes: Int) -> Text {
 }
 
 // Reads what someone typed, such as "7h 30m", "7:30", "7.5" or "45 min", to the nearest minute. It
-// may end with a number of times, as in "8h x 7". The answer can be longer than a week.
+// may have a number of times, as in "8h x 7" or "7 x 8h". The answer can be longer than a week.
 pub fn parse(typed: Str) -> Int? {
   text = typed.lower_ascii().replace("×", "x").replace("*", "x").replace(",", ".")
-  (length, times) = text.cut('x')
-  count = try (times else "1").trim().parse_digits(10)
+  (first, rest) = text.cut('x')
+  second = rest else "1"
+  (length, times) = if is_count(second) { (first, second) } else { (second, first) }
+  count = try times.trim().parse_digits(10)
   exact = (try parse_length(length.trim())) * F64(count)
   exact.round().to_int()
 }
+
+fn is_count(text: Str) -> Bool { text.trim().parse_digits(10) is not none }
 
 fn parse_length(text: Str) -> F64? {
   if text.cut(':') is (hours, some(minutes)) {

@@ -19,6 +19,18 @@ test "a daily habit can be multiplied" {
   expect parse("1.5*2") == 180
 }
 
+test "the number of times can come first, but one side has to be a whole number" {
+  expect ["7 x 8h", "5 x 45m", "5×0:20", "2*1.5", "7 x 8"].map(parse) == [3360, 225, 100, 180, 3360]
+  for typed in ["8h x 7h", "1.5 x 2h", "x 8h", "7 x 8h x 2", "7 x 8 x 2"] {
+    expect parse(typed) is none
+  }
+}
+
+test "a length and a number of times read the same either way round" (minutes: Minutes, times: u8) {
+  expect parse("{times} x {written(minutes)}") == minutes * Int(times)
+  expect parse("{written(minutes)} x {times}") == minutes * Int(times)
+}
+
 test "a fraction of a minute is rounded" {
   expect parse("1.33") == 80
   expect parse("0.4m") == 0
