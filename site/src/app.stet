@@ -12,7 +12,7 @@ import ./paint/lettering { Ink, Lettering }
 import ./planner
 import ./stage { Stage }
 import ./toolbar { Toolbar }
-import ./week { Plan }
+import ./week { Heading, Plan }
 
 with Lettering = Ink {}
 
@@ -87,10 +87,8 @@ view Page() {
 
 view Caption() {
   <p class="caption">
-    if planner.inside is some(id) and planner.week.heading(id)?.minutes(planner.plan) == 0 {
-      "This blanket is folded away until one of its activities has some time."
-    } else if planner.inside is not none {
-      "Each patch is an activity. Click one to change its time."
+    if planner.inside is some(id) and planner.week.heading(id) is some(heading) {
+      <InsideCaption heading={heading}/>
     } else if planner.plan == :ideal {
       {comparison.story(planner.week)}
     } else if planner.week.assigned(:actual) == 0 {
@@ -99,6 +97,17 @@ view Caption() {
       "The floor is the week’s 168 hours. Click a blanket to crawl inside, or drag it somewhere else."
     }
   </p>
+}
+
+view InsideCaption(heading: Heading) {
+  if heading.minutes(planner.plan) == 0 {
+    <span>"This blanket is folded away until one of its activities has some time."</span>
+    if heading.minutes(:actual) > 0 { <span>" {comparison.patch_story(heading)}"</span> }
+  } else if planner.plan == :ideal {
+    {comparison.patch_story(heading)}
+  } else {
+    "Each patch is an activity. Click one to change its time."
+  }
 }
 
 view Status() {

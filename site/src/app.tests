@@ -106,3 +106,19 @@ test "the steppers and the form change only the ideal week while that's on show"
   tab.click("This week")
   expect listed(tab)[0] == "Sleep 46h 30m" and tab.value("Time for Lie-ins") == "0h"
 }
+
+test "from inside, the ideal week's caption names the patches that changed, even dropped ones" {
+  tab = open_fort()
+  tab.click("Ideal week")
+  open_heading(tab, "Work")
+  enter(tab, "Time for Email", "0")
+  expect tab.texts(css(".caption")) == [
+    "Actual work (+4h) gained time. Email (−7h 30m), Meetings (−7h) and Commute (−2h) lost some.",
+  ]
+
+  for name in ["Actual work", "Meetings", "Commute"] { enter(tab, "Time for {name}", "0") }
+  expect tab.texts(css(".caption")) == [
+    "This blanket is folded away until one of its activities has some time. "
+      + "Actual work (−20h), Meetings (−12h), Email (−7h 30m) and Commute (−5h) lost time.",
+  ]
+}

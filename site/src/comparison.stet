@@ -1,6 +1,6 @@
 // How the ideal week differs from this one.
 import ./minutes { signed }
-import ./week { Heading, Week }
+import ./week { Activity, Heading, Week }
 
 pub data Change { name: Text, gain: Int }
 
@@ -26,15 +26,45 @@ proof fn gains_add_up(headings: [Heading]) {
 
 // Says which blankets swallowed the floor, and which gave some back.
 pub fn story(week: Week) -> Text {
-  all = changes(week)
-  grown = all.filter(change => change.gain > 0)
-  shrunk = all.filter(change => change.gain < 0).reversed()
+  (grown, shrunk) = grown_and_shrunk(changes(week))
   match (grown.is_empty(), shrunk.is_empty()) {
     (true, true) => "Every blanket is the same size as it is this week."
     (false, true) => "{listed(grown)} swallowed the floor."
     (true, false) => "{listed(shrunk)} gave some floor back."
     (false, false) => "{listed(grown)} swallowed the floor. {listed(shrunk)} gave some back."
   }
+}
+
+fn patch_change_of(activity: Activity) -> Change {
+  Change { name: activity.name, gain: activity.gain() }
+}
+
+// The activities whose time differs, with the largest gain first.
+fn patch_changes(heading: Heading) -> List<Change> {
+  // Even one that the ideal week drops is there, though it has no patch to show it.
+  claim every it in heading.activities {
+    result.has(Change { name: it.name, gain: it.ideal - it.actual }) == (it.ideal != it.actual)
+  }
+
+  claim every i in 1..result.size { result[i - 1].gain >= result[i].gain }
+
+  heading.activities.map(patch_change_of).filter(it => it.gain != 0).sorted_by(it => -it.gain)
+}
+
+// Says which of a blanket's patches gained time, and which lost it.
+pub fn patch_story(heading: Heading) -> Text {
+  (grown, shrunk) = grown_and_shrunk(patch_changes(heading))
+  match (grown.is_empty(), shrunk.is_empty()) {
+    (true, true) => "Every patch is the same size as it is this week."
+    (false, true) => "{listed(grown)} gained time."
+    (true, false) => "{listed(shrunk)} lost time."
+    (false, false) => "{listed(grown)} gained time. {listed(shrunk)} lost some."
+  }
+}
+
+// Each list starts with its largest change.
+fn grown_and_shrunk(all: [Change]) -> (List<Change>, List<Change>) {
+  (all.filter(change => change.gain > 0), all.filter(change => change.gain < 0).reversed())
 }
 
 fn listed(all: [Change]) -> Text {

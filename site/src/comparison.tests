@@ -28,3 +28,15 @@ test "a long list is cut short" {
   expect story(week)
     == "Sleep (−46h 30m), Work (−44h 30m), Kids (−22h 30m) and 3 more gave some floor back."
 }
+
+test "a blanket's patches may have winners, losers, both or neither" {
+  var week = sample_week()
+  expect patch_story(week.headings[0])
+    == "Nights (+10h 30m) and Naps (+1h) gained time. Lying awake (−2h 30m) lost some."
+  expect patch_story(week.headings[3])
+    == "Laundry (−2h 30m), Tidying (−2h), Cooking (−2h) and 2 more lost time."
+  week.copy_to_ideal()
+  expect patch_story(week.headings[0]) == "Every patch is the same size as it is this week."
+  week.set_minutes(sleep, naps, :ideal, 61)
+  expect patch_story(week.headings[0]) == "Naps (+1m) gained time."
+}
