@@ -9,10 +9,11 @@ import ./gesture { Gesture }
 import ./measure
 import ./paint/picture
 import ./paint/prints { Prints }
-import ./paint/tags { TagPlaces }
+import ./paint/tags { TagPlaces, tagged_at }
 import ./planner
 import ./point { Point }
 import ./scene { Scene, Spot }
+import ./tagging { Placement }
 import ./week { Week }
 
 // When only the breeze is moving, 30 frames a second are plenty, and spare the battery.
@@ -31,6 +32,10 @@ var canvas_size = Point { x: 1.0, y: 1.0 }
 var pointer: Point? = none
 var singled_out: Spot? = none
 var gesture: Gesture? = none
+
+// The tags that were last painted, and the piece that was lit up then.
+var placements: List<Placement> = []
+var last_lit: Spot? = none
 
 // A click is acted on at the browser's own click, which comes after the release. Any sooner, and a
 // tap would land on whatever had scrolled under the finger.
@@ -55,9 +60,15 @@ live scene = Scene {
 live pointed_at: Spot? = if @gesture is some(held) {
   held.spot
 } else if @pointer is some(pixel) {
-  @scene.spot_at(pixel)
+  spot_at(pixel)
 } else {
   @singled_out
+}
+
+// A tag may hang over another piece, and still stands for its own.
+fn spot_at(pixel: Point) -> Spot? {
+  tagged_at(Scene { ..@scene, pointed_at: @last_lit }, @placements, pixel)
+    else @scene.spot_at(pixel)
 }
 
 // Lights up a piece while its row in the list is pointed at or has the focus. A pointer that's
@@ -102,8 +113,9 @@ fn animate(canvas: HTMLCanvasElement) {
     // With reduced motion, most frames are the same as the last.
     frame = (Scene { ..@scene, pointed_at: @pointed_at }, empty_board(), window.device_pixel_ratio)
     if frame != painted {
-      placements = tag_places.find(pen, frame.0, camera_goal().lens(@canvas_size), frame.1)
-      picture.paint(pen, prints, frame.0, placements, frame.2)
+      @placements = tag_places.find(pen, frame.0, camera_goal().lens(@canvas_size), frame.1)
+      @last_lit = frame.0.pointed_at
+      picture.paint(pen, prints, frame.0, @placements, frame.2)
     }
 
     painted = frame
@@ -182,7 +194,7 @@ fn press(event: PointerEvent) {
   if event.button != 0 or (@gesture is some(held) and held.pointer_id != event.id) { return }
   @pointer = pixel_of(event)
   @pending_click = none
-  @gesture = Gesture(event.id, pixel_of(event), @scene.spot_at(pixel_of(event)))
+  @gesture = Gesture(event.id, pixel_of(event), spot_at(pixel_of(event)))
 }
 
 fn follow(event: PointerEvent) {

@@ -19,7 +19,7 @@ const cost_of_hiding = 200.0
 
 // A tag's measurements in pixels, at one size of type. `width` and `below` allow for its shadow and
 // its badge, and `below` is from the middle of the paper.
-pub data Cut { type_size: F64, paper: Point, width: F64, below: F64 }
+pub data Cut { type_size: F64, paper: Point, badge: Point, width: F64, below: F64 }
 
 // `center` is the piece's, in the room, and `offset` is the pixels from there to the paper's
 // middle.

@@ -4,7 +4,7 @@ import ../board { Board }
 import ../camera { Lens }
 import ../minutes { signed, written }
 import ../point { Point }
-import ../scene { Scene, Tag }
+import ../scene { Scene, Spot, Tag }
 import ../tagging { Cut, Placement, place }
 import ./lettering { Lettering }
 import ./shapes { Pen, box }
@@ -52,13 +52,7 @@ pub fn paint_tags(pen: Pen, scene: Scene, placements: [Placement]) {
   pen.text_align = :center
   pen.text_baseline = :middle
   for is_lit in [false, true] {
-    layer = placements
-      .filter(it => (it.tag.spot == scene.pointed_at) == is_lit)
-      .sorted_by(it => match it.tag.spot {
-        :blanket(id) | :patch(id) => id
-        :floor => Int.max_value()
-      })
-
+    layer = placements.filter(it => (it.tag.spot == scene.pointed_at) == is_lit).sorted_by(height)
     for it in layer {
       if not it.is_tied { continue }
       knot = scene.lens.to_screen(scene.breeze.bend(it.center))
@@ -71,6 +65,26 @@ pub fn paint_tags(pen: Pen, scene: Scene, placements: [Placement]) {
   }
 }
 
+fn height(placement: Placement) -> Int {
+  match placement.tag.spot {
+    :blanket(id) | :patch(id) => id
+    :floor => Int.max_value()
+  }
+}
+
+// Whose tag or badge `paint_tags` leaves on top at a pixel.
+pub fn tagged_at(scene: Scene, placements: [Placement], pixel: Point) -> Spot? {
+  under = placements.filter(it => covers(it.cut, pixel - it.middle(scene.lens, scene.breeze)))
+  under.max_by(it => (it.tag.spot == scene.pointed_at, height(it)))?.tag.spot
+}
+
+// `offset` is from the middle of the paper.
+fn covers(cut: Cut, offset: Point) -> Bool {
+  badge_top = cut.paper.y / 2.0 - badge_overlap
+  (offset.x.abs() <= cut.paper.x / 2.0 and offset.y.abs() <= cut.paper.y / 2.0)
+    or (offset.x.abs() <= cut.badge.x / 2.0 and badge_top <= offset.y <= badge_top + cut.badge.y)
+}
+
 fn cut_of(pen: Pen, tag: Tag, type_size: F64) -> Cut {
   pen.font = name_font(type_size)
   name_width = pen.measure_text(shortened(tag.name)).width
@@ -81,6 +95,7 @@ fn cut_of(pen: Pen, tag: Tag, type_size: F64) -> Cut {
   Cut {
     type_size,
     paper,
+    badge,
     width: max(paper.x + 2.0 * shadow.x, badge.x),
     below: paper.y / 2.0 + max(shadow.y, badge.y - badge_overlap),
   }

@@ -1,6 +1,7 @@
 // Reads the words that are written on the canvas.
+import json
 import random
-import test_tabs { BrowserTab, css, wait }
+import test_tabs { BrowserTab, css, open_blank_tab, wait }
 import ../breeze { Breeze, gentle_breeze }
 import ../camera { Camera }
 import ../fort { Fort }
@@ -198,13 +199,18 @@ test "on a phone, every patch of Kids has a tag" with test_tabs, Lettering = Rea
   expect_all_clear(tab, Lettering.papers)
 }
 
-test "a quarter of an hour's blanket has a tag" with test_tabs, Lettering = Reader {} {
+fn open_with_partner() -> BrowserTab {
   tab = open_with(sample_week())
   enter(tab, "New heading", "Partner")
   tab.type("New activity", "Talking")
   enter(tab, "Its time", "15m")
   tab.click("Crawl out")
   wait(1s)
+  tab
+}
+
+test "a quarter of an hour's blanket has a tag" with test_tabs, Lettering = Reader {} {
+  tab = open_with_partner()
   painted = words(Lettering.lines)
   expect painted.size == 8 and painted.has("Partner/15m") and painted.has("Bare floor/16h")
   expect_all_clear(tab, Lettering.papers)
@@ -432,5 +438,89 @@ test "at rest, crowded tags stay clear of each other in the breeze, and don't ho
     expect_all_clear(tab, after)
     expect after.map(it => it.lines) == before.map(it => it.lines)
     expect every i, it in after { it.low.distance_to(before[i].low) < 5.0 }
+  }
+}
+
+fn paper_of(papers: [Paper], line: Str) -> Paper {
+  papers.first_where(it => it.lines[0] == line) else panic("no paper says {line}")
+}
+
+fn Paper.middle(self) -> Point { @low.toward(@high, 0.5) }
+
+// Its middle, and just inside each corner.
+fn Paper.probes(self) -> List<Point> {
+  arm = (@high - @low) / 2.0 - Point { x: 1.5, y: 1.5 }
+  mirrored = Point { x: arm.x, y: -arm.y }
+  [Point {}, arm, -arm, mirrored, -mirrored].map(it => @middle() + it)
+}
+
+test "pointing at or clicking any part of a hanging tag acts on its own blanket"
+    with test_tabs, Lettering = Reader {} {
+  set_time_limit(2m)
+  tab = open_with_partner()
+  for pixel in paper_of(Lettering.papers, "Partner").probes() {
+    tab.point_at(css("#room"), pixel.x, pixel.y)
+    wait(500ms)
+    expect lit_up(Lettering.lines) == "Partner"
+    tab.pointer_down()
+    tab.pointer_up()
+    expect tab.name_of(css("#room")) == "Inside Partner: Talking 15m"
+    tab.press("escape")
+    wait(500ms)
+  }
+}
+
+test "dragging a hanging tag moves its own blanket" with test_tabs, Lettering = Reader {} {
+  tab = open_with_partner()
+  (from, to) = (paper_of(Lettering.papers, "Partner").middle(), pixel_at(tab, 20.0, 20.0))
+  tab.point_at(css("#room"), from.x, from.y)
+  tab.pointer_down()
+  tab.point_at(css("#room"), to.x, to.y)
+  tab.pointer_up()
+  partner = json.decode<Week>(tab.stored(:local, "week") else "").headings[6]
+  expect partner.home.across < 20 and partner.home.down < 20
+}
+
+test "on a phone, a tap on a hanging tag or its badge stays inside, and shows its activity's time"
+    with test_tabs, Lettering = Reader {} {
+  set_time_limit(2m)
+  tab = open_blank_tab()
+  tab.add_touch_screen()
+  tab.set_frame_rate(4)
+  tab.set_reduced_motion(true)
+  tab.resize(390, 800)
+  tab.visit("/")
+  tab.click("Ideal week")
+  open_heading(tab, "Kids")
+  wait(1s)
+  for pixel in ["Finding shoes", "−45m"].flat_map(it => paper_of(Lettering.papers, it).probes()) {
+    tab.scroll_by(css("#room"), 0.0, -2000.0)
+    wait(500ms)
+    expect not is_in_sight(tab, "Time for Finding shoes")
+    tab.finger_down(css("#room"), pixel.x, pixel.y)
+    tab.finger_up()
+    wait(500ms)
+    expect tab.is_visible("Crawl out") and is_in_sight(tab, "Time for Finding shoes")
+  }
+}
+
+// On a phone, the list scrolls between the room and the bare floor's row.
+fn is_in_sight(tab: BrowserTab, field: Str) -> Bool {
+  (room, box) = (tab.bounding_box(css("#room")), tab.bounding_box(field))
+  room.y + room.height <= box.y and box.y + box.height <= tab.bounding_box(css(".bare-floor")).y
+}
+
+test "in a crowd, each tag lights up its own patch" with test_tabs, Lettering = Reader {} {
+  set_time_limit(2m)
+  tab = open_with(errands())
+  open_heading(tab, "Errands")
+  tab.resize(390, 800)
+  wait(1s)
+  papers = copy Lettering.papers
+  expect papers.size == 12
+  for paper in papers {
+    tab.point_at(css("#room"), paper.middle().x, paper.middle().y)
+    wait(500ms)
+    expect Lettering.papers.last() == paper
   }
 }
