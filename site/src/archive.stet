@@ -1,0 +1,76 @@
+// The weeks that have been put away, each under its Monday.
+import json { Json }
+import time { Date }
+import ./week { Week }
+
+pub const max_past_weeks = 104
+
+// The week is frozen, so that the steps of Undo can share it. Its ideal minutes aren't used.
+pub data PastWeek { key monday: Date, week: Frozen<Week> }
+
+pub type Archive { pub readonly weeks: List<PastWeek> }
+  claim @weeks.size <= max_past_weeks
+  // The newest comes first, and no Monday has two.
+  // allow(slow-guard): There are at most 104 weeks.
+  claim every later in 0..@weeks.size {
+    every earlier in 0..later { is_older(@weeks[later].monday, @weeks[earlier].monday) }
+  }
+
+pub PastWeek is Json
+pub Archive is Json
+
+pub type FilingRefusal = not_begun | full
+
+fn is_older(date: Date, other: Date) -> Bool { date.day_number() < other.day_number() }
+
+pub fn Archive.new() -> Archive { Archive { weeks: [] } }
+
+pub fn Archive.filed(self, monday: Date) -> read PastWeek? {
+  @weeks.first_where(it => it.monday == monday)
+}
+
+// Newest first.
+pub fn Archive.latest(self, count: Size) -> [PastWeek] { @weeks[..min(count, @weeks.size)] }
+
+// Every week under any other Monday is just as it was, and none has come or gone.
+spec fn keeps_others(before: Archive, after: Archive, monday: Date) -> Bool {
+  before.weeks.all(it => it.monday == monday or after.weeks.has(it))
+    and after.weeks.all(it => it.monday == monday or before.weeks.has(it))
+}
+
+// Files the week under the Monday on or before the date, and returns whether it replaced another.
+pub fn Archive.put_away(edit self, week: Week, date: Date, today: Date) -> Bool {
+  spec was_filed = (old @weeks).any(it => it.monday == date.monday())
+  claim fails
+    == (date.monday().day_number() > today.day_number()
+      or (not was_filed and old @weeks.size == 104))
+  claim if fails { identical(self, old self) }
+  claim if succeeds {
+    result == was_filed and @weeks.any(it => it.monday == date.monday() and it.week.value == week)
+  }
+
+  claim keeps_others(old self, self, date.monday())
+
+  past = PastWeek { monday: date.monday(), week: Frozen.of(week) }
+  if is_older(today, past.monday) { fail FilingRefusal.not_begun }
+  if @weeks.find_where(it => it.monday == past.monday) is some(at) {
+    @weeks[at] = past
+    return true
+  }
+
+  if @weeks.size == max_past_weeks { fail FilingRefusal.full }
+  @weeks.insert(@weeks.find_where(it => is_older(it.monday, past.monday)) else @weeks.size, past)
+  false
+}
+
+pub fn Archive.throw_out(edit self, monday: Date) {
+  claim @weeks.all(it => it.monday != monday)
+  claim keeps_others(old self, self, monday)
+
+  if @weeks.find_where(it => it.monday == monday) is some(at) { _ = @weeks.remove(at) }
+}
+
+pub fn short_month(date: Date) -> Text { time.month_names[date.month - 1][..3] }
+
+// As in "Week of 4 Jan 2027".
+pub fn week_of(monday: Date) -> Text { "Week of {monday.day} {short_month(monday)} {monday.year}" }
