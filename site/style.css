@@ -310,6 +310,18 @@ button.summary:hover { background: rgb(200 150 80 / 0.12) }
 .moves { display: grid; grid-column: 1 / -1; grid-template-columns: repeat(4, 1fr); gap: 3px }
 .moves button { padding-inline: 0; font-size: inherit }
 
+/* Past weeks */
+
+.put-away {
+  display: grid;
+  grid-template-columns: minmax(0, 1fr) auto;
+  gap: 6px;
+  padding: 10px 8px 0;
+  border-top: 1px dashed #dcc9a8;
+}
+
+.put-away input { width: 100%; min-width: 0 }
+
 /* On a narrow screen the list goes under the room, and the whole page scrolls. */
 @media (max-width: 900px) {
   .page { display: block; height: auto; min-height: 100dvh }

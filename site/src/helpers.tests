@@ -1,4 +1,5 @@
 // Steps that several files of page tests share.
+import clock { FakeClock }
 import json
 import test_tabs { BrowserTab, becomes_true, css, open_blank_tab }
 import ./camera { Camera }
@@ -72,4 +73,14 @@ pub fn enter(tab: BrowserTab, field: Str, text: Str) {
 // The newest toast's words, without its close button.
 pub fn last_notice(tab: BrowserTab) -> Text {
   (tab.texts(css(".toast")).first() else "").replace(" ×", "")
+}
+
+// Noon in Greenwich on Saturday 9 January 2027.
+pub fn on_saturday() -> FakeClock { FakeClock { ms: 1_799_496_000_000 } }
+
+pub const date_field = "A date in the week to put away"
+
+pub fn put_away(tab: BrowserTab, date: Str) {
+  tab.type(date_field, date)
+  tab.click("Put this week away")
 }

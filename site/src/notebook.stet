@@ -2,6 +2,7 @@
 import icons { Icon }
 import ./heading_editor { HeadingEditor, Swatch }
 import ./minutes { minutes_in_week, signed, written }
+import ./past_weeks { PutAway }
 import ./planner
 import ./stage
 import ./week { Heading, Week, max_headings }
@@ -26,7 +27,7 @@ pub view Notebook() {
       } else {
         <p class="hint">"The room holds up to {max_headings} blankets."</p>
       }
-      if planner.plan == :ideal { <IdealNotes/> }
+      if planner.plan == :ideal { <IdealNotes/> } else { <PutAway/> }
       if planner.is_sample { <SampleNote/> }
     </div>
     <BareFloor/>

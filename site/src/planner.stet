@@ -1,8 +1,12 @@
-// The week that's being planned, which is saved in the browser, and which part of it is on show.
+// The week that's being planned and the past ones, which are saved in the browser, and which part
+// of them is on show.
+import locale
 import storage
+import time { Date }
 import unicode
 import extra/undo
 import widgets/toasts
+import ./archive { Archive, FilingRefusal, max_past_weeks, week_of }
 import ./fabric { Fabric }
 import ./furnishing { fresh_fabric, roomiest_home }
 import ./landing
@@ -11,15 +15,21 @@ import ./point { Point }
 import ./sample { sample_week }
 import ./week { Home, Name, Plan, Refusal, Week }
 
-// Each version of the week is kept with the plan that was on show when it was made. Undo and Redo
-// go to that plan, so that their effect can be seen.
-var history = undo.History<(Week, Plan)>.new(max_steps: 200)
+// Each version is kept with the plan that was on show when it was made. Undo and Redo go to that
+// plan, so that their effect can be seen.
+data Version { week: Week, archive: Archive, made_in: Plan }
+
+var history = undo.History<Version>.new(max_steps: 200)
 var made_in = Plan.actual
 
 // Once another tab has made a change, Undo here would erase it.
 live store = storage.slot("week", sample_week(), on.outside_change: @history.clear())
 
+// These have a slot of their own, so that an edit to this week doesn't save them all again.
+live past_store = storage.slot("past-weeks", Archive(), on.outside_change: @history.clear())
+
 pub live week = @store.value
+pub live archive = @past_store.value
 pub live is_unreadable = @store.is_unreadable
 pub live is_sample = @week == sample_week()
 pub live can_undo = @history.can_undo()
@@ -44,34 +54,45 @@ pub fn crawl_out() { @opened = none }
 // Makes a change and saves it, or else says why it can't be made and returns false.
 fn change(make_change: pure fn(edit Week) fails Refusal) -> ignorable Bool {
   @store.read_again()
-  before = @week
+  before = current_version()
   @store.change(make_change) catch refusal {
     warn(explanation(refusal))
     return false
   }
 
-  if @week != before {
-    @history.record((before, @made_in))
-    @made_in = @plan
-  }
-
+  if @week != before.week { record(before, @plan) }
   true
+}
+
+fn current_version() -> Version {
+  Version { week: @week, archive: @archive, made_in: @made_in }
+}
+
+fn record(before: Version, made_in: Plan) {
+  @history.record(before)
+  @made_in = made_in
+}
+
+fn read_again() {
+  @store.read_again()
+  @past_store.read_again()
 }
 
 pub type Direction = back | forward
 
 pub fn travel(direction: Direction) {
-  @store.read_again()
-  var state = (copy @week, copy @made_in)
+  read_again()
+  var state = current_version()
   has_moved = match direction {
     :back => @history.undo(edit state)
     :forward => @history.redo(edit state)
   }
 
   if not has_moved { return }
-  @store.set(state.0)
-  @plan = if direction == :back { @made_in } else { state.1 }
-  @made_in = state.1
+  if state.archive != @archive { @past_store.set(state.archive) }
+  if state.week != @week { @store.set(state.week) }
+  @plan = if direction == :back { @made_in } else { state.made_in }
+  @made_in = state.made_in
 }
 
 fn warn(text: Str) { toasts.show(text, kind: :warning) }
@@ -188,4 +209,37 @@ pub fn remove_heading(id: Int) {
   if not change(it => it.remove_heading(id)) { return }
   crawl_out()
   toasts.show("The blanket is gone from both weeks. Undo brings it back.")
+}
+
+pub fn today() -> Date {
+  locale.local_date(Clock.now()) else panic("the browser doesn't know its own time zone")
+}
+
+// Returns false if it's refused.
+pub fn put_away(date: Date) -> Bool {
+  read_again()
+  (before, now) = (current_version(), today())
+  has_replaced = @past_store.change(it => it.put_away(before.week, date, now)) catch refusal {
+    warn(filing_explanation(refusal))
+    return false
+  }
+
+  record(before, @plan)
+  title = week_of(date.monday())
+  toasts.show(
+    if has_replaced {
+      "This week replaced the {title}. Undo brings the old one back."
+    } else {
+      "Put away under Past weeks, as the {title}."
+    }
+  )
+
+  true
+}
+
+fn filing_explanation(refusal: FilingRefusal) -> Text {
+  match refusal {
+    :not_begun => "That week hasn’t begun, so it can’t be put away yet."
+    :full => "There’s room for {max_past_weeks} past weeks. Throw one out first."
+  }
 }
