@@ -32,6 +32,17 @@ pub fn Archive.filed(self, monday: Date) -> read PastWeek? {
 // Newest first.
 pub fn Archive.latest(self, count: Size) -> [PastWeek] { @weeks[..min(count, @weeks.size)] }
 
+// A week to start over with. Things are known by their ids, so it gets ones that no past week has.
+pub fn Archive.afresh(self, week: Week) -> Week {
+  // Nothing in it, or that's added to it, is taken for something in a past week.
+  claim every past in @weeks {
+    result.next_id >= past.week.next_id
+      and every heading in result.headings { past.week.heading(heading.id) is none }
+  }
+
+  week.numbered_after(@weeks.map(it => it.week.next_id - 1).max() else 0)
+}
+
 // Every week under any other Monday is just as it was, and none has come or gone.
 spec fn keeps_others(before: Archive, after: Archive, monday: Date) -> Bool {
   before.weeks.all(it => it.monday == monday or after.weeks.has(it))

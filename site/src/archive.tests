@@ -1,4 +1,5 @@
 import ./sample { sample_week }
+import ./week { Activity, Heading }
 
 const saturday = Date { year: 2027, month: 1, day: 9 }
 
@@ -89,4 +90,15 @@ test "a saved archive reads back, unless it's been edited to break the rules" {
   expect json.try_decode<Archive>(saved) == archive
   expect json.try_decode<Archive>(saved.replace("2026-12-28", "2027-01-04")) is none
   expect json.try_decode<Archive>(saved.replace(`"actual":2520`, `"actual":9000`)) is none
+}
+
+test "starting afresh keeps the names and times, and changes no id while nothing is filed" {
+  var archive = Archive()
+  expect archive.afresh(sample_week()) == sample_week()
+  _ = archive.put_away(sample_week(), saturday, saturday)
+  for i, heading in archive.afresh(sample_week()).headings {
+    was = sample_week().headings[i]
+    expect Heading { ..heading, id: was.id, activities: was.activities } == was
+    expect heading.activities.map(it => Activity { ..it, id: it.id - 31 }) == was.activities
+  }
 }

@@ -2,9 +2,10 @@ import json
 import test_tabs { BrowserTab, css, open_blank_tab, wait }
 import ./archive { Archive }
 import ./helpers {
-  date_field, enter, last_notice, listed, on_saturday, open_fort, open_heading, put_away,
+  choose, date_field, enter, last_notice, listed, on_saturday, open_fort, open_heading, put_away,
 }
 import ./sample { sample_week }
+import ./week { Week }
 
 with test_tabs, Clock = on_saturday()
 
@@ -94,4 +95,33 @@ test "a tab that missed another's filing neither undoes it nor writes over it" {
     tab.click("Undo")
     expect saved(tab) == ["2026-12-28 2790"] and tab.is_disabled("Undo")
   }
+}
+
+fn saved_ids(tab: BrowserTab) -> List<Int> {
+  json.decode<Week>(tab.stored(:local, "week") else "").headings.map(it => it.id)
+}
+
+test "starting over leaves past weeks alone, and shares no id with them" {
+  tab = open_fort()
+  tab.click("Put this week away")
+  expect saved_ids(tab) == [1, 5, 10, 16, 22, 27]
+  choose(tab, "Bring back the sample week")
+  expect saved_ids(tab) == [32, 36, 41, 47, 53, 58] and tab.count(css(".sample-note")) == 1
+  choose(tab, "Empty the room")
+  enter(tab, "New heading", "Sleep")
+  expect saved_ids(tab) == [32] and saved(tab) == ["2027-01-04 2790"]
+}
+
+test "the sample that stands in for a damaged or missing week starts afresh too" {
+  (text, is_reloaded) = (each(some(`{"headings":7}`), none), each(false, true))
+  tab = open_fort()
+  tab.click("Put this week away")
+  tab.store(:local, "week", text)
+  if is_reloaded { tab.reload() }
+  enter(tab, "New heading", "Dog")
+
+  // A page that's open when the damage is done keeps the week that it had.
+  is_kept = text is not none and not is_reloaded
+  expect saved_ids(tab)
+    == if is_kept { [1, 5, 10, 16, 22, 27, 32] } else { [32, 36, 41, 47, 53, 58, 63] }
 }

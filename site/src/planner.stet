@@ -22,16 +22,18 @@ data Version { week: Week, archive: Archive, made_in: Plan }
 var history = undo.History<Version>.new(max_steps: 200)
 var made_in = Plan.actual
 
-// Once another tab has made a change, Undo here would erase it.
-live store = storage.slot("week", sample_week(), on.outside_change: @history.clear())
-
-// These have a slot of their own, so that an edit to this week doesn't save them all again.
+// Once another tab has made a change, Undo here would erase it. The past weeks have a slot of their
+// own, so that an edit to this week doesn't save them all again.
 live past_store = storage.slot("past-weeks", Archive(), on.outside_change: @history.clear())
+pub live archive = @past_store.value
+
+live store =
+  storage.slot("week", @archive.afresh(sample_week()), on.outside_change: @history.clear())
 
 pub live week = @store.value
-pub live archive = @past_store.value
 pub live is_unreadable = @store.is_unreadable
-pub live is_sample = @week == sample_week()
+pub live is_sample =
+  @week.headings.first() is some(first) and @week == sample_week().numbered_after(first.id - 1)
 pub live can_undo = @history.can_undo()
 pub live can_redo = @history.can_redo()
 pub var plan = Plan.actual
@@ -165,7 +167,9 @@ pub fn copy_to_ideal() {
   change(it => it.copy_to_ideal())
 }
 
-pub fn start_over(fresh: Week) {
+pub fn start_over(start: Week) {
+  read_again()
+  fresh = @archive.afresh(start)
   if @week != fresh and not @is_sample { toasts.show("Undo brings your week back.") }
   change(it => it = copy fresh)
   (@plan, @opened) = (:actual, none)
@@ -224,6 +228,8 @@ pub fn put_away(date: Date) -> Bool {
     return false
   }
 
+  // A sample that had never been saved would otherwise start afresh, apart from its own past week.
+  @store.set(before.week)
   record(before, @plan)
   title = week_of(date.monday())
   toasts.show(

@@ -1,12 +1,7 @@
-import test_tabs { BrowserTab, becomes_true, css }
-import ./helpers { enter, listed, open_fort, open_heading, settle, tags }
+import test_tabs { becomes_true, css }
+import ./helpers { choose, enter, listed, open_fort, open_heading, settle, tags }
 
 with test_tabs
-
-fn choose(tab: BrowserTab, item: Str) {
-  tab.click("More")
-  tab.click(item)
-}
 
 test "a parent starts with an empty room, and builds both weeks" {
   tab = open_fort()

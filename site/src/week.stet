@@ -32,7 +32,7 @@ pub data Heading {
   activities: List<Activity> = [],
 }
 
-pub type Week { pub readonly headings: List<Heading>, next_id: Int }
+pub type Week { pub readonly headings: List<Heading>, pub readonly next_id: Int }
   // Neither plan ever holds more time than a week has.
   claim @headings.sum(heading => heading.minutes(:actual)) <= minutes_in_week
   claim @headings.sum(heading => heading.minutes(:ideal)) <= minutes_in_week
@@ -85,6 +85,27 @@ fn Heading.is_well_formed(self, next_id: Int) -> Bool {
 }
 
 pub fn Week.new() -> Week { Week { headings: [], next_id: 1 } }
+
+// The same week, with ids that come after all of those up to `last_used`.
+pub fn Week.numbered_after(self, last_used: Int) -> Week {
+  require last_used >= 0
+
+  claim result.next_id > last_used and every heading in result.headings {
+    heading.id > last_used and heading.activities.all(it => it.id > last_used)
+  }
+
+  Week { headings: @headings.map(it => renumbered(it, last_used)), next_id: @next_id + last_used }
+}
+
+fn renumbered(heading: Heading, offset: Int) -> Heading {
+  claim every plan: Plan { result.minutes(plan) == heading.minutes(plan) }
+
+  Heading {
+    ..heading,
+    id: heading.id + offset,
+    activities: heading.activities.map(it => Activity { ..it, id: it.id + offset }),
+  }
+}
 
 pub fn Week.heading(self, id: Int) -> read Heading? {
   @headings.first_where(heading => heading.id == id)
