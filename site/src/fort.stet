@@ -24,7 +24,7 @@ const patch_homes = [
 ]
 
 // A fort `is_rough` while a blanket is being dragged, when speed matters more than the exact
-// places.
+// places. A past week is laid out `near` this week, which it doesn't hold as the ideal one does.
 pub type Fort {
   wishes: List<Wish> = [],
   blankets: Huddle = Huddle { loyalty: pegged },
@@ -33,17 +33,24 @@ pub type Fort {
   week: Week = Week(),
   plan: Plan = :actual,
   is_rough: Bool = false,
+  near: Week? = none,
   pub readonly layout: Layout = Layout([]),
 }
 
 pub fn Fort.new() -> Fort { Fort {} }
 
 // Whether the last step was for this week and moved nothing, so that there's no need for another.
-pub fn Fort.is_at_rest(self, week: Week, plan: Plan, is_rough: Bool = false) -> Bool {
+pub fn Fort.is_at_rest(
+  self,
+  week: Week,
+  plan: Plan,
+  is_rough: Bool = false,
+  near: Week? = none,
+) -> Bool {
   @age >= seconds_to_unfold
     and @blankets.is_still
     and @patches.all((_, huddle) => huddle.is_still)
-    and @is_pegged_for(week, plan, is_rough)
+    and @is_pegged_for(week, plan, is_rough, near)
 }
 
 // Whether the blankets have got to where this week's homes put them. Their areas are right all the
@@ -54,15 +61,28 @@ pub fn Fort.has_arrived(self, week: Week) -> Bool {
     and @blankets.cloths.all(cloth => cloth.pin.at.distance_to(cloth.wish.home) < 1.0)
 }
 
-fn Fort.is_pegged_for(self, week: Week, plan: Plan, is_rough: Bool) -> Bool {
-  not @wishes.is_empty() and @plan == plan and @is_rough == is_rough and @week == week
+fn Fort.is_pegged_for(self, week: Week, plan: Plan, is_rough: Bool, near: Week?) -> Bool {
+  not @wishes.is_empty()
+    and @plan == plan
+    and @is_rough == is_rough
+    and @week == week
+    and @near == near
 }
 
-pub fn Fort.advance(edit self, week: Week, plan: Plan, seconds: F64, is_rough: Bool = false) {
+pub fn Fort.advance(
+  edit self,
+  week: Week,
+  plan: Plan,
+  seconds: F64,
+  is_rough: Bool = false,
+  near: Week? = none,
+) {
   fraction = 1.0 - (-briskness * seconds).exp()
-  if not @is_pegged_for(week, plan, is_rough) { @wishes = pegged_wishes(week, plan, is_rough) }
+  if not @is_pegged_for(week, plan, is_rough, near) {
+    @wishes = pegged_wishes(near else week, week, plan, is_rough)
+  }
 
-  (@week, @plan, @is_rough) = (week, plan, is_rough)
+  (@week, @plan, @is_rough, @near) = (week, plan, is_rough, near)
   @age += seconds
   @blankets.advance(whole_floor, @wishes, fraction)
   @patches.retain((id, _) => @blankets.cloths.any(cloth => cloth.wish.id == id))
@@ -80,27 +100,27 @@ pub fn Fort.advance(edit self, week: Week, plan: Plan, seconds: F64, is_rough: B
 }
 
 // Skips the animation, for someone who has asked for less motion.
-pub fn Fort.come_to_rest(edit self, week: Week, plan: Plan) {
+pub fn Fort.come_to_rest(edit self, week: Week, plan: Plan, near: Week? = none) {
   for _ in 0..200 {
-    @advance(week, plan, 0.25)
-    if @is_at_rest(week, plan) { return }
+    @advance(week, plan, 0.25, near: near)
+    if @is_at_rest(week, plan, near: near) { return }
   }
 }
 
 // The same during a drag, in one long step.
 pub fn Fort.leap(edit self, week: Week, plan: Plan) {
-  if not @is_pegged_for(week, plan, true) { @advance(week, plan, 3.0, is_rough: true) }
+  if not @is_pegged_for(week, plan, true, none) { @advance(week, plan, 3.0, is_rough: true) }
 }
 
 // Where the blankets would come to rest, without their patches.
 pub fn resting_blankets(week: Week, plan: Plan, is_rough: Bool) -> Huddle {
   var blankets = Huddle { loyalty: pegged }
-  blankets.advance(whole_floor, pegged_wishes(week, plan, is_rough), 1.0)
+  blankets.advance(whole_floor, pegged_wishes(week, week, plan, is_rough), 1.0)
   blankets
 }
 
-fn pegged_wishes(week: Week, plan: Plan, is_rough: Bool) -> List<Wish> {
-  pegs.peg(whole_floor, blanket_wishes(week, :actual), blanket_wishes(week, plan), is_rough)
+fn pegged_wishes(this_week: Week, shown: Week, plan: Plan, is_rough: Bool) -> List<Wish> {
+  pegs.peg(whole_floor, blanket_wishes(this_week, :actual), blanket_wishes(shown, plan), is_rough)
 }
 
 fn blanket_wishes(week: Week, plan: Plan) -> List<Wish> {

@@ -107,6 +107,21 @@ fn renumbered(heading: Heading, offset: Int) -> Heading {
   }
 }
 
+// The same week, in the fabrics and homes that today's has for those headings that it still has.
+pub fn Week.dressed_like(self, today: Week) -> Week {
+  claim result.headings.size == @headings.size and every i, was in @headings {
+    (now, model) = (result.headings[i], today.heading(was.id) else was)
+    (now.id, now.name, now.activities) == (was.id, was.name, was.activities)
+      and (now.fabric, now.home) == (model.fabric, model.home)
+  }
+
+  Week { ..self, headings: @headings.map(it => dressed(it, today.heading(it.id) else it)) }
+}
+
+fn dressed(heading: Heading, model: Heading) -> Heading {
+  Heading { ..heading, fabric: model.fabric, home: model.home }
+}
+
 pub fn Week.heading(self, id: Int) -> read Heading? {
   @headings.first_where(heading => heading.id == id)
 }

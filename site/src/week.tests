@@ -47,3 +47,16 @@ test "a saved week reads back, unless it's been edited to break the rules" {
   expect json.try_decode<Week>(saved.replace(`"actual":2520`, `"actual":2520.5`)) is none
   expect json.try_decode<Week>(saved.replace(`"id":3,`, `"id":2,`)) is none
 }
+
+test "a past week keeps its names and times in today's fabrics and homes" {
+  var today = sample_week(), expected = sample_week()
+  today.rename_heading(5, "Job")
+  today.set_minutes(5, 8, :actual, 180)
+  today.remove_heading(27)
+  _ = today.add_heading("Me", :sky, middle)
+  today.set_fabric(5, :plum)
+  today.set_home(1, middle)
+  expected.set_fabric(5, :plum)
+  expected.set_home(1, middle)
+  expect sample_week().dressed_like(today) == expected
+}
