@@ -32,8 +32,10 @@ live store =
 
 pub live week = @store.value
 pub live is_unreadable = @store.is_unreadable
+
 pub live is_sample =
   @week.headings.first() is some(first) and @week == sample_week().numbered_after(first.id - 1)
+
 pub live can_undo = @history.can_undo()
 pub live can_redo = @history.can_redo()
 pub var plan = Plan.actual

@@ -122,6 +122,50 @@ fn dressed(heading: Heading, model: Heading) -> Heading {
   Heading { ..heading, fabric: model.fabric, home: model.home }
 }
 
+// The same headings and activities with other times for this week, in the list's order.
+pub fn Week.with_times(self, times: [List<Int>]) -> Week {
+  require times.size == @headings.size and times.sum(row => row.sum()) <= minutes_in_week
+  require every i, row in times {
+    row.size == @headings[i].activities.size and row.all(it => 0 <= it <= minutes_in_week)
+  }
+
+  claim keeps_all_but_times(self, result)
+  claim result.assigned(:actual) == times.sum(row => row.sum())
+  claim every i, row in times {
+    result.headings[i].minutes(:actual) == row.sum()
+      and every j, minutes in row { result.headings[i].activities[j].actual == minutes }
+  }
+
+  headings = List.filled_by(times.size, i => retimed(@headings[i], times[i]))
+  proof totals_follow(@headings, times, headings)
+  Week { ..self, headings }
+}
+
+proof fn totals_follow(before: [Heading], times: [List<Int>], after: [Heading]) {
+  require before.size == after.size and times.size == after.size and every i, it in after {
+    it.minutes(:actual) == times[i].sum() and it.minutes(:ideal) == before[i].minutes(:ideal)
+  }
+
+  claim after.sum(it => it.minutes(:actual)) == times.sum(row => row.sum())
+  claim after.sum(it => it.minutes(:ideal)) == before.sum(it => it.minutes(:ideal))
+
+  if after.size > 0 { totals_follow(before[1..], times[1..], after[1..]) }
+}
+
+fn retimed(heading: Heading, times: [Int]) -> Heading {
+  require times.size == heading.activities.size and times.all(it => 0 <= it <= minutes_in_week)
+
+  claim result.minutes(:actual) == times.sum() and result.minutes(:ideal) == heading.minutes(:ideal)
+
+  Heading {
+    ..heading,
+    activities: List.filled_by(times.size, i => Activity {
+      ..heading.activities[i],
+      actual: times[i],
+    }),
+  }
+}
+
 pub fn Week.heading(self, id: Int) -> read Heading? {
   @headings.first_where(heading => heading.id == id)
 }
@@ -169,7 +213,7 @@ spec fn keeps_other_times(before: Week, after: Week, heading_id: Int, id: Int) -
 }
 
 // The headings and activities have the same order, names, fabrics and homes as before.
-spec fn keeps_all_but_times(before: Week, after: Week) -> Bool {
+pub spec fn keeps_all_but_times(before: Week, after: Week) -> Bool {
   after.headings.size == before.headings.size and every i, was in before.headings {
     now = after.headings[i]
     (now.id, now.name, now.fabric, now.home) == (was.id, was.name, was.fabric, was.home)
