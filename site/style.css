@@ -26,7 +26,7 @@ body { background: var(--night) }
 
 .masthead {
   display: grid;
-  grid-template-columns: 1fr auto 390px;
+  grid-template-columns: minmax(max-content, 1fr) auto minmax(auto, 390px);
   align-items: center;
   gap: 8px 16px;
   margin: 0;
@@ -321,6 +321,51 @@ button.summary:hover { background: rgb(200 150 80 / 0.12) }
 }
 
 .put-away input { width: 100%; min-width: 0 }
+.beginning { margin: 0 8px; color: var(--pencil); font: 1rem / 1.45 var(--font-heading) }
+
+/* Half a row shows at the bottom, as a sign that there are more. */
+.shelf {
+  flex: none;
+  max-height: min(11.25rem, 26dvh);
+  padding: 8px 12px;
+  overflow-y: auto;
+  background: #f0dfbe;
+}
+
+.shelf label {
+  position: relative;
+  display: flex;
+  align-items: center;
+  gap: 8px;
+  min-height: 2.25rem;
+  margin: 0;
+  padding: 0 10px;
+  border-radius: 9px;
+  cursor: pointer;
+}
+
+.shelf label:hover { background: rgb(200 150 80 / 0.16) }
+
+.shelf label:has(:checked) {
+  background: #fffdf7;
+  outline: 1.5px dashed #c9a977;
+  outline-offset: -4px;
+}
+
+.shelf input { flex: none; margin: 0; scroll-margin-block: 18px }
+.shelf .title { flex: 1; font: 600 1rem var(--font-heading); white-space: nowrap }
+
+.past-activity {
+  display: flex;
+  justify-content: space-between;
+  gap: 12px;
+  padding: 5px 26px 5px 44px;
+  border-radius: 8px;
+  overflow-wrap: anywhere;
+}
+
+.past-activity:hover, .past-activity:focus { background: rgb(200 150 80 / 0.12) }
+.past-activity .hours { flex: none; font-variant-numeric: tabular-nums }
 
 /* On a narrow screen the list goes under the room, and the whole page scrolls. */
 @media (max-width: 900px) {
@@ -328,6 +373,7 @@ button.summary:hover { background: rgb(200 150 80 / 0.12) }
   .masthead { grid-template-columns: 1fr auto; gap: 6px; padding: 10px 8px 8px 14px }
   .masthead h1 { font-size: 1.3rem }
   .masthead [role="tablist"] { grid-area: 2 / 1 / 3 / 3; justify-self: center }
+  .masthead [role="tab"] { padding-inline: min(20px, 3vw) }
   main > [role="tabpanel"] { display: flex; flex-direction: column; gap: 6px; padding: 0 6px 10px }
 
   /* The room stays in sight while the hours are changed. */
@@ -338,6 +384,7 @@ button.summary:hover { background: rgb(200 150 80 / 0.12) }
   .notebook { overflow: clip }
   .pages { padding-inline: 4px; overflow: visible }
   .pages li, .pages input { scroll-margin: calc(min(80vw, 44dvh) + 8px) 0 70px }
+  .shelf { padding-inline: 4px }
   .summary.bare-floor { position: sticky; bottom: 0; padding-inline: 12px }
   .toasts { --toasts-inset: 0.5rem 0.5rem auto 0.5rem }
 }

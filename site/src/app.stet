@@ -9,10 +9,11 @@ import ./comparison
 import ./measure { tolerance_percent }
 import ./notebook { Notebook }
 import ./paint/lettering { Ink, Lettering }
-import ./planner
+import ./past_weeks { PastCaption }
+import ./planner { Tab }
 import ./stage { Stage }
 import ./toolbar { Toolbar }
-import ./week { Heading, Plan }
+import ./week { Heading }
 
 with Lettering = Ink {}
 
@@ -56,11 +57,11 @@ view Page() {
       <tabs.Tabs
         id="plans"
         aria-label="Week"
-        items={Plan.all}
-        selected={planner.plan}
+        items={Tab.all}
+        selected={planner.current_tab}
         on.select={planner.show(value)}
       >
-        view label(plan) { {plan.label} }
+        view label(tab) { {tab.label} }
       </tabs.Tabs>
       <Toolbar/>
     </header>
@@ -87,7 +88,9 @@ view Page() {
 
 view Caption() {
   <p class="caption">
-    if planner.inside is some(id) and planner.week.heading(id) is some(heading) {
+    if planner.is_looking_back {
+      <PastCaption/>
+    } else if planner.inside is some(id) and planner.week.heading(id) is some(heading) {
       <InsideCaption heading={heading}/>
     } else if planner.plan == :ideal {
       {comparison.story(planner.week)}

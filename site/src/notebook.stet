@@ -2,36 +2,51 @@
 import icons { Icon }
 import ./heading_editor { HeadingEditor, Swatch }
 import ./minutes { minutes_in_week, signed, written }
-import ./past_weeks { PutAway }
+import ./past_weeks { NoPastWeeks, PastHeading, PutAway, WeekPicker, title_of }
 import ./planner
 import ./stage
 import ./week { Heading, Week, max_headings }
 
 pub view Notebook() {
   <section class="notebook light" aria-label="Hours">
-    <header>
-      <h2>{planner.plan.label}</h2>
-      <p class="covered">
-        "{written(planner.week.assigned(planner.plan))} of {written(minutes_in_week)} under blankets"
-      </p>
-    </header>
-    <div class="pages">
-      <ul class="headings" tabindex="-1">
-        for heading in planner.week.headings { <HeadingRow heading={heading}/> }
-      </ul>
-      if planner.week.headings.is_empty() {
-        <p class="hint">"The room is empty. Start with a heading such as Sleep, Work or Play."</p>
-      }
-      if planner.week.headings.size < max_headings {
-        <NewHeading/>
-      } else {
-        <p class="hint">"The room holds up to {max_headings} blankets."</p>
-      }
-      if planner.plan == :ideal { <IdealNotes/> } else { <PutAway/> }
-      if planner.is_sample { <SampleNote/> }
-    </div>
-    <BareFloor/>
+    if planner.is_looking_back and planner.archive.weeks.is_empty() {
+      <NoPastWeeks/>
+    } else {
+      if planner.is_looking_back { <WeekPicker/> }
+      <Hours/>
+    }
   </section>
+}
+
+view Hours() {
+  <header>
+    <h2>
+      if planner.is_looking_back { {title_of(planner.picked)} } else { {planner.current_tab.label} }
+    </h2>
+    <p class="covered">
+      "{written(planner.shown_week.assigned(planner.plan))} of {written(minutes_in_week)} under blankets"
+    </p>
+  </header>
+  <div class="pages">
+    <ul class="headings" tabindex="-1">
+      for heading in planner.shown_week.headings { <HeadingRow heading={heading}/> }
+    </ul>
+    if not planner.is_looking_back { <Planning/> }
+  </div>
+  <BareFloor/>
+}
+
+view Planning() {
+  if planner.week.headings.is_empty() {
+    <p class="hint">"The room is empty. Start with a heading such as Sleep, Work or Play."</p>
+  }
+  if planner.week.headings.size < max_headings {
+    <NewHeading/>
+  } else {
+    <p class="hint">"The room holds up to {max_headings} blankets."</p>
+  }
+  if planner.plan == :ideal { <IdealNotes/> } else { <PutAway/> }
+  if planner.is_sample { <SampleNote/> }
 }
 
 // These come last, so that a row doesn't move under the pointer when one appears.
@@ -65,8 +80,8 @@ view BareFloor() {
     <span class="swatch"></span>
     <span class="name">"Bare floor"</span>
     <small>"Time that has no heading"</small>
-    <span class="hours">{written(planner.week.bare_floor(planner.plan))}</span>
-    <Gain minutes={planner.week.floor_gain()}/>
+    <span class="hours">{written(planner.shown_week.bare_floor(planner.plan))}</span>
+    <Gain minutes={planner.shown_week.floor_gain()}/>
   </div>
 }
 
@@ -124,6 +139,10 @@ view HeadingRow(heading: Heading) {
       <Gain minutes={heading.gain()}/>
       <Icon name={icons.chevron_down}/>
     </button>
-    if @is_open { <HeadingEditor heading={heading}/> }
+    if @is_open and planner.is_looking_back {
+      <PastHeading heading={heading}/>
+    } else if @is_open {
+      <HeadingEditor heading={heading}/>
+    }
   </li>
 }

@@ -1,6 +1,12 @@
-// The form that puts this week away.
+// Putting this week away, and the parts of the page that look back at past ones.
 import time { Date }
+import ./archive { week_of }
+import ./minutes { written }
 import ./planner
+import ./rounding { most_weeks_averaged }
+import ./stage
+import ./usual { has_removed_time }
+import ./week { Heading }
 
 pub view PutAway() {
   var today = planner.today()
@@ -19,11 +25,107 @@ pub view PutAway() {
 
   fn put_away() {
     chosen = @date else return
-    if planner.put_away(chosen) { @date = planner.today() }
+    if not planner.put_away(chosen) { return }
+    @date = planner.today()
   }
 
   <form class="put-away" on.submit={put_away()}>
     <input type="date" aria-label="A date in the week to put away" required value={edit @date}/>
     <button>"Put this week away"</button>
   </form>
+}
+
+pub fn title_of(monday: Date?) -> Text { monday.map(week_of) else "The usual week" }
+
+pub view NoPastWeeks() {
+  <header><h2>"Past weeks"</h2></header>
+  <div class="pages">
+    <p class="beginning">
+      if planner.are_past_weeks_unreadable { <strong>"Your past weeks couldn’t be read. "</strong> }
+      "Nothing has been put away yet. When This week has your hours, put it away under its date. "
+      "Do that each week, and you’ll see here whether you’re nearing the ideal."
+    </p>
+    <PutAway/>
+  </div>
+}
+
+// As radio buttons, a hundred weeks are one stop for the Tab key.
+pub view WeekPicker() {
+  <div class="shelf" role="radiogroup" aria-label="Past weeks">
+    <WeekChoice monday={none}/>
+    for past in planner.archive.weeks { <WeekChoice monday={past.monday}/> }
+  </div>
+}
+
+view WeekChoice(monday: Date?) {
+  live is_picked = planner.picked == monday
+  live id: HtmlName = if monday is some(date) { "week-{date.day_number()}" } else { "usual-week" }
+
+  // Undo can pick a week that's far down the list.
+  task stay_in_view {
+    run while @is_picked
+
+    Window.scroll_into_view(@id)
+  }
+
+  <label>
+    <input
+      type="radio"
+      id={@id}
+      name="past-week"
+      checked={@is_picked}
+      on.change={planner.pick(monday)}
+    />
+    <span class="title">{title_of(monday)}</span>
+  </label>
+}
+
+// An open heading's activities, which can only be read.
+pub view PastHeading(heading: Heading) {
+  <div class="editor">
+    <ul class="activities">
+      for activity in heading.activities {
+        <li
+          id="time-{activity.id}"
+          class="past-activity"
+          tabindex="0"
+          on.pointerenter={stage.single_out(:patch(activity.id))}
+          on.pointerleave={stage.single_out(none)}
+          on.focus={stage.single_out(:patch(activity.id))}
+          on.blur={stage.single_out(none)}
+        >
+          <span>"{activity.name} "</span>
+          <span class="hours">{written(activity.actual)}</span>
+        </li>
+      }
+    </ul>
+  </div>
+}
+
+pub view PastCaption() {
+  live count = planner.archive.latest(most_weeks_averaged).size
+
+  live subject = if planner.picked is some(monday) {
+    "{week_of(monday)}, as it was put away."
+  } else if @count == 1 {
+    "The usual week is the only one that’s been put away."
+  } else {
+    "The usual week is the average of the latest {@count}."
+  }
+
+  live note = if planner.picked is none and has_removed_time(planner.archive, planner.week) {
+    "Time for anything since removed is counted as bare floor."
+  } else if planner.inside is some(id) and planner.shown_week.heading(id)?.minutes(:actual) == 0 {
+    "This blanket is folded away, since it has no time."
+  } else if planner.inside is none {
+    "Click a blanket to crawl inside."
+  } else {
+    "Each patch is an activity."
+  }
+
+  if @count == 0 {
+    "The room is bare until a week has been put away."
+  } else {
+    "{@subject} {@note}"
+  }
 }

@@ -1,8 +1,9 @@
 import json
-import test_tabs { BrowserTab, css, open_blank_tab, wait }
+import test_tabs { BrowserTab, css, open_blank_tab, role, wait }
 import ./archive { Archive }
 import ./helpers {
   choose, date_field, enter, last_notice, listed, on_saturday, open_fort, open_heading, put_away,
+  settle, tags, click_floor, point_at_floor, shuffling, status,
 }
 import ./sample { sample_week }
 import ./week { Week }
@@ -124,4 +125,205 @@ test "the sample that stands in for a damaged or missing week starts afresh too"
   is_kept = text is not none and not is_reloaded
   expect saved_ids(tab)
     == if is_kept { [1, 5, 10, 16, 22, 27, 32] } else { [32, 36, 41, 47, 53, 58, 63] }
+}
+
+const sample_hours: List<Text> = [
+  "Sleep 46h 30m", "Work 44h 30m", "Kids 22h 30m", "Chores 21h 30m", "Play 6h 30m", "Me 10h 15m",
+  "Bare floor 16h 15m",
+]
+
+const the_usual = "The usual week"
+const fourth = "Week of 4 Jan 2027"
+
+fn titles(tab: BrowserTab) -> List<Text> { tab.texts(css(".shelf .title")) }
+fn caption(tab: BrowserTab) -> Text { tab.texts(css(".caption")).join("") }
+fn patches(tab: BrowserTab) -> List<Text> { tab.texts(css(".past-activity")) }
+
+fn look_at(tab: BrowserTab, title: Str) {
+  tab.click(role(:tab, "Past weeks"))
+  tab.click(css(".shelf .title", text: title))
+  settle(tab)
+}
+
+// What the tags say, in no particular order.
+fn tagged(tab: BrowserTab) -> List<Text> {
+  (tags(tab).cut_text(": ").1 else "").split_text(", ").list().map(it => "{it}").sorted()
+}
+
+fn open_with_a_past_week(is_animated: Bool = false) -> BrowserTab {
+  tab = open_fort(is_animated: is_animated)
+  tab.click("Put this week away")
+  tab
+}
+
+test "with no past weeks, the tab says how to begin, and can begin" {
+  tab = open_fort()
+  tab.click("Past weeks")
+  settle(tab)
+  expect tab.has_text(css(".notebook"), "Nothing has been put away yet.") and listed(tab) == []
+  expect caption(tab) == "The room is bare until a week has been put away."
+  tab.press_in("Put this week away", "enter")
+  expect titles(tab) == [the_usual, fourth]
+}
+
+test "a past week and the usual week settle with their hours, and a drag changes nothing" {
+  tab = open_with_a_past_week()
+  before = (tab.stored(:local, "week"), tab.stored(:local, "past-weeks"))
+  for title in [the_usual, fourth] {
+    look_at(tab, title)
+    expect tab.texts(css("h2")) == [title] and listed(tab) == sample_hours
+    expect tagged(tab) == sample_hours.sorted()
+    point_at_floor(tab, 166.0, 710.0)
+    tab.pointer_down()
+    point_at_floor(tab, 1012.0, 275.0)
+    wait(500ms)
+    expect tab.count(css(".dragging")) == 0 and status(tab) != shuffling
+    tab.pointer_up()
+    expect (tab.stored(:local, "week"), tab.stored(:local, "past-weeks")) == before
+  }
+
+  tab.click("Undo")
+  expect titles(tab) == [] and tab.is_disabled("Undo")
+  tab.click("Redo")
+  tab.reload()
+  look_at(tab, fourth)
+  expect titles(tab) == [the_usual, fourth] and listed(tab) == sample_hours
+}
+
+test "a past week can be crawled into, but has nothing to edit" {
+  tab = open_with_a_past_week()
+  look_at(tab, fourth)
+  click_floor(tab, 1100.0, 200.0)
+  expect tags(tab) == "Inside Work: Actual work 20h, Meetings 12h, Email 7h 30m, Commute 5h"
+  expect patches(tab) == ["Actual work 20h", "Meetings 12h", "Email 7h 30m", "Commute 5h"]
+  expect tab.count(css(".pages :is(input, form, details)")) == 0
+  wait(500ms)
+  tab.click(css("#room"))
+  expect tab.is_focused(css(".past-activity", text: "Actual work 20h"))
+}
+
+fn rename_work_and_remove_me(tab: BrowserTab) {
+  open_heading(tab, "Work")
+  enter(tab, "Time for Email", "3h")
+  tab.click("Rename, recolor, move or remove")
+  enter(tab, "Heading’s name", "Job")
+  tab.click("Plum")
+  open_heading(tab, "Me")
+  tab.click("Rename, recolor, move or remove")
+  tab.click("Remove blanket")
+}
+
+test "a past week has its own names and times, and the usual week has today's names" {
+  tab = open_with_a_past_week()
+  rename_work_and_remove_me(tab)
+  plum = tab.attribute(css("#heading-5 .swatch"), "style")
+  look_at(tab, fourth)
+  expect listed(tab) == sample_hours and tagged(tab) == sample_hours.sorted()
+  expect tab.attribute(css("#heading-5 .swatch"), "style") == plum
+  expect caption(tab) == "Week of 4 Jan 2027, as it was put away. Click a blanket to crawl inside."
+  open_heading(tab, "Work")
+  expect patches(tab)[2] == "Email 7h 30m"
+
+  // Me isn't in the usual week, so there's nothing to stay inside.
+  open_heading(tab, "Me")
+  look_at(tab, the_usual)
+  expect listed(tab) == [
+    "Sleep 46h 30m", "Job 44h 30m", "Kids 22h 30m", "Chores 21h 30m", "Play 6h 30m",
+    "Bare floor 26h 30m",
+  ]
+  expect tagged(tab) == listed(tab).sorted()
+  expect caption(tab).ends_with("Time for anything since removed is counted as bare floor.")
+}
+
+test "the seams slide to a past week, which lies as this week does now" {
+  set_time_limit(2m)
+  tab = open_with_a_past_week(is_animated: true)
+  settle(tab)
+  point_at_floor(tab, 166.0, 710.0)
+  tab.pointer_down()
+  point_at_floor(tab, 1012.0, 275.0)
+  tab.pointer_up()
+  open_heading(tab, "Sleep")
+  enter(tab, "Time for Nights", "38h")
+  tab.click("Crawl out")
+  settle(tab)
+  tab.click("Past weeks")
+  tab.click(css(".shelf .title", text: fourth))
+  expect status(tab) == shuffling
+  settle(tab)
+  click_floor(tab, 1012.0, 275.0)
+  expect tags(tab).starts_with("Inside Me")
+}
+
+test "Undo goes to the past week that it changes, and back to this week for an edit" {
+  tab = open_with_a_past_week()
+  open_heading(tab, "Sleep")
+  enter(tab, "Time for Nights", "45h")
+  tab.click("Put this week away")
+  tab.click("Undo")
+  expect tab.texts(css("h2")) == [fourth] and listed(tab)[0] == "Sleep 46h 30m"
+  tab.click("Redo")
+  expect listed(tab)[0] == "Sleep 49h 30m"
+  choose(tab, "Empty the room")
+  tab.click("Past weeks")
+  tab.click("Undo")
+  expect tab.texts(css("h2")) == ["This week"] and listed(tab)[0] == "Sleep 49h 30m"
+}
+
+fn add_activity(tab: BrowserTab, name: Str, time: Str) {
+  tab.type("New activity", name)
+  enter(tab, "Its time", time)
+}
+
+fn start_again_with_sleep(tab: BrowserTab) {
+  choose(tab, "Empty the room")
+  enter(tab, "New heading", "Sleep")
+  add_activity(tab, "Nights", "56h")
+  choose(tab, "Make the ideal week match this one")
+}
+
+test "after the room is emptied, a new Sleep isn't the old one" {
+  tab = open_with_a_past_week()
+  start_again_with_sleep(tab)
+  look_at(tab, fourth)
+  expect listed(tab) == sample_hours and tagged(tab) == sample_hours.sorted()
+  look_at(tab, the_usual)
+  expect listed(tab) == ["Sleep 0h", "Bare floor 168h"] and caption(tab).contains("since removed")
+}
+
+test "the usual week's spare minutes go to the first headings, and then to their first activities" {
+  tab = open_fort()
+  choose(tab, "Empty the room")
+  rows = [
+    ("Work", "Desk", "40h", "40h 1m"), ("Work", "Email", "5h", "5h 1m"),
+    ("Home", "Cooking", "60h", "59h 59m"), ("Sleep", "Nights", "63h", "62h 59m"),
+  ]
+
+  for (heading, name, time, _) in rows {
+    if name != "Email" { enter(tab, "New heading", heading) }
+    add_activity(tab, name, time)
+  }
+
+  put_away(tab, "2026-12-28")
+  for (heading, name, _, time) in rows.reversed() {
+    if not tab.is_visible("Time for {name}") { open_heading(tab, heading) }
+    enter(tab, "Time for {name}", time)
+  }
+
+  put_away(tab, "2027-01-04")
+  look_at(tab, the_usual)
+  expect listed(tab) == ["Work 45h 1m", "Home 60h", "Sleep 62h 59m", "Bare floor 0h"]
+  expect patches(tab) == ["Desk 40h 1m", "Email 5h"]
+  expect caption(tab) == "The usual week is the average of the latest 2. Each patch is an activity."
+}
+
+test "past weeks that are damaged are kept, and this week still opens" {
+  tab = open_with_a_past_week()
+  tab.store(:local, "past-weeks", `{"weeks":7}`)
+  tab.reload()
+  expect listed(tab) == sample_hours
+  tab.click("Past weeks")
+  expect tab.is_visible("Your past weeks couldn’t be read.")
+  tab.click("Put this week away")
+  expect tab.stored(:local, "past-weeks.unread") == `{"weeks":7}`
 }

@@ -13,19 +13,29 @@ import ./landing
 import ./minutes { parse, written }
 import ./point { Point }
 import ./sample { sample_week }
+import ./usual { usual_week }
 import ./week { Home, Name, Plan, Refusal, Week }
 
-// Each version is kept with the plan that was on show when it was made. Undo and Redo go to that
-// plan, so that their effect can be seen.
-data Version { week: Week, archive: Archive, made_in: Plan }
+// A past week's times are what "this week's" were then.
+pub table Tab | label: Str   | plan: Plan {
+  this_week   | "This week"  | :actual
+  ideal_week  | "Ideal week" | :ideal
+  past_weeks  | "Past weeks" | :actual
+}
+
+// Each version is kept with the place where the change that made it shows. Undo and Redo go there,
+// so that their effect can be seen.
+data Version { week: Week, archive: Archive, made_in: Place }
+data Place { tab: Tab, monday: Date? = none }
 
 var history = undo.History<Version>.new(max_steps: 200)
-var made_in = Plan.actual
+var made_in = Place { tab: :this_week }
 
 // Once another tab has made a change, Undo here would erase it. The past weeks have a slot of their
 // own, so that an edit to this week doesn't save them all again.
 live past_store = storage.slot("past-weeks", Archive(), on.outside_change: @history.clear())
 pub live archive = @past_store.value
+pub live are_past_weeks_unreadable = @past_store.is_unreadable
 
 live store =
   storage.slot("week", @archive.afresh(sample_week()), on.outside_change: @history.clear())
@@ -38,11 +48,30 @@ pub live is_sample =
 
 pub live can_undo = @history.can_undo()
 pub live can_redo = @history.can_redo()
-pub var plan = Plan.actual
+pub var current_tab = Tab.this_week
+pub live plan = @current_tab.plan
+pub live is_looking_back = @current_tab == :past_weeks
+var chosen_monday: Date? = none
 var opened: Int? = none
 
+// The past week that Past weeks shows, or none for the usual week.
+pub live picked: Date? = if @chosen_monday is some(monday) {
+  @archive.filed(monday)?.monday
+} else {
+  none
+}
+
+// The week that's in the room and the list. With nothing to look back on, the room is empty.
+pub live shown_week: Week = if not @is_looking_back {
+  @week
+} else if @picked is some(monday) and @archive.filed(monday) is some(past) {
+  past.week.dressed_like(@week)
+} else {
+  usual_week(@archive, @week) else Week()
+}
+
 // The heading whose blanket has been crawled into.
-pub live inside: Int? = if @opened is some(id) { @week.heading(id)?.id } else { none }
+pub live inside: Int? = if @opened is some(id) { @shown_week.heading(id)?.id } else { none }
 
 // Undo and starting over both hand out ids again, so one that has gone is forgotten.
 task forget_gone_heading {
@@ -51,7 +80,8 @@ task forget_gone_heading {
   @opened = @inside
 }
 
-pub fn show(chosen: Plan) { @plan = chosen }
+pub fn show(chosen: Tab) { @current_tab = chosen }
+pub fn pick(monday: Date?) { @chosen_monday = monday }
 pub fn crawl_into(id: Int) { @opened = id }
 pub fn crawl_out() { @opened = none }
 
@@ -64,7 +94,7 @@ fn change(make_change: pure fn(edit Week) fails Refusal) -> ignorable Bool {
     return false
   }
 
-  if @week != before.week { record(before, @plan) }
+  if @week != before.week { record(before, Place { tab: @current_tab }) }
   true
 }
 
@@ -72,7 +102,7 @@ fn current_version() -> Version {
   Version { week: @week, archive: @archive, made_in: @made_in }
 }
 
-fn record(before: Version, made_in: Plan) {
+fn record(before: Version, made_in: Place) {
   @history.record(before)
   @made_in = made_in
 }
@@ -95,7 +125,9 @@ pub fn travel(direction: Direction) {
   if not has_moved { return }
   if state.archive != @archive { @past_store.set(state.archive) }
   if state.week != @week { @store.set(state.week) }
-  @plan = if direction == :back { @made_in } else { state.made_in }
+  place = if direction == :back { @made_in } else { state.made_in }
+  @current_tab = place.tab
+  if @is_looking_back { pick(place.monday) }
   @made_in = state.made_in
 }
 
@@ -165,7 +197,7 @@ pub fn remove_activity(heading_id: Int, id: Int) {
 }
 
 pub fn copy_to_ideal() {
-  @plan = :ideal
+  @current_tab = :ideal_week
   change(it => it.copy_to_ideal())
 }
 
@@ -173,8 +205,11 @@ pub fn start_over(start: Week) {
   read_again()
   fresh = @archive.afresh(start)
   if @week != fresh and not @is_sample { toasts.show("Undo brings your week back.") }
+
+  // Past weeks wouldn't be the place to see this undone.
+  if @is_looking_back { @current_tab = :this_week }
   change(it => it = copy fresh)
-  (@plan, @opened) = (:actual, none)
+  (@current_tab, @opened) = (:this_week, none)
 }
 
 // Crawls into the new heading, which has no activities yet.
@@ -232,7 +267,7 @@ pub fn put_away(date: Date) -> Bool {
 
   // A sample that had never been saved would otherwise start afresh, apart from its own past week.
   @store.set(before.week)
-  record(before, @plan)
+  record(before, Place { tab: :past_weeks, monday: date.monday() })
   title = week_of(date.monday())
   toasts.show(
     if has_replaced {

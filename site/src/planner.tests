@@ -93,7 +93,7 @@ test "Undo and Redo always show the week that they change, whichever was on show
   open_heading(tab, "Sleep")
   var done = List<Text>(), undone = List<Text>()
   for _ in 0..40 {
-    shown = Plan.all[rng.below(2)].label
+    shown = Tab.all[rng.below(2)].label
     tab.click(role(:tab, shown))
     roll = rng.below(5)
     if roll < 2 and done.pop() is some(changed) {

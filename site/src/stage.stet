@@ -41,14 +41,17 @@ var last_lit: Spot? = none
 // tap would land on whatever had scrolled under the finger.
 var pending_click: Click? = none
 
-live is_dragging = @gesture?.dragged() is not none
+live is_dragging = @gesture?.dragged() is not none and not planner.is_looking_back
+
+// A past week's blankets aim to lie near their places in this one.
+live near: Week? = if planner.is_looking_back { planner.week } else { none }
 
 // This measures the layout that's painted, so it turns false the moment that the week changes.
-pub live is_settled =
-  @fort.has_arrived(planner.week) and measure.is_settled(@fort.layout, planner.week, planner.plan)
+pub live is_settled = @fort.has_arrived(planner.shown_week)
+  and measure.is_settled(@fort.layout, planner.shown_week, planner.plan)
 
 live scene = Scene {
-  week: planner.week,
+  week: planner.shown_week,
   plan: planner.plan,
   layout: @fort.layout,
   breeze: @breeze,
@@ -80,13 +83,14 @@ pub fn single_out(spot: Spot?) {
 
 // The week as it would be if the blanket that's being dragged were dropped now.
 fn week_in_hand() -> Week {
-  var week = copy planner.week
+  var week = copy planner.shown_week
   (id, place) = dropping_place() else return week
-  week.set_home(id, home_at(place)) catch :gone { return planner.week }
+  week.set_home(id, home_at(place)) catch :gone { return planner.shown_week }
   week
 }
 
 fn dropping_place() -> (Int, Point)? {
+  if not @is_dragging { return none }
   held = try @gesture
   (try held.dragged(), @scene.lens.to_room(held.pixel))
 }
@@ -126,8 +130,8 @@ fn is_motion_reduced() -> Bool { Window.matches_media("(prefers-reduced-motion: 
 
 fn advance(seconds: F64) {
   week = week_in_hand()
-  if not @fort.is_at_rest(week, planner.plan, is_rough: @is_dragging) {
-    @fort.advance(week, planner.plan, seconds, is_rough: @is_dragging)
+  if not @fort.is_at_rest(week, planner.plan, is_rough: @is_dragging, near: @near) {
+    @fort.advance(week, planner.plan, seconds, is_rough: @is_dragging, near: @near)
   }
 
   wanted = if @is_settled { gentle_breeze } else { gust }
@@ -140,8 +144,8 @@ fn skip_ahead() {
   week = week_in_hand()
   if @is_dragging {
     @fort.leap(week, planner.plan)
-  } else if not @fort.is_at_rest(week, planner.plan) {
-    @fort.come_to_rest(week, planner.plan)
+  } else if not @fort.is_at_rest(week, planner.plan, near: @near) {
+    @fort.come_to_rest(week, planner.plan, near: @near)
   }
 
   @breeze = Breeze { strength: gentle_breeze }
@@ -150,7 +154,7 @@ fn skip_ahead() {
 
 fn is_idle() -> Bool {
   @gesture is none
-    and @fort.is_at_rest(planner.week, planner.plan)
+    and @fort.is_at_rest(planner.shown_week, planner.plan, near: @near)
     and @camera.is_near(camera_goal())
 }
 

@@ -13,10 +13,7 @@ pub const max_activities = 12
 // A field takes 40 characters, and one of those can be four bytes.
 pub type Name = Text where 1 <= it.size <= 160
 
-pub table Plan | label: Str {
-  actual       | "This week"
-  ideal        | "Ideal week"
-}
+pub type Plan = actual | ideal
 
 pub data Activity { key id: Int, name: Name, actual: Minutes = 0, ideal: Minutes = 0 }
 
