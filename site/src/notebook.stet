@@ -2,7 +2,7 @@
 import icons { Icon }
 import ./heading_editor { HeadingEditor, Swatch }
 import ./minutes { minutes_in_week, signed, written }
-import ./past_weeks { NoPastWeeks, PastHeading, PutAway, WeekPicker, title_of }
+import ./past_weeks { NoPastWeeks, PastHeading, PutAway, ThrowOut, WeekPicker, title_of }
 import ./planner
 import ./stage
 import ./week { Heading, Week, max_headings }
@@ -23,6 +23,7 @@ view Hours() {
     <h2>
       if planner.is_looking_back { {title_of(planner.picked)} } else { {planner.current_tab.label} }
     </h2>
+    if planner.is_looking_back and planner.picked is some(monday) { <ThrowOut monday={monday}/> }
     <p class="covered">
       "{written(planner.shown_week.assigned(planner.plan))} of {written(minutes_in_week)} under blankets"
     </p>

@@ -27,10 +27,19 @@ pub view PutAway() {
     chosen = @date else return
     if not planner.put_away(chosen) { return }
     @date = planner.today()
+
+    // There, this form gives way to the list.
+    if planner.is_looking_back { Window.focus("usual-week") }
   }
 
   <form class="put-away" on.submit={put_away()}>
-    <input type="date" aria-label="A date in the week to put away" required value={edit @date}/>
+    <input
+      id="filing-date"
+      type="date"
+      aria-label="A date in the week to put away"
+      required
+      value={edit @date}
+    />
     <button>"Put this week away"</button>
   </form>
 }
@@ -78,6 +87,21 @@ view WeekChoice(monday: Date?) {
     />
     <span class="title">{title_of(monday)}</span>
   </label>
+}
+
+pub view ThrowOut(monday: Date) {
+  fn throw_out() {
+    planner.throw_out(monday)
+    Window.focus(if planner.archive.weeks.is_empty() { "filing-date" } else { "usual-week" })
+  }
+
+  <button
+    class="ghost danger small"
+    aria-label="Throw out the {week_of(monday)}"
+    on.click={throw_out()}
+  >
+    "Throw out"
+  </button>
 }
 
 // An open heading's activities, which can only be read.

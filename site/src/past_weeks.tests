@@ -163,7 +163,7 @@ test "with no past weeks, the tab says how to begin, and can begin" {
   expect tab.has_text(css(".notebook"), "Nothing has been put away yet.") and listed(tab) == []
   expect caption(tab) == "The room is bare until a week has been put away."
   tab.press_in("Put this week away", "enter")
-  expect titles(tab) == [the_usual, fourth]
+  expect titles(tab) == [the_usual, fourth] and tab.is_focused(css("#usual-week"))
 }
 
 test "a past week and the usual week settle with their hours, and a drag changes nothing" {
@@ -326,4 +326,59 @@ test "past weeks that are damaged are kept, and this week still opens" {
   expect tab.is_visible("Your past weeks couldn’t be read.")
   tab.click("Put this week away")
   expect tab.stored(:local, "past-weeks.unread") == `{"weeks":7}`
+}
+
+fn open_with_five_weeks() -> BrowserTab {
+  tab = open_fort()
+  open_heading(tab, "Sleep")
+  for (nights, date) in [
+    ("49h", "2027-01-04"), ("47h", "2026-12-28"), ("45h", "2026-12-21"), ("44h", "2026-12-14"),
+    ("30h", "2026-12-07"),
+  ] {
+    enter(tab, "Time for Nights", nights)
+    put_away(tab, date)
+  }
+
+  tab.click("Past weeks")
+  tab
+}
+
+test "throwing a week out changes the usual one, and is one step of Undo" {
+  tab = open_with_five_weeks()
+  five = saved(tab)
+  expect (patches(tab)[0], listed(tab)[0], listed(tab)[6])
+    == ("Nights 46h 15m", "Sleep 50h 45m", "Bare floor 12h")
+  look_at(tab, "Week of 21 Dec 2026")
+  tab.click("Throw out the Week of 21 Dec 2026")
+  expect titles(tab)
+    == [the_usual, fourth, "Week of 28 Dec 2026", "Week of 14 Dec 2026", "Week of 7 Dec 2026"]
+  expect (patches(tab)[0], listed(tab)[0], listed(tab)[6])
+    == ("Nights 42h 30m", "Sleep 47h", "Bare floor 15h 45m")
+  tab.click("Undo")
+  expect tab.texts(css("h2")) == ["Week of 21 Dec 2026"] and saved(tab) == five
+}
+
+test "the keyboard can pick each week and throw it out, without losing its place" {
+  tab = open_with_a_past_week()
+  put_away(tab, "2026-12-28")
+  tab.press_in(role(:tab, "This week"), "end")
+  tab.focus(css("#usual-week"))
+  for title in [fourth, "Week of 28 Dec 2026"] {
+    expect tab.is_focused(css("#usual-week"))
+    tab.press("down")
+    expect tab.texts(css("h2")) == [title]
+    tab.press("tab")
+    tab.press("enter")
+  }
+
+  expect saved(tab) == [] and tab.is_focused(date_field)
+}
+
+test "a week that another tab throws out gives way to the usual one" {
+  (first, second) = (open_with_a_past_week(), open_fort())
+  put_away(second, "2026-12-28")
+  for tab in [first, second] { look_at(tab, fourth) }
+  second.click("Throw out the Week of 4 Jan 2027")
+  expect titles(first) == [the_usual, "Week of 28 Dec 2026"]
+  expect first.texts(css("h2")) == [the_usual] and first.is_checked(css("#usual-week"))
 }

@@ -280,6 +280,16 @@ pub fn put_away(date: Date) -> Bool {
   true
 }
 
+pub fn throw_out(monday: Date) {
+  read_again()
+  before = current_version()
+  if @archive.filed(monday) is none { return warn(explanation(:gone)) }
+  @past_store.change(it => it.throw_out(monday))
+  record(before, Place { tab: :past_weeks, monday })
+  pick(none)
+  toasts.show("The {week_of(monday)} is thrown out. Undo brings it back.")
+}
+
 fn filing_explanation(refusal: FilingRefusal) -> Text {
   match refusal {
     :not_begun => "That week hasn’t begun, so it can’t be put away yet."
