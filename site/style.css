@@ -354,6 +354,8 @@ button.summary:hover { background: rgb(200 150 80 / 0.12) }
 
 .shelf input { flex: none; margin: 0; scroll-margin-block: 18px }
 .shelf .title { flex: 1; font: 600 1rem var(--font-heading); white-space: nowrap }
+.distance { color: var(--pencil); font: 400 0.8125rem / 1.15 var(--font-sans); text-align: end }
+.distance strong { color: var(--ink); white-space: nowrap }
 .shelf + header { padding-block: 10px 6px }
 .shelf + header h2 { line-height: 2rem }
 .shelf + header .covered { width: 100%; margin: 0 }

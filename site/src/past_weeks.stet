@@ -3,10 +3,11 @@ import time { Date }
 import ./archive { week_of }
 import ./minutes { written }
 import ./planner
+import ./progress
 import ./rounding { most_weeks_averaged }
 import ./stage
 import ./usual { has_removed_time }
-import ./week { Heading }
+import ./week { Heading, Week }
 
 pub view PutAway() {
   var today = planner.today()
@@ -61,12 +62,15 @@ pub view NoPastWeeks() {
 // As radio buttons, a hundred weeks are one stop for the Tab key.
 pub view WeekPicker() {
   <div class="shelf" role="radiogroup" aria-label="Past weeks">
-    <WeekChoice monday={none}/>
-    for past in planner.archive.weeks { <WeekChoice monday={past.monday}/> }
+    <WeekChoice monday={none} week={planner.average_week}/>
+    for past in planner.archive.weeks {
+      <WeekChoice monday={past.monday} week={past.week.value}/>
+    }
   </div>
 }
 
-view WeekChoice(monday: Date?) {
+view WeekChoice(monday: Date?, week: Week) {
+  live distance = progress.distance(week, planner.week)
   live is_picked = planner.picked == monday
   live id: HtmlName = if monday is some(date) { "week-{date.day_number()}" } else { "usual-week" }
 
@@ -86,6 +90,9 @@ view WeekChoice(monday: Date?) {
       on.change={planner.pick(monday)}
     />
     <span class="title">{title_of(monday)}</span>
+    if @distance is some(minutes) {
+      <span class="distance">" " <strong>{written(minutes)}</strong> " from the ideal"</span>
+    }
   </label>
 }
 

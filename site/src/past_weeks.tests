@@ -382,3 +382,28 @@ test "a week that another tab throws out gives way to the usual one" {
   expect titles(first) == [the_usual, "Week of 28 Dec 2026"]
   expect first.texts(css("h2")) == [the_usual] and first.is_checked(css("#usual-week"))
 }
+
+fn distances(tab: BrowserTab) -> List<Text> {
+  tab.click(role(:tab, "Past weeks"))
+  tab.texts(css(".distance")).map(it => it.replace(" from the ideal", ""))
+}
+
+test "each week says how far it is from today's ideal" {
+  tab = open_with_a_past_week()
+  expect distances(tab) == ["36h", "36h"]
+  expect tab.name_of(css("#usual-week")) == "The usual week 36h from the ideal"
+  tab.click("This week")
+  rename_work_and_remove_me(tab)
+  expect distances(tab) == ["28h 15m", "37h 30m"]
+  start_again_with_sleep(tab)
+  expect distances(tab) == ["56h", "151h 45m"]
+}
+
+test "the distances go newest first, and are left out while the ideal week has no time" {
+  tab = open_with_five_weeks()
+  expect distances(tab) == ["31h 45m", "31h 45m", "31h 45m", "33h", "34h", "48h"]
+  choose(tab, "Empty the room")
+  enter(tab, "New heading", "Sleep")
+  add_activity(tab, "Nights", "56h")
+  expect distances(tab) == [] and titles(tab).size == 6
+}

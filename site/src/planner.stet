@@ -61,13 +61,16 @@ pub live picked: Date? = if @chosen_monday is some(monday) {
   none
 }
 
-// The week that's in the room and the list. With nothing to look back on, the room is empty.
+// With nothing to look back on, it's an empty room.
+pub live average_week = usual_week(@archive, @week) else Week()
+
+// The week that's in the room and the list.
 pub live shown_week: Week = if not @is_looking_back {
   @week
 } else if @picked is some(monday) and @archive.filed(monday) is some(past) {
   past.week.dressed_like(@week)
 } else {
-  usual_week(@archive, @week) else Week()
+  @average_week
 }
 
 // The heading whose blanket has been crawled into.
