@@ -26,7 +26,7 @@ body { background: var(--night) }
 
 .masthead {
   display: grid;
-  grid-template-columns: minmax(max-content, 1fr) auto minmax(auto, 390px);
+  grid-template-columns: minmax(max-content, 1fr) max-content minmax(auto, 390px);
   align-items: center;
   gap: 8px 16px;
   margin: 0;
@@ -355,9 +355,10 @@ button.summary:hover { background: rgb(200 150 80 / 0.12) }
 .shelf input { flex: none; margin: 0; scroll-margin-block: 18px }
 .shelf .title { flex: 1; font: 600 1rem var(--font-heading); white-space: nowrap }
 .distance { color: var(--pencil); font: 400 0.8125rem / 1.15 var(--font-sans); text-align: end }
-.distance strong { color: var(--ink); white-space: nowrap }
+.distance > * { white-space: nowrap }
+.distance strong { color: var(--ink) }
 .shelf + header { padding-block: 10px 6px }
-.shelf + header h2 { line-height: 2rem }
+.shelf + header h2 { margin: 0; font-size: min(1.35rem, 5.6vw); line-height: 2rem }
 .shelf + header .covered { width: 100%; margin: 0 }
 
 .past-activity {
@@ -371,6 +372,54 @@ button.summary:hover { background: rgb(200 150 80 / 0.12) }
 
 .past-activity:hover, .past-activity:focus { background: rgb(200 150 80 / 0.12) }
 .past-activity .hours { flex: none; font-variant-numeric: tabular-nums }
+
+/* A heading's chart */
+
+.chart { margin: 0; padding-top: 8px; border-top: 1px dashed #dcc9a8; color: var(--pencil) }
+
+.chart figcaption {
+  display: flex;
+  justify-content: space-between;
+  gap: 8px;
+  margin: 0 0 4px;
+  font-size: 0.8125rem;
+}
+
+.chart .ideal { display: flex; align-items: center; gap: 6px; color: var(--ink); font-weight: 600 }
+.chart .ideal::before { content: ""; width: 22px }
+.chart ol { display: flex; margin: 0; padding: 0; list-style: none }
+.chart li { position: relative; flex: 1; min-width: 0; padding: 3px 0; border-radius: 6px }
+.chart li[aria-current="true"] { color: var(--ink); background: #ffe9b3; font-weight: 600 }
+
+/* Twelve columns leave room for one short word on each line. */
+.chart small {
+  display: block;
+  width: min-content;
+  height: 2.3em;
+  margin: auto;
+  font-size: min(0.6875rem, 2.9vw);
+  line-height: 1.15;
+  text-align: center;
+}
+
+.chart .plot { position: relative; display: flex; align-items: end; height: 72px; margin: 3px 0 }
+
+.chart .pile {
+  width: min(80%, 36px);
+  margin-inline: auto;
+  border-radius: 5px 5px 0 0;
+  background-image: repeating-linear-gradient(0deg, #0000 0 7px, rgb(255 250 235 / 0.4) 7px 8px);
+}
+
+.chart .aim { position: absolute; inset-inline: 0; translate: 0 2px }
+
+/* The ideal is a gold ribbon, whose dark edges show against any fabric. */
+.chart .aim, .chart .ideal::before {
+  box-sizing: border-box;
+  height: 4px;
+  border-block: 1px solid #8a6414;
+  background: #ffd25e;
+}
 
 /* On a narrow screen the list goes under the room, and the whole page scrolls. */
 @media (max-width: 900px) {
@@ -389,7 +438,10 @@ button.summary:hover { background: rgb(200 150 80 / 0.12) }
   .notebook { overflow: clip }
   .pages { padding-inline: 4px; overflow: visible }
   .pages li, .pages input { scroll-margin: calc(min(80vw, 44dvh) + 8px) 0 70px }
-  .shelf { padding-inline: 4px }
   .summary.bare-floor { position: sticky; bottom: 0; padding-inline: 12px }
+  .shelf { padding-inline: 4px }
+  .shelf, .shelf + header button { scroll-margin-top: calc(min(80vw, 44dvh) + 8px) }
+  .notebook > .shelf + header { padding-inline: 12px }
+  .shelf ~ .summary.bare-floor { position: static }
   .toasts { --toasts-inset: 0.5rem 0.5rem auto 0.5rem }
 }

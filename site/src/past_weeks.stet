@@ -1,6 +1,7 @@
 // Putting this week away, and the parts of the page that look back at past ones.
 import time { Date }
 import ./archive { week_of }
+import ./chart { Chart }
 import ./minutes { written }
 import ./planner
 import ./progress
@@ -59,9 +60,16 @@ pub view NoPastWeeks() {
   </div>
 }
 
-// As radio buttons, a hundred weeks are one stop for the Tab key.
+// As radio buttons, a hundred weeks are one stop for the Tab key. On a phone, they may have
+// scrolled under the room by the time that it gets there.
 pub view WeekPicker() {
-  <div class="shelf" role="radiogroup" aria-label="Past weeks">
+  <div
+    id="shelf"
+    class="shelf"
+    role="radiogroup"
+    aria-label="Past weeks"
+    on.focusin={Window.scroll_into_view("shelf")}
+  >
     <WeekChoice monday={none} week={planner.average_week}/>
     for past in planner.archive.weeks {
       <WeekChoice monday={past.monday} week={past.week.value}/>
@@ -91,7 +99,9 @@ view WeekChoice(monday: Date?, week: Week) {
     />
     <span class="title">{title_of(monday)}</span>
     if @distance is some(minutes) {
-      <span class="distance">" " <strong>{written(minutes)}</strong> " from the ideal"</span>
+      <span class="distance">
+        " " <strong>{written(minutes)}</strong> " " <span>"from the ideal"</span>
+      </span>
     }
   </label>
 }
@@ -130,6 +140,7 @@ pub view PastHeading(heading: Heading) {
         </li>
       }
     </ul>
+    if planner.week.heading(heading.id) is some(today) { <Chart heading={today}/> }
   </div>
 }
 

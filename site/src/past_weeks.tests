@@ -2,8 +2,8 @@ import json
 import test_tabs { BrowserTab, css, open_blank_tab, role, wait }
 import ./archive { Archive }
 import ./helpers {
-  choose, date_field, enter, last_notice, listed, on_saturday, open_fort, open_heading, put_away,
-  settle, tags, click_floor, point_at_floor, shuffling, status,
+  choose, date_field, enter, last_notice, listed, on_saturday, open_fort, open_heading, open_with,
+  put_away, settle, tags, click_floor, point_at_floor, shuffling, status,
 }
 import ./sample { sample_week }
 import ./week { Week }
@@ -406,4 +406,95 @@ test "the distances go newest first, and are left out while the ideal week has n
   enter(tab, "New heading", "Sleep")
   add_activity(tab, "Nights", "56h")
   expect distances(tab) == [] and titles(tab).size == 6
+}
+
+// What a screen reader gets.
+fn charted(tab: BrowserTab) -> List<Text> { tab.texts(css(".chart .sr-only")) }
+
+test "an open heading's chart has its hours, oldest first, against its ideal" {
+  tab = open_with_five_weeks()
+  expect charted(tab) == [
+    "Week of 7 Dec 2026: 34h 30m", "Week of 14 Dec 2026: 48h 30m", "Week of 21 Dec 2026: 49h 30m",
+    "Week of 28 Dec 2026: 51h 30m", "Week of 4 Jan 2027: 53h 30m",
+  ]
+  expect tab.texts(css(".chart .ideal")) == ["Ideal: 55h 30m"]
+
+  // Each pile is as high against the ideal's line as its hours are against the ideal.
+  line = tab.bounding_boxes(css(".chart .aim"))[0]
+  for i, pile in tab.bounding_boxes(css(".chart .pile")) {
+    ideal_height = pile.y + pile.height - (line.y + line.height / 2.0)
+    expect (55.5 * pile.height / ideal_height).is_near([34.5, 48.5, 49.5, 51.5, 53.5][i], 0.1)
+  }
+}
+
+test "a chart follows a renamed heading, a new one has had no time, and a removed one has none" {
+  tab = open_with_a_past_week()
+  rename_work_and_remove_me(tab)
+  open_heading(tab, "Job")
+  tab.click("Remove Commute")
+  enter(tab, "New heading", "Me")
+  tab.click("Past weeks")
+  expect charted(tab) == ["Week of 4 Jan 2027: 0h"]
+  look_at(tab, fourth)
+  open_heading(tab, "Work")
+  expect charted(tab) == ["Week of 4 Jan 2027: 44h 30m"]
+  expect tab.texts(css(".chart .ideal")) == ["Ideal: 32h"]
+  open_heading(tab, "Me")
+  expect patches(tab).size == 4 and tab.count(css(".chart")) == 0
+}
+
+fn open_with_104_weeks() -> BrowserTab {
+  var archive = Archive()
+  (first, last) = (Date { year: 2025, month: 1, day: 13 }, Date { year: 2027, month: 1, day: 4 })
+  for date in first.through(last).filter(it => it.weekday() == 1) {
+    var week = sample_week()
+    week.set_minutes(1, 2, :actual, 35 * 60 + date.day * 35)
+    _ = archive.put_away(week, date, last)
+  }
+
+  tab = open_with(sample_week())
+  tab.store(:local, "past-weeks", json.encode(archive))
+  tab
+}
+
+test "with 104 weeks, one more is refused, one can be replaced, and the chart has twelve" {
+  tab = open_with_104_weeks()
+  full = saved(tab)
+  put_away(tab, "2025-01-06")
+  expect last_notice(tab) == "There’s room for 104 past weeks. Throw one out first."
+  expect saved(tab) == full and full.size == 104 and tab.is_disabled("Undo")
+  put_away(tab, "2027-01-04")
+  expect last_notice(tab).contains("replaced") and saved(tab) == ["2027-01-04 2790"] + full[1..]
+  open_heading(tab, "Sleep")
+  tab.click("Past weeks")
+  expect titles(tab).size == 105 and charted(tab).size == 12
+  expect charted(tab)[0] == "Week of 19 Oct 2026: 50h 35m"
+}
+
+test "Undo brings a week that's far down the list back into view" {
+  tab = open_with_104_weeks()
+  look_at(tab, "Week of 13 Jan 2025")
+  tab.click("Throw out the Week of 13 Jan 2025")
+  tab.click("Undo")
+  wait(500ms)
+  expect tab.bounding_box(css(".shelf")).overlaps(tab.bounding_box(css(".shelf :checked")))
+}
+
+test "the past weeks and their chart fit narrow screens" {
+  tab = open_with_104_weeks()
+  open_heading(tab, "Sleep")
+  for width in [320, 390, 910] {
+    tab.resize(width, 800)
+    for label in ["This week", "Past weeks"] {
+      tab.click(role(:tab, label))
+      expect not tab.overflows_horizontally(css("html, .pages, .shelf, .chart li, [role=tablist]"))
+    }
+  }
+}
+
+test "pressing things at random among the past weeks never breaks the page" {
+  set_time_limit(3m)
+  tab = open_with_five_weeks()
+  tab.run_random_steps(80)
+  settle(tab)
 }
