@@ -150,7 +150,7 @@ pub view PastCaption() {
   live subject = if planner.picked is some(monday) {
     "{week_of(monday)}, as it was put away."
   } else if @count == 1 {
-    "The usual week is the only one that’s been put away."
+    "The usual week has just one week to go by so far."
   } else {
     "The usual week is the average of the latest {@count}."
   }

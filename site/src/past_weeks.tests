@@ -1,19 +1,20 @@
 import json
+import random
 import test_tabs { BrowserTab, css, open_blank_tab, role, wait }
 import ./archive { Archive }
+import ./furnishing { roomiest_home }
 import ./helpers {
   choose, date_field, enter, last_notice, listed, on_saturday, open_fort, open_heading, open_with,
   put_away, settle, tags, click_floor, point_at_floor, shuffling, status,
 }
 import ./sample { sample_week }
-import ./week { Week }
+import ./week { Name, Week }
 
 with test_tabs, Clock = on_saturday()
 
 // Each saved week's Monday, and its minutes of sleep.
 fn saved(tab: BrowserTab) -> List<Text> {
-  archive = json.decode<Archive>(tab.stored(:local, "past-weeks") else return [])
-  archive.weeks.map(it => "{it.monday} {it.week.headings[0].minutes(:actual)}")
+  saved_archive(tab).weeks.map(it => "{it.monday} {it.week.headings[0].minutes(:actual)}")
 }
 
 test "putting this week away leaves it as it is, and is one step of Undo" {
@@ -497,4 +498,92 @@ test "pressing things at random among the past weeks never breaks the page" {
   tab = open_with_five_weeks()
   tab.run_random_steps(80)
   settle(tab)
+}
+
+// All 144 activities, with names as long as a field takes.
+fn fullest_week() -> Week {
+  var week = Week()
+  for n in 0..12 {
+    name = Name("{n}".pad_start(40, 'W'))
+    heading = week.add_heading(name, :teal, roomiest_home(week))
+    for m in 0..12 {
+      id = week.add_activity(heading, Name("{"猫".repeat(36)}{n.zero_pad(2)}{m.zero_pad(2)}"))
+      week.set_minutes(heading, id, :actual, 10 + 5 * (n + m))
+      week.set_minutes(heading, id, :ideal, 65)
+    }
+  }
+
+  week
+}
+
+fn open_with_fullest_weeks() -> BrowserTab {
+  var archive = Archive()
+  last = Date { year: 2027, month: 1, day: 4 }
+  for weeks_ago in 1..104 {
+    date = Date.from_day_number(last.day_number() - 7 * weeks_ago)
+    _ = archive.put_away(fullest_week(), date, last)
+  }
+
+  tab = open_with(fullest_week())
+  tab.store(:local, "past-weeks", json.encode(archive))
+  tab
+}
+
+test "104 of the fullest weeks are saved, and open again" {
+  set_time_limit(3m)
+  tab = open_with_fullest_weeks()
+  tab.click("Put this week away")
+  tab.reload()
+  look_at(tab, fourth)
+  expect distances(tab) == List.filled(105, "23h 50m") and listed(tab)[12] == "Bare floor 12h"
+}
+
+fn saved_archive(tab: BrowserTab) -> Archive {
+  json.decode<Archive>(tab.stored(:local, "past-weeks") else return Archive())
+}
+
+// The model keeps the past weeks as they were after each step that Undo can reach.
+test "in a drawn run, only a filing, or undoing or redoing one, changes the past weeks" {
+  set_time_limit(3m)
+  var rng = random.new(0)
+  tab = open_fort()
+  var done: List<Archive> = [Archive()], undone = List<Archive>()
+  for n in 0..50 {
+    roll = rng.below(8)
+    if roll < 2 and done.size > 1 and done.pop() is some(version) {
+      tab.click("Undo")
+      undone.push(version)
+    } else if roll == 2 and undone.pop() is some(version) {
+      tab.click("Redo")
+      done.push(version)
+    } else {
+      var expected = copy done[done.size - 1]
+      tab.click(role(:tab, "This week"))
+      if roll < 5 or listed(tab).size > 9 {
+        date = Date { year: 2026, month: 12, day: 1 + rng.below(21) }
+        put_away(tab, "{date}")
+        _ = expected.put_away(json.decode<Week>(tab.stored(:local, "week") else ""), date, date)
+      } else if roll == 5 and listed(tab).size > 1 {
+        choose(tab, "Empty the room")
+      } else {
+        enter(tab, "New heading", "Heading {n}")
+      }
+
+      done.push(expected)
+      undone.clear()
+    }
+
+    expect saved_archive(tab) == done[done.size - 1]
+  }
+}
+
+test "Undo's and Escape's keys work from the list of weeks" {
+  tab = open_with_a_past_week()
+  look_at(tab, fourth)
+  open_heading(tab, "Sleep")
+  expect tab.is_visible("Crawl out")
+  tab.press_in(css(".shelf :checked"), "escape")
+  expect not tab.is_visible("Crawl out")
+  tab.press("ctrl+z")
+  expect titles(tab) == []
 }
