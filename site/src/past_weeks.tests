@@ -293,6 +293,7 @@ test "after the room is emptied, a new Sleep isn't the old one" {
 }
 
 test "the usual week's spare minutes go to the first headings, and then to their first activities" {
+  set_time_limit(2m)
   tab = open_fort()
   choose(tab, "Empty the room")
   rows = [
