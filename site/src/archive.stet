@@ -36,8 +36,10 @@ pub fn Archive.latest(self, count: Size) -> [PastWeek] { @weeks[..min(count, @we
 pub fn Archive.afresh(self, week: Week) -> Week {
   // Nothing in it, or that's added to it, is taken for something in a past week.
   claim every past in @weeks {
-    result.next_id >= past.week.next_id
-      and every heading in result.headings { past.week.heading(heading.id) is none }
+    result.next_id >= past.week.next_id and every heading in result.headings {
+      past.week.heading(heading.id) is none
+        and heading.activities.all(it => past.week.activity(it.id) is none)
+    }
   }
 
   week.numbered_after(@weeks.map(it => it.week.next_id - 1).max() else 0)

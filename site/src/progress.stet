@@ -22,9 +22,7 @@ pub fn distance(past: Week, today: Week) -> Int? {
 fn excess(heading: Heading, today: Week) -> Int {
   claim 0 <= result <= heading.minutes(:actual)
 
-  heading.activities.sum(
-    it => max(0, it.actual - (today.minutes_of(heading.id, it.id, :ideal) else 0))
-  )
+  heading.activities.sum(it => max(0, it.actual - (today.activity(it.id)?.ideal else 0)))
 }
 
 // A heading's time in the latest past weeks, oldest first.

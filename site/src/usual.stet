@@ -4,11 +4,9 @@ import ./minutes { minutes_in_week }
 import ./rounding { WeekCount, averages, most_weeks_averaged }
 import ./week { Heading, Week, keeps_all_but_times }
 
-// What each of a heading's activities had in these weeks together.
+// What each of a heading's activities had in these weeks together, under any heading.
 fn totals_of(heading: Heading, recent: [PastWeek]) -> List<Int> {
-  heading.activities.map(it => {
-    recent.sum(past => past.week.minutes_of(heading.id, it.id, :actual) else 0)
-  })
+  heading.activities.map(it => recent.sum(past => past.week.activity(it.id)?.actual else 0))
 }
 
 // It has today's headings and activities, so the time of any that's been removed is bare floor.
@@ -40,9 +38,7 @@ pub fn usual_week(archive: Archive, today: Week) -> Week? {
 pub fn has_removed_time(archive: Archive, today: Week) -> Bool {
   archive.latest(most_weeks_averaged).any(past => {
     past.week.headings.any(heading => {
-      heading.activities.any(
-        it => it.actual > 0 and today.minutes_of(heading.id, it.id, :actual) is none
-      )
+      heading.activities.any(it => it.actual > 0 and today.activity(it.id) is none)
     })
   })
 }

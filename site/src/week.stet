@@ -39,6 +39,11 @@ pub type Week { pub readonly headings: List<Heading>, pub readonly next_id: Int 
   claim every later in 0..@headings.size {
     every earlier in 0..later { @headings[earlier].id < @headings[later].id }
   }
+  // An activity is under just one heading, so its id alone says which it is.
+  // allow(slow-guard): There are at most 144 activities.
+  claim every later in 0..@headings.size {
+    every earlier in 0..later { shares_no_activity(@headings[earlier], @headings[later]) }
+  }
   // No other change, even one that's added later, alters the time of an activity that it keeps.
   claim every method except [set_minutes, copy_to_ideal] { keeps_surviving_times(old self, self) }
 
@@ -71,14 +76,18 @@ pub fn Plan.shown_gain(self, gain: Int) -> Int {
   if self == :ideal { gain } else { 0 }
 }
 
-// Ids are handed out in rising order, which keeps any two from being the same.
+// Ids are handed out in rising order, which keeps a new one from being the same as any other.
 fn Heading.is_well_formed(self, next_id: Int) -> Bool {
   0 < @id < next_id
     and @activities.size <= max_activities
     and @activities.all(activity => 0 < activity.id < next_id)
     and every later in 0..@activities.size {
-      every earlier in 0..later { @activities[earlier].id < @activities[later].id }
+      every earlier in 0..later { @activities[earlier].id != @activities[later].id }
     }
+}
+
+fn shares_no_activity(one: Heading, other: Heading) -> Bool {
+  one.activities.all(it => other.activities.all(theirs => theirs.id != it.id))
 }
 
 pub fn Week.new() -> Week { Week { headings: [], next_id: 1 } }
@@ -167,6 +176,24 @@ pub fn Week.heading(self, id: Int) -> read Heading? {
   @headings.first_where(heading => heading.id == id)
 }
 
+// Finds it under whichever heading it has, which may not be the one that it had in another week.
+pub fn Week.activity(self, id: Int) -> read Activity? {
+  // Many claims are stated by this function, so these tie it to what's stored.
+  claim every heading in @headings {
+    every it in heading.activities { it.id != id or result == it }
+  }
+
+  claim (result is not none) == @headings.any(heading => heading.has_activity(id))
+
+  for heading in @headings {
+    if heading.activities.first_where(it => it.id == id) is some(found) { return found }
+  }
+
+  none
+}
+
+pub fn Heading.has_activity(self, id: Int) -> Bool { @activities.any(it => it.id == id) }
+
 pub fn Week.assigned(self, plan: Plan) -> Int { @headings.sum(heading => heading.minutes(plan)) }
 
 // The time that no activity has.
@@ -193,9 +220,13 @@ spec fn keeps_times(before: Week, after: Week) -> Bool {
 }
 
 spec fn keeps_surviving_times(before: Week, after: Week) -> Bool {
-  every heading_id: Int, id: Int, plan: Plan {
-    if before.minutes_of(heading_id, id, plan) is some(had) {
-      (after.minutes_of(heading_id, id, plan) else had) == had
+  every was in before.headings {
+    every had in was.activities {
+      every now in after.headings {
+        every it in now.activities {
+          it.id != had.id or (it.actual, it.ideal) == (had.actual, had.ideal)
+        }
+      }
     }
   }
 }

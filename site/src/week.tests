@@ -46,6 +46,13 @@ test "a saved week reads back, unless it's been edited to break the rules" {
   expect json.try_decode<Week>(saved.replace(`"actual":2520`, `"actual":9000`)) is none
   expect json.try_decode<Week>(saved.replace(`"actual":2520`, `"actual":2520.5`)) is none
   expect json.try_decode<Week>(saved.replace(`"id":3,`, `"id":2,`)) is none
+  expect json.try_decode<Week>(saved.replace(`"id":6,`, `"id":2,`)) is none
+}
+
+test "an activity is found by its id alone, and a heading's id finds none" {
+  week = sample_week()
+  expect week.activity(30) == Activity { id: 30, name: "Running", actual: 60, ideal: 240 }
+  expect week.activity(27) is none and week.activity(32) is none
 }
 
 test "a past week keeps its names and times in today's fabrics and homes" {
