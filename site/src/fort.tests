@@ -354,13 +354,13 @@ fn with_scraps(take week: Week, seed: Int) -> Week {
   week
 }
 
-// The room unfolds, and then has a drag, a new time, a switch and a removal, each of which may cut
-// the one before it short.
+// The room unfolds, and then has a drag, a new time, a switch, a moved activity and a removal, each
+// of which may cut the one before it short.
 fn expect_patches_in_blankets_throughout(seed: Int) {
   var rng = random.new(seed), fort = Fort()
   var week = with_scraps(furnished(drawn_times(seed)), seed), plan = Plan.actual
   heading = copy week.headings[rng.below(week.headings.size)]
-  for stage in 0..5 {
+  for stage in 0..6 {
     match stage {
       0 => {}
       1 => week.set_home(heading.id, home_at(Point {
@@ -374,6 +374,9 @@ fn expect_patches_in_blankets_throughout(seed: Int) {
         rng.below(heading.activities[0].actual),
       )
       3 => plan = :ideal
+      4 => if week.headings.first_where(it => it.id != heading.id)?.id is some(other) {
+        week.move_activity(heading.id, heading.activities[0].id, other)
+      }
       else => week.remove_heading(heading.id)
     }
 
@@ -388,6 +391,20 @@ fn expect_patches_in_blankets_throughout(seed: Int) {
 test "each patch is in its own blanket in every frame, and not just at rest" (seed: Int) {
   set_time_limit(3m)
   expect_patches_in_blankets_throughout(seed)
+}
+
+test "a moved patch shrinks out of one blanket as it grows in the other, and the room settles" {
+  var week = sample_week()
+  var fort = at_rest(week, :actual)
+  week.move_activity(1, 2, 27)
+  for _ in 0..10 { fort.advance(week, :actual, 1.0 / 60.0) }
+  expect holders_of(fort, 2) == [1, 27] and not measure.is_settled(fort.layout, week, :actual)
+  fort.come_to_rest(week, :actual)
+  expect holders_of(fort, 2) == [27] and measure.is_settled(fort.layout, week, :actual)
+}
+
+fn holders_of(fort: Fort, id: Int) -> List<Int> {
+  fort.layout.blankets.filter(it => it.patches.any(patch => patch.id == id)).map(it => it.piece.id)
 }
 
 test "a quarter of an hour less makes a small difference to the room" {

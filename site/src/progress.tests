@@ -16,12 +16,21 @@ test "time that moves within a heading counts" {
   expect distance(sample_week(), today) == 60
 }
 
+test "moving an activity changes no distance, and no past figure in a chart" {
+  var archive = Archive(), today = sample_week()
+  monday = Date { year: 2027, month: 1, day: 4 }
+  _ = archive.put_away(today, monday, monday)
+  today.move_activity(27, 30, 22)
+  expect distance(sample_week(), today) == 36 * 60
+  expect [22, 27].map(id => trend(archive, id)[0].minutes) == [390, 615]
+}
+
 test "there's no distance from an ideal week that has no time" {
   expect distance(sample_week(), Week()) is none
 }
 
 type Index = Int where 0 <= it <= 5
-type Edit = set_ideal(Index, Minutes) | add(Index, Minutes) | remove(Index)
+type Edit = set_ideal(Index, Minutes) | add(Index, Minutes) | remove(Index) | move(Index, to: Index)
 
 // Time that leaves one place has to arrive in another, so this counts it as it arrives.
 test "the distance is also what the activities and the floor lack of their ideals" (
@@ -32,7 +41,7 @@ test "the distance is also what the activities and the floor lack of their ideal
   for change in edits {
     heading = copy today.headings[
       match change {
-        :set_ideal(n, _) | :add(n, _) | :remove(n) => n
+        :set_ideal(n, _) | :add(n, _) | :remove(n) | :move(n, _) => n
       }
     ]
     (first, floor) = (heading.activities.first()?.id, today.bare_floor(:ideal))
@@ -40,6 +49,8 @@ test "the distance is also what the activities and the floor lack of their ideal
       :set_ideal(_, minutes) if first is some(id) =>
         today.set_minutes(heading.id, id, :ideal, min(minutes, floor))
       :remove(_) if first is some(id) => today.remove_activity(heading.id, id)
+      :move(n, to) if first is some(id) and n != to and today.headings[to].activities.size < 12 =>
+        today.move_activity(heading.id, id, today.headings[to].id)
       :add(_, minutes) if heading.activities.size < 12 => today.set_minutes(
         heading.id,
         today.add_activity(heading.id, "Naps"),

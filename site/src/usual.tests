@@ -78,6 +78,18 @@ test "removed time is bare floor, and something new by the same name has none" {
   expect not has_removed_time(archive, today)
 }
 
+test "a moved activity's past time counts under today's heading, even if its old one has gone" {
+  var archive = Archive(), today = sample_week()
+  file(edit archive, today, 1)
+  today.move_activity(27, 30, 22)
+  today.set_minutes(22, 30, :actual, 180)
+  file(edit archive, today, 0)
+  expect hours(usual_of(archive, today))[4..] == ["8h 30m", "9h 15m", "15h 15m"]
+  expect not has_removed_time(archive, today)
+  today.remove_heading(27)
+  expect hours(usual_of(archive, today))[4..] == ["8h 30m", "24h 30m"]
+}
+
 // The ticket's rounding, word for word, in twelfths of a minute.
 fn plainly_rounded(twelfths: [Int], whole: Int) -> List<Int> {
   var minutes = twelfths.map(it => it / 12)
@@ -113,6 +125,7 @@ type Step =
   | shuffle_times(seed: u8)
   | add_activity(Few)
   | remove_activity(Few)
+  | move_activity(from: Few, to: Few)
   | replace_heading(Few)
   | start_over
 
@@ -125,6 +138,11 @@ fn take_step(edit today: Week, archive: Archive, step: Step) {
     }
     :remove_activity(n) => if today.headings[n].activities.first()?.id is some(id) {
       today.remove_activity(today.headings[n].id, id)
+    }
+    :move_activity(from, to) => if from != to
+        and today.headings[to].activities.size < 12
+        and today.headings[from].activities.first()?.id is some(id) {
+      today.move_activity(today.headings[from].id, id, today.headings[to].id)
     }
     :replace_heading(n) => {
       today.remove_heading(today.headings[n].id)

@@ -394,6 +394,60 @@ pub fn Week.remove_activity(edit self, heading_id: Int, id: Int) {
   _ = @headings[at].activities.remove(@headings[at].position(id))
 }
 
+// Puts an activity at the end of another heading, in both weeks.
+pub fn Week.move_activity(edit self, from: Int, id: Int, to: Int) {
+  require from != to
+
+  claim succeeds
+    == (old @minutes_of(from, id, :actual) is not none
+      and old @heading(to) is some(it)
+      and it.activities.size < max_activities)
+  claim if fails { identical(self, old self) }
+  claim if succeeds {
+    (old self).activity(id) is some(it) and has_moved(old self, self, it, from, to)
+  }
+
+  // No activity is lost or copied, and none has another name or time.
+  claim every any_id: Int { @activity(any_id) == (old self).activity(any_id) }
+  claim if succeeds { @headings.count(heading => heading.has_activity(id)) == 1 }
+
+  // One heading gains just what the other loses, and the bare floor stays as it was.
+  claim every plan: Plan { @bare_floor(plan) == old @bare_floor(plan) }
+  claim if succeeds {
+    every i, was in old @headings {
+      every plan: Plan {
+        moved = (old self).minutes_of(from, id, plan) else 0
+        @headings[i].minutes(plan) - was.minutes(plan)
+          == if was.id == to { moved } else if was.id == from { -moved } else { 0 }
+      }
+    }
+  }
+
+  (source, target) = (@position(from), @position(to))
+  row = @headings[source].position(id)
+  if @headings[target].activities.size == max_activities { fail Refusal.too_many }
+  activity = @headings[source].activities.remove(row)
+  @headings[target].activities.push(activity)
+}
+
+// It has left one heading for the end of the other, and all else is as it was, in the same order.
+spec fn has_moved(before: Week, after: Week, activity: Activity, from: Int, to: Int) -> Bool {
+  after.headings.size == before.headings.size and every i, was in before.headings {
+    now = after.headings[i]
+    (now.id, now.name, now.fabric, now.home) == (was.id, was.name, was.fabric, was.home)
+      and if was.id == to {
+        now.activities == was.activities + [activity]
+      } else if was.id == from {
+        any row in 0..was.activities.size {
+          was.activities[row] == activity
+            and now.activities == was.activities[..row] + was.activities[row + 1..]
+        }
+      } else {
+        now.activities == was.activities
+      }
+  }
+}
+
 pub fn Week.rename_heading(edit self, id: Int, name: Name) {
   claim succeeds == (old @heading(id) is not none)
   claim @heading(id) == (old @heading(id)).map(it => Heading { ..it, name })

@@ -67,3 +67,56 @@ test "a past week keeps its names and times in today's fabrics and homes" {
   expected.set_home(1, middle)
   expect sample_week().dressed_like(today) == expected
 }
+
+fn names(heading: Heading) -> List<Text> { heading.activities.map(it => it.name) }
+
+test "a moved activity goes last with both of its times, and is saved there" {
+  var week = sample_week()
+  week.move_activity(10, 13, 16)
+  expect names(week.headings[2])
+    == ["Meals together", "Bath and stories", "Homework", "Finding shoes"]
+  expect week.headings[3].activities
+    == sample_week().headings[3].activities
+      + [Activity { id: 13, name: "School run", actual: 300, ideal: 240 }]
+  expect json.try_decode<Week>(json.encode(week)) == week
+}
+
+test "a move is refused if its heading is full, or if anything that it names has gone" {
+  var week = sample_week()
+  for _ in 0..9 { _ = week.add_activity(1, "Dozing") }
+  before = copy week
+  expect week.move_activity(27, 30, 1) fails Refusal.too_many
+  for (from, id, to) in [(99, 30, 22), (27, 99, 22), (27, 30, 99), (5, 30, 22)] {
+    expect week.move_activity(from, id, to) fails Refusal.gone
+  }
+
+  expect week == before
+  week.move_activity(1, 2, 27)
+  week.move_activity(27, 30, 1)
+  expect names(week.headings[0]).last() == "Running"
+}
+
+type Row = Int where 0 <= it <= 24
+type Choice = Int where 0 <= it <= 5
+
+// The model is one list of all the activities, each with its heading.
+test "moves agree with a plain list of the activities" (moves: List<(Row, Choice)>) {
+  var week = sample_week()
+  var rows = week.headings.flat_map(heading => heading.activities.map(it => (heading.id, it)))
+  for (row, choice) in moves {
+    ((from, activity), to) = (copy rows[row], week.headings[choice].id)
+    if from == to { continue }
+    if rows.count(it => it.0 == to) == 12 {
+      expect week.move_activity(from, activity.id, to) fails Refusal.too_many
+    } else {
+      week.move_activity(from, activity.id, to)
+      _ = rows.remove(row)
+      rows.push((to, activity))
+    }
+
+    expect week.headings == sample_week().headings.map(heading => Heading {
+      ..heading,
+      activities: rows.filter(it => it.0 == heading.id).map(it => it.1),
+    })
+  }
+}
