@@ -265,9 +265,9 @@ button.summary:hover { background: rgb(200 150 80 / 0.12) }
 
 .activity {
   display: grid;
-  grid-template-columns: minmax(0, 1fr) auto 80px auto auto;
+  grid-template-columns: minmax(0, 1fr) auto 80px;
   align-items: center;
-  gap: 2px;
+  gap: 2px 0;
   padding: 2px 0;
 }
 
@@ -276,17 +276,27 @@ button.summary:hover { background: rgb(200 150 80 / 0.12) }
 .activity:not(:has(.was)) > .quiet { grid-row: 1 / 3 }
 .activity:has(.was) > .quiet { height: 24px; min-height: 0; padding-block: 0 }
 
+/* The four buttons are narrow, so that the name has room. */
+.activity > .icon { width: 24px; min-width: 0 }
+
+@media (pointer: coarse) {
+  .activity > .icon { width: 30px }
+}
+
 .was {
   grid-area: 2 / 1;
-  padding-inline: 11px;
+  padding-inline-start: 11px;
   color: var(--pencil);
   font-size: 0.75rem;
   line-height: 1.1;
 }
 
-.quiet { text-overflow: ellipsis }
+.quiet { padding-inline-end: 2px; text-overflow: ellipsis }
 .quiet:not(:hover, :focus) { border-color: transparent; background: none; box-shadow: none }
-.remove { color: #8d7a80 }
+.move, .remove { color: #8d7a80 }
+.destinations .hint { padding: 4px 8px 2px }
+.destinations .name { overflow: hidden; text-overflow: ellipsis; white-space: nowrap }
+.destinations .swatch { flex: none; width: 18px; height: 18px; border-radius: 5px; outline: none }
 .new-activity { display: grid; grid-template-columns: minmax(0, 1fr) 80px auto; gap: 6px }
 
 .blanket-settings { margin: 0; padding: 0; border: none; font-size: 0.8125rem }

@@ -1,5 +1,7 @@
 // An open heading: its activities, and the controls that change them.
 import icons { Icon }
+import widgets/floating { Placement }
+import widgets/menus
 import ./fabric { Fabric }
 import ./minutes { written }
 import ./planner
@@ -123,6 +125,7 @@ view ActivityRow(heading_id: Int, activity: Activity) {
     >
       <Icon name={icons.plus}/>
     </button>
+    if planner.week.headings.size > 1 { <MoveMenu heading_id={heading_id} activity={activity}/> }
     <button
       class="ghost icon small remove"
       aria-label="Remove {activity.name}"
@@ -132,6 +135,26 @@ view ActivityRow(heading_id: Int, activity: Activity) {
       <Icon name={icons.x}/>
     </button>
   </li>
+}
+
+view MoveMenu(heading_id: Int, activity: Activity) {
+  <menus.Menu
+    class="ghost icon small move"
+    aria-label="Move {activity.name} to another heading"
+    data-tip="Move to another heading"
+    placement={Placement { align: :end }}
+    popup_class="destinations"
+  >
+    view label() { <Icon name={icons.corner_up_right}/> }
+    <p class="hint" aria-hidden="true">"Move to"</p>
+    for heading in planner.week.headings {
+      if heading.id == heading_id { continue }
+      <menus.MenuItem on.click={planner.move_activity(heading_id, activity.id, heading.id)}>
+        <Swatch fabric={heading.fabric}/>
+        <span class="name">{heading.name}</span>
+      </menus.MenuItem>
+    }
+  </menus.Menu>
 }
 
 view NewActivity(heading_id: Int) {

@@ -1,7 +1,7 @@
 // Steps that several files of page tests share.
 import clock { FakeClock }
 import json
-import test_tabs { BrowserTab, becomes_true, css, open_blank_tab }
+import test_tabs { BrowserTab, becomes_true, css, open_blank_tab, role }
 import ./camera { Camera }
 import ./point { Point }
 import ./week { Week }
@@ -73,6 +73,11 @@ pub fn enter(tab: BrowserTab, field: Str, text: Str) {
 pub fn choose(tab: BrowserTab, item: Str) {
   tab.click("More")
   tab.click(item)
+}
+
+pub fn move(tab: BrowserTab, activity: Str, heading: Str) {
+  tab.click("Move {activity} to another heading")
+  tab.click(role(:menuitem, heading))
 }
 
 // The newest toast's words, without its close button.

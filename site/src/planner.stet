@@ -14,7 +14,7 @@ import ./minutes { parse, written }
 import ./point { Point }
 import ./sample { sample_week }
 import ./usual { usual_week }
-import ./week { Home, Name, Plan, Refusal, Week }
+import ./week { Home, Name, Plan, Refusal, Week, max_activities }
 
 // A past week's times are what "this week's" were then.
 pub table Tab | label: Str   | plan: Plan {
@@ -142,7 +142,8 @@ fn explanation(refusal: Refusal) -> Text {
     :no_room(available) =>
       "A week has only 168 hours, so there’s room for {written(available)} at most."
     :too_many => "There’s no room for another."
-    :gone => "That has just been removed in another tab."
+    :full(heading) => "{heading} already has {max_activities} patches, which is all that it holds."
+    :gone => "That has just been moved or removed in another tab."
   }
 }
 
@@ -197,6 +198,13 @@ pub fn rename_activity(heading_id: Int, id: Int, typed: Str) {
 
 pub fn remove_activity(heading_id: Int, id: Int) {
   change(it => it.remove_activity(heading_id, id))
+}
+
+pub fn move_activity(from: Int, id: Int, to: Int) {
+  if not change(it => it.move_activity(from, id, to)) { return }
+  if @week.activity(id) is some(activity) and @week.heading(to) is some(heading) {
+    toasts.show("{activity.name} is now under {heading.name}.")
+  }
 }
 
 pub fn copy_to_ideal() {

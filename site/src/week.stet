@@ -52,8 +52,8 @@ pub Home is Json
 pub Heading is Json
 pub Week is Json
 
-// `gone` means that there's nothing with that id, as when another tab has just removed it.
-pub type Refusal = no_room(available: Int) | too_many | gone
+// `gone` means that nothing there has that id, as when another tab has just moved or removed it.
+pub type Refusal = no_room(available: Int) | too_many | full(heading: Name) | gone
 
 pub fn Activity.minutes(self, plan: Plan) -> Minutes {
   match plan {
@@ -425,7 +425,10 @@ pub fn Week.move_activity(edit self, from: Int, id: Int, to: Int) {
 
   (source, target) = (@position(from), @position(to))
   row = @headings[source].position(id)
-  if @headings[target].activities.size == max_activities { fail Refusal.too_many }
+  if @headings[target].activities.size == max_activities {
+    fail Refusal.full(@headings[target].name)
+  }
+
   activity = @headings[source].activities.remove(row)
   @headings[target].activities.push(activity)
 }

@@ -85,7 +85,7 @@ test "a move is refused if its heading is full, or if anything that it names has
   var week = sample_week()
   for _ in 0..9 { _ = week.add_activity(1, "Dozing") }
   before = copy week
-  expect week.move_activity(27, 30, 1) fails Refusal.too_many
+  expect week.move_activity(27, 30, 1) fails Refusal.full("Sleep")
   for (from, id, to) in [(99, 30, 22), (27, 99, 22), (27, 30, 99), (5, 30, 22)] {
     expect week.move_activity(from, id, to) fails Refusal.gone
   }
@@ -107,7 +107,7 @@ test "moves agree with a plain list of the activities" (moves: List<(Row, Choice
     ((from, activity), to) = (copy rows[row], week.headings[choice].id)
     if from == to { continue }
     if rows.count(it => it.0 == to) == 12 {
-      expect week.move_activity(from, activity.id, to) fails Refusal.too_many
+      expect week.move_activity(from, activity.id, to) fails Refusal.full(_)
     } else {
       week.move_activity(from, activity.id, to)
       _ = rows.remove(row)
