@@ -295,7 +295,7 @@ button.summary:hover { background: rgb(200 150 80 / 0.12) }
 .quiet:not(:hover, :focus) { border-color: transparent; background: none; box-shadow: none }
 .move, .remove { color: #8d7a80 }
 .destinations .hint { padding: 4px 8px 2px }
-.destinations .name { overflow: hidden; text-overflow: ellipsis; white-space: nowrap }
+.destinations .name { overflow-wrap: anywhere; white-space: normal }
 .destinations .swatch { flex: none; width: 18px; height: 18px; border-radius: 5px; outline: none }
 .new-activity { display: grid; grid-template-columns: minmax(0, 1fr) 80px auto; gap: 6px }
 

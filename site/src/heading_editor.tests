@@ -1,5 +1,5 @@
 import json
-import test_tabs { BrowserTab, css, role }
+import test_tabs { BrowserTab, css, open_blank_tab, role }
 import ./helpers {
   choose, click_floor, enter, last_notice, listed, move, open_fort, open_heading, open_with, settle,
   shuffling, status, tags,
@@ -317,4 +317,52 @@ test "when two tabs move one activity at once, it goes to just one heading" {
   move(tab, "Running", "Play")
   expect last_notice(tab) == "That has just been moved or removed in another tab."
   expect tab.stored(:local, "week") == json.encode(week) and under(tab, 1).ends_with("Running")
+}
+
+// A touch screen has larger letters and buttons.
+fn open_on_phone(is_touch: Bool) -> BrowserTab {
+  tab = open_blank_tab()
+  if is_touch { tab.add_touch_screen() }
+  tab.set_frame_rate(4)
+  tab.set_reduced_motion(true)
+  tab.resize(390, 800)
+  tab.visit("/")
+  tab
+}
+
+fn tab_to(tab: BrowserTab, target: Str) {
+  for _ in 0..30 {
+    if tab.is_focused(target) { return }
+    tab.press("tab")
+  }
+
+  expect tab.is_focused(target)
+}
+
+test "on a phone, the keyboard alone moves an activity, and keeps its place in the list" {
+  set_time_limit(2m)
+  tab = open_on_phone(each(false, true))
+  tab_to(tab, css("#heading-10 .summary"))
+  tab.press("enter")
+  tab_to(tab, "Move Bath and stories to another heading")
+  expect not tab.overflows_horizontally(css("html, .pages, .activity, .activity input"))
+
+  // Escape closes the menu, and doesn't crawl out.
+  for key in ["enter", "escape"] { tab.press(key) }
+  expect tab.is_focused("Move Bath and stories to another heading")
+  for key in ["enter", "down", "down", "down", "enter"] { tab.press(key) }
+  expect (listed(tab)[2], listed(tab)[4]) == ("Kids 17h 15m", "Play 11h 45m")
+  expect tab.is_focused(css("#heading-10 .activities"))
+  tab.press("tab")
+  expect tab.is_focused(css("#heading-10 .activity:focus-within .quiet"))
+}
+
+test "on a touch screen, the names and times can be read in full, and taps move an activity" {
+  tab = open_on_phone(true)
+  tab.click("Ideal week")
+  open_heading(tab, "Kids")
+  expect not tab.overflows_horizontally(css("html, .pages, .activity, .activity input"))
+  tab.tap("Move Bath and stories to another heading")
+  tab.tap(role(:menuitem, "Play"))
+  expect (listed(tab)[2], listed(tab)[4]) == ("Kids 16h", "Play 23h 30m")
 }

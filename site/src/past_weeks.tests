@@ -4,8 +4,8 @@ import test_tabs { BrowserTab, css, open_blank_tab, role, wait }
 import ./archive { Archive }
 import ./furnishing { roomiest_home }
 import ./helpers {
-  choose, date_field, enter, last_notice, listed, on_saturday, open_fort, open_heading, open_with,
-  put_away, settle, tags, click_floor, point_at_floor, shuffling, status,
+  choose, date_field, enter, last_notice, listed, move, on_saturday, open_fort, open_heading,
+  open_with, put_away, settle, tags, click_floor, point_at_floor, shuffling, status,
 }
 import ./sample { sample_week }
 import ./week { Name, Week }
@@ -445,6 +445,23 @@ test "a chart follows a renamed heading, a new one has had no time, and a remove
   expect patches(tab).size == 4 and tab.count(css(".chart")) == 0
 }
 
+test "a moved activity stays put in a past week, and takes its time along in the usual one" {
+  tab = open_with_a_past_week()
+  filed = tab.stored(:local, "past-weeks")
+  open_heading(tab, "Me")
+  move(tab, "Running", "Play")
+  expect distances(tab) == ["36h", "36h"] and tab.stored(:local, "past-weeks") == filed
+  look_at(tab, fourth)
+  expect listed(tab) == sample_hours and patches(tab)[2] == "Running 1h"
+  expect not tab.is_visible("Move Running to another heading")
+  look_at(tab, the_usual)
+  open_heading(tab, "Play")
+  expect listed(tab)[4..] == ["Play 7h 30m", "Me 9h 15m", "Bare floor 16h 15m"]
+  expect patches(tab)[4] == "Running 1h" and caption(tab).ends_with("Each patch is an activity.")
+  expect charted(tab) == ["Week of 4 Jan 2027: 6h 30m"]
+  expect tab.texts(css(".chart .ideal")) == ["Ideal: 20h 30m"]
+}
+
 fn open_with_104_weeks() -> BrowserTab {
   var archive = Archive()
   (first, last) = (Date { year: 2025, month: 1, day: 13 }, Date { year: 2027, month: 1, day: 4 })
@@ -537,6 +554,26 @@ test "104 of the fullest weeks are saved, and open again" {
   tab.reload()
   look_at(tab, fourth)
   expect distances(tab) == List.filled(105, "23h 50m") and listed(tab)[12] == "Bare floor 12h"
+}
+
+test "in the fullest week, all eleven other headings fit a phone, and the last can be moved to" {
+  set_time_limit(3m)
+  tab = open_with_fullest_weeks()
+  tab.resize(390, 800)
+  tab.click(css(".heading:last-child .summary"))
+  tab.click(css(".activity:first-child .remove"))
+  tab.click(css(".heading:first-child .summary"))
+  tab.click(css(".activity:first-child .move"))
+  menu = tab.bounding_box(role(:menu))
+  expect menu.x >= 0.0 and menu.x + menu.width <= 390.0
+  expect menu.y >= 0.0 and menu.y + menu.height <= 800.0
+  expect tab.count(role(:menuitem)) == 11 and not tab.overflows_horizontally(role(:menu))
+  tab.click(role(:menuitem, "11".pad_start(40, 'W')))
+  settle(tab)
+  expect tab.texts(css(".heading:is(:first-child, :last-child) .hours")) == ["7h 20m", "17h 35m"]
+
+  // The removal adds its 1h 5m to the 23h 50m, and the move adds nothing.
+  expect distances(tab)[1..] == List.filled(103, "24h 55m")
 }
 
 fn saved_archive(tab: BrowserTab) -> Archive {
