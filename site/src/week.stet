@@ -219,14 +219,11 @@ spec fn keeps_times(before: Week, after: Week) -> Bool {
   }
 }
 
+// This follows an activity to another heading.
 spec fn keeps_surviving_times(before: Week, after: Week) -> Bool {
-  every was in before.headings {
-    every had in was.activities {
-      every now in after.headings {
-        every it in now.activities {
-          it.id != had.id or (it.actual, it.ideal) == (had.actual, had.ideal)
-        }
-      }
+  every id: Int {
+    if before.activity(id) is some(had) and after.activity(id) is some(now) {
+      (now.actual, now.ideal) == (had.actual, had.ideal)
     }
   }
 }
