@@ -49,3 +49,67 @@ These are deliberate, or could be, but could hurt a user. The worst come first.
 - A half-typed time when switching weeks or headings, a double click on Remove, and a drag that ends
   outside the canvas.
 - Full storage, where the page says that it couldn't save.
+
+## 9 January 2027, a second look (af81955)
+
+One bug that loses a past week, and one small one. Both were seen in the built page, in Chromium.
+
+### The bugs
+
+**1. A double click on "Put this week away" also files the week under a date that nobody chose, over
+the week that's there.**
+
+- Input: on Saturday 9 January 2027, put the sample away, so that the Week of 4 Jan has Sleep
+  46h 30m. Set Nights to 10h, change the date to 28 December 2026, and double-click "Put this week
+  away".
+- Right answer: the Week of 28 Dec has Sleep 14h 30m, and the Week of 4 Jan still has 46h 30m. Only
+  28 December was asked for, and doing that twice should come to the same thing.
+- What it did: both weeks have Sleep 14h 30m. A second notice says that the Week of 4 Jan was
+  replaced, and one Undo brings it back, but after a reload Undo is gone. With nothing filed under
+  4 Jan, the double click adds a copy there, so the usual week counts those hours twice.
+- A double tap on a phone does the same, and so does Enter in the date followed by a click on the
+  button. A held Enter doesn't.
+
+**2. While a tooltip shows, Escape doesn't drop what's being typed, and it's then saved.**
+
+- Input: open Sleep, and type `4` over Nights' 42h. Move the mouse onto that row's arrow until "Move
+  to another heading" shows. Press Escape, and click Work.
+- Right answer: Sleep is still 46h 30m, as it is when no tooltip shows. README.md says "Escape drops
+  what's being typed".
+- What it did: the field kept `4` after Escape, and the click saved it, so Sleep is 8h 30m.
+
+### For the owner to decide
+
+The worst come first.
+
+1. **A chosen date goes back to today's after a look at another week.** Change the date to
+   28 December, open Past weeks to see whether that week is there, come back, and put the week away.
+   It replaces the Week of 4 Jan, with the usual notice. The field does show today's date by then.
+   README.md says that the date goes back once it's been used, but also that drafts aren't saved.
+2. **A glance at another browser tab finishes a half-typed time.** Type the `4` of 45 for Nights,
+   look at another tab, come back, and type `5` and Enter. The field had become `4h`, so Nights is
+   4h 5m, with no notice. Escape on coming back leaves the 4h saved.
+3. **Past weeks that can't be read are mentioned only on their own tab, and only until the next
+   filing.** Cut the end off the saved past weeks, reload, and put a week away from This week. Past
+   weeks then has just that one, and nothing ever said that the rest were lost. Their text is kept
+   in the browser's storage, but the page offers no way to it. It took damage by hand to see this.
+4. **On a phone, the notice that says "Undo brings it back" covers Undo.** Remove a blanket on a
+   screen 390 wide, and Undo is under the notice for about four seconds, unless that's closed.
+
+### What was tried, and held
+
+- Double clicks and taps on Sew on, Add a blanket, Remove blanket and "start with an empty room".
+- Ctrl+Z in a field and in the middle of a drag, and Escape in each menu and in a heading's name.
+- Closing a tab with a time half typed, and another tab's change while a field has the focus or
+  while the page waits behind the Back button.
+- Today's date in Thai, Persian, Arabic and Japanese settings, and in an unknown time zone.
+- Storage that's blocked, and storage with room for an edit but not for a filing. The page says that
+  it couldn't save.
+- 800 drawn weeks with the homes piled on the corners and walls, and times down to one minute, through
+  switches, a drop and a past week with blankets since replaced. The room settled all 4,000 times.
+- 104 weeks of 144 activities with the longest names. No filing, Undo, switch or drop held the page
+  up for over a third of a second.
+- Save a picture, and screens of 901 by 700, 932 by 430 and 844 by 340.
+- Each Move button six times for each sample blanket, in both weeks. None went the wrong way. The
+  steps are uneven, as the owner has already let them be: Move up takes Me 19 units in five presses,
+  and 612 in the sixth.
