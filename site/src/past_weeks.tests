@@ -625,3 +625,53 @@ test "Undo's and Escape's keys work from the list of weeks" {
   tab.press("ctrl+z")
   expect titles(tab) == []
 }
+
+const put_away_button = "Put this week away"
+
+fn set_nights(tab: BrowserTab, time: Str) {
+  if not tab.is_visible("Time for Nights") { open_heading(tab, "Sleep") }
+  enter(tab, "Time for Nights", time)
+}
+
+type Twice = double_click | double_tap | enter_then_click
+
+fn put_away_twice(tab: BrowserTab, how: Twice) {
+  match how {
+    :double_click => tab.double_click(put_away_button)
+    :double_tap => for _ in 0..2 { tab.tap(put_away_button) }
+    :enter_then_click => {
+      tab.press_in(date_field, "enter")
+      tab.click(put_away_button)
+    }
+  }
+}
+
+test "putting a week away twice under an earlier date leaves today's past week alone" {
+  set_time_limit(2m)
+  tab = open_with_a_past_week()
+  set_nights(tab, "10h")
+  tab.type(date_field, "2026-12-28")
+  put_away_twice(tab, each(Twice.all))
+  expect saved(tab) == ["2027-01-04 2790", "2026-12-28 870"]
+  expect not tab.screen().contains("replaced")
+  look_at(tab, the_usual)
+  expect listed(tab)[0] == "Sleep 30h 30m"
+  tab.click("Undo")
+  expect titles(tab) == [the_usual, fourth] and saved(tab) == ["2027-01-04 2790"]
+}
+
+test "a date that's been used stays until this week's hours change" {
+  tab = open_fort()
+  tab.type(date_field, "2026-12-28")
+  tab.double_click(put_away_button)
+  expect saved(tab) == ["2026-12-28 2790"] and tab.value(date_field) == "2026-12-28"
+  set_nights(tab, "45h")
+  expect tab.value(date_field) == "2027-01-09"
+  tab.click(put_away_button)
+  set_nights(tab, "44h")
+  tab.click(put_away_button)
+  expect last_notice(tab).starts_with("This week replaced the Week of 4 Jan 2027.")
+  expect saved(tab) == ["2027-01-04 2910", "2026-12-28 2790"]
+  tab.click("Undo")
+  expect saved(tab) == ["2027-01-04 2970", "2026-12-28 2790"]
+}
