@@ -675,3 +675,92 @@ test "a date that's been used stays until this week's hours change" {
   tab.click("Undo")
   expect saved(tab) == ["2027-01-04 2970", "2026-12-28 2790"]
 }
+
+// What the README's rules say about the date and the filings. A week is known by its minutes of
+// Nights and by the name that Naps has.
+type FilingModel {
+  today: Date = Date { year: 2027, month: 1, day: 9 },
+  chosen: Date? = none,
+  is_used: Bool = false,
+  now: ModelVersion = ModelVersion {},
+  undoable: List<ModelVersion> = [],
+}
+
+data ModelVersion { nights: Int = 2520, naps: Text = "Naps", filed: Map<Date, (Int, Text)> = Map() }
+
+fn FilingModel.date(self) -> Date { @chosen else @today }
+
+fn FilingModel.become(edit self, next: ModelVersion) {
+  if next.nights != @now.nights and @is_used { (@chosen, @is_used) = (none, false) }
+  @now = next
+}
+
+fn FilingModel.change(edit self, next: ModelVersion) {
+  if next == @now { return }
+  @undoable.push(@now)
+  @become(next)
+}
+
+// Returns whether a different week was there.
+fn FilingModel.put_away(edit self) -> Bool {
+  monday = @date().monday()
+  week = (@now.nights, copy @now.naps)
+  if monday > @today { return false }
+  is_replacing = @now.filed.get(monday) is some(there) and there != week
+  var next = copy @now
+  next.filed[monday] = week
+  @change(next)
+  @is_used = true
+  is_replacing
+}
+
+fn expect_filed(tab: BrowserTab, version: ModelVersion) {
+  expect saved_archive(tab).weeks.map(it => {
+    sleep = it.week.headings[0].activities
+    (it.monday, (Int(sleep[0].actual), "{sleep[2].name}"))
+  }) == version.filed.keys().sorted().reversed().map(monday => (monday, copy version.filed[monday]))
+}
+
+test "in drawn runs, a week is filed under just the date that was asked for, and only once" {
+  set_time_limit(3m)
+  var rng = random.new(each(0..3)), model = FilingModel {}
+  tab = open_fort()
+  open_heading(tab, "Sleep")
+  for _ in 0..40 {
+    match rng.below(6) {
+      0 => {
+        date = Date.from_day_number(model.today.day_number() + 3 - rng.below(20))
+        tab.type(date_field, "{date}")
+        (model.chosen, model.is_used) = (date, false)
+      }
+      1 => {
+        nights = 2400 + 60 * rng.below(3)
+        set_nights(tab, "{nights}m")
+        model.change(ModelVersion { ..model.now, nights })
+      }
+      2 => {
+        naps = ["Naps", "Dozes"][rng.below(2)]
+        enter(tab, "Name of {model.now.naps}", naps)
+        model.change(ModelVersion { ..model.now, naps })
+      }
+      3 => {
+        put_away_twice(tab, Twice.all[rng.below(3)])
+        _ = model.put_away()
+      }
+      else => {
+        tab.click(put_away_button)
+        expect last_notice(tab).contains("replaced") == model.put_away()
+      }
+    }
+
+    expect_filed(tab, model.now)
+    expect tab.value(date_field) == "{model.date()}"
+  }
+
+  for version in model.undoable.reversed() {
+    tab.click("Undo")
+    expect_filed(tab, version)
+  }
+
+  expect tab.is_disabled("Undo")
+}
