@@ -19,6 +19,7 @@ pub type Archive { pub readonly weeks: List<PastWeek> }
 pub PastWeek is Json
 pub Archive is Json
 
+pub type Filing = added | replaced | already_there
 pub type FilingRefusal = not_begun | full
 
 fn is_older(date: Date, other: Date) -> Bool { date.day_number() < other.day_number() }
@@ -51,15 +52,41 @@ spec fn keeps_others(before: Archive, after: Archive, monday: Date) -> Bool {
     and after.weeks.all(it => it.monday == monday or before.weeks.has(it))
 }
 
-// Files the week under the Monday on or before the date, and returns whether it replaced another.
-pub fn Archive.put_away(edit self, week: Week, date: Date, today: Date) -> Bool {
+// They agree in all that a past week can show, which is everything but the ideal minutes.
+fn is_same_record(one: Week, other: Week) -> Bool {
+  one.headings.size == other.headings.size and every i, ours in one.headings {
+    theirs = other.headings[i]
+    (ours.id, ours.name, ours.fabric, ours.home)
+        == (theirs.id, theirs.name, theirs.fabric, theirs.home)
+      and ours.activities.size == theirs.activities.size
+      and every j, it in ours.activities {
+        twin = theirs.activities[j]
+        (it.id, it.name, it.actual) == (twin.id, twin.name, twin.actual)
+      }
+  }
+}
+
+// Files the week under the Monday on or before the date.
+pub fn Archive.put_away(edit self, week: Week, date: Date, today: Date) -> Filing {
   spec was_filed = (old @weeks).any(it => it.monday == date.monday())
+  spec was_there =
+    (old @weeks).any(it => it.monday == date.monday() and is_same_record(it.week.value, week))
   claim fails
     == (date.monday().day_number() > today.day_number()
       or (not was_filed and old @weeks.size == 104))
   claim if fails { identical(self, old self) }
   claim if succeeds {
-    result == was_filed and @weeks.any(it => it.monday == date.monday() and it.week.value == week)
+    result == if was_there { :already_there } else if was_filed { :replaced } else { :added }
+  }
+
+  claim if was_there { identical(self, old self) }
+  claim if succeeds and not was_there {
+    @weeks.any(it => it.monday == date.monday() and it.week.value == week)
+  }
+
+  // It's then there, so doing it twice comes to the same as once.
+  claim if succeeds {
+    @weeks.any(it => it.monday == date.monday() and is_same_record(it.week.value, week))
   }
 
   claim keeps_others(old self, self, date.monday())
@@ -67,13 +94,14 @@ pub fn Archive.put_away(edit self, week: Week, date: Date, today: Date) -> Bool 
   past = PastWeek { monday: date.monday(), week: Frozen.of(week) }
   if is_older(today, past.monday) { fail FilingRefusal.not_begun }
   if @weeks.find_where(it => it.monday == past.monday) is some(at) {
+    if is_same_record(@weeks[at].week.value, week) { return :already_there }
     @weeks[at] = past
-    return true
+    return :replaced
   }
 
   if @weeks.size == max_past_weeks { fail FilingRefusal.full }
   @weeks.insert(@weeks.find_where(it => is_older(it.monday, past.monday)) else @weeks.size, past)
-  false
+  :added
 }
 
 pub fn Archive.throw_out(edit self, monday: Date) {

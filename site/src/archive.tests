@@ -16,7 +16,7 @@ fn week_with(minutes: Int) -> Week {
 test "a week is filed under the Monday on or before its date, newest first" {
   var archive = Archive()
   for date in ["2027-01-03", "2024-03-01", "2027-01-04", "2026-09-09"] {
-    expect not archive.put_away(sample_week(), on(date), saturday)
+    expect archive.put_away(sample_week(), on(date), saturday) == :added
   }
 
   expect titles(archive)
@@ -25,14 +25,14 @@ test "a week is filed under the Monday on or before its date, newest first" {
 
 test "tomorrow is in a week that has begun, and next Monday isn't until it comes" {
   var archive = Archive()
-  expect not archive.put_away(week_with(1), saturday, saturday)
-  expect archive.put_away(week_with(2), on("2027-01-10"), saturday)
+  expect archive.put_away(week_with(1), saturday, saturday) == :added
+  expect archive.put_away(week_with(2), on("2027-01-10"), saturday) == :replaced
   for date in ["2027-01-11", "9999-12-31"] {
     expect archive.put_away(week_with(3), on(date), on("2027-01-10")) fails FilingRefusal.not_begun
   }
 
   expect archive.weeks.map(it => it.week.value) == [week_with(2)]
-  expect not archive.put_away(week_with(3), on("2027-01-17"), on("2027-01-11"))
+  expect archive.put_away(week_with(3), on("2027-01-17"), on("2027-01-11")) == :added
 }
 
 test "the 105th week is refused, but a full archive's week can be replaced" {
@@ -44,9 +44,31 @@ test "the 105th week is refused, but a full archive's week can be replaced" {
   full = copy archive
   expect archive.put_away(week_with(1), on("2025-01-06"), saturday) fails FilingRefusal.full
   expect archive == full and archive.weeks.size == 104
-  expect archive.put_away(week_with(1), on("2027-01-04"), saturday)
+  expect archive.put_away(week_with(1), on("2027-01-04"), saturday) == :replaced
   archive.throw_out(on("2026-12-21"))
-  expect not archive.put_away(week_with(1), on("2025-01-06"), saturday)
+  expect archive.put_away(week_with(1), on("2025-01-06"), saturday) == :added
+}
+
+test "a week replaces one that differs in anything but its ideal minutes" {
+  var week = sample_week(), archive = Archive()
+  _ = archive.put_away(week, saturday, saturday)
+  week.set_minutes(1, 2, :ideal, 0)
+  week.remove_activity(1, week.add_activity(1, "Gone again"))
+  expect archive.put_away(week, saturday, saturday) == :already_there
+  match each(0..10) {
+    0 => week.set_minutes(27, 31, :actual, 46)
+    1 => week.rename_activity(27, 31, "Books")
+    2 => week.rename_heading(27, "Myself")
+    3 => week.set_fabric(27, :teal)
+    4 => week.set_home(27, week.headings[0].home)
+    5 => week.move_activity(22, 26, 27)
+    6 => week.remove_heading(27)
+    7 => _ = week.add_activity(27, "Baths")
+    8 => _ = week.add_heading("Dog", :teal, week.headings[0].home)
+    else => week = archive.afresh(week)
+  }
+
+  expect archive.put_away(week, saturday, saturday) == :replaced
 }
 
 type DaysAgo = Int where -12 <= it <= 30
@@ -66,7 +88,11 @@ test "an archive agrees with a plain map from Mondays to weeks" (steps: List<Ste
       :put_away(_, _) if weeks_ago < 0 =>
         expect archive.put_away(sample_week(), date, saturday) fails FilingRefusal.not_begun
       :put_away(_, minutes) => {
-        expect archive.put_away(week_with(minutes), date, saturday) == model.has(weeks_ago)
+        expect archive.put_away(week_with(minutes), date, saturday) == match model.get(weeks_ago) {
+          none => Filing.added
+          some(there) => if there == minutes { :already_there } else { :replaced }
+        }
+
         model[weeks_ago] = minutes
       }
       :throw_out(_) => {

@@ -10,25 +10,42 @@ import ./stage
 import ./usual { has_removed_time }
 import ./week { Heading, Week }
 
+data Stint { heading_id: Int, activity_id: Int, minutes: Int }
+
+// This week's hours, apart from their names, and from any activity that has none.
+live hours: List<Stint> = planner.week.headings.flat_map(
+  heading => heading.activities
+    .filter(it => it.actual > 0)
+    .map(it => Stint { heading_id: heading.id, activity_id: it.id, minutes: it.actual })
+)
+
+// Why the date is what it is. One that's been used knows the hours that were put away under it.
+type Reason = calendar | chosen | used(List<Stint>)
+
 pub view PutAway() {
-  var today = planner.today()
   var date: Date? = planner.today()
+  var reason = Reason.calendar
 
   // The page may be left open from one week to the next.
   task follow_the_calendar {
+    run while @reason == :calendar
+
     loop {
+      @date = planner.today()
       await sleep(10s)
-      now = planner.today()
-      if now == @today { continue }
-      if @date == @today { @date = now }
-      @today = now
     }
+  }
+
+  task give_up_used_date {
+    run while @reason is :used(filed) and filed != @hours
+
+    @reason = :calendar
   }
 
   fn put_away() {
     chosen = @date else return
     if not planner.put_away(chosen) { return }
-    @date = planner.today()
+    if @reason != :calendar { @reason = :used(@hours) }
 
     // There, this form gives way to the list.
     if planner.is_looking_back { Window.focus("usual-week") }
@@ -41,6 +58,7 @@ pub view PutAway() {
       aria-label="A date in the week to put away"
       required
       value={edit @date}
+      on.input={@reason = :chosen}
     />
     <button>"Put this week away"</button>
   </form>

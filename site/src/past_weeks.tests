@@ -37,7 +37,7 @@ test "a week that's filed is replaced, and one that hasn't begun is refused" {
   enter(tab, "Time for Nights", "45h")
   put_away(tab, "2027-01-10")
   expect last_notice(tab).starts_with("This week replaced the Week of 4 Jan 2027.")
-  expect saved(tab) == ["2027-01-04 2970"] and tab.value(date_field) == "2027-01-09"
+  expect saved(tab) == ["2027-01-04 2970"] and tab.value(date_field) == "2027-01-10"
   tab.click("Undo")
   tab.click("This week")
   expect saved(tab) == ["2027-01-04 2790"] and listed(tab)[0] == "Sleep 49h 30m"
@@ -50,11 +50,15 @@ test "a week that's filed is replaced, and one that hasn't begun is refused" {
   expect saved(tab) == ["2027-01-04 2790", "2026-12-28 2970"]
 }
 
-test "replacing a week with one that's the same is a step of Undo too" {
-  tab = open_fort()
-  for _ in 0..2 { tab.click("Put this week away") }
+test "putting away what's already there isn't a step of Undo, and leaves Redo alone" {
+  tab = open_with_a_past_week()
+  set_nights(tab, "45h")
   tab.click("Undo")
-  expect saved(tab) == ["2027-01-04 2790"] and tab.is_enabled("Undo")
+  tab.click("Put this week away")
+  expect last_notice(tab) == "It’s already under Past weeks, as the Week of 4 Jan 2027."
+  expect tab.is_enabled("Redo")
+  tab.click("Undo")
+  expect saved(tab) == [] and tab.is_disabled("Undo")
 }
 
 test "today goes by the local calendar, even on a page that's left open" {
@@ -595,20 +599,23 @@ test "in a drawn run, only a filing, or undoing or redoing one, changes the past
       tab.click("Redo")
       done.push(version)
     } else {
-      var expected = copy done[done.size - 1]
+      var expected = copy done[done.size - 1], is_step = true
       tab.click(role(:tab, "This week"))
       if roll < 5 or listed(tab).size > 9 {
         date = Date { year: 2026, month: 12, day: 1 + rng.below(21) }
         put_away(tab, "{date}")
-        _ = expected.put_away(json.decode<Week>(tab.stored(:local, "week") else ""), date, date)
+        week = json.decode<Week>(tab.stored(:local, "week") else "")
+        is_step = expected.put_away(week, date, date) != :already_there
       } else if roll == 5 and listed(tab).size > 1 {
         choose(tab, "Empty the room")
       } else {
         enter(tab, "New heading", "Heading {n}")
       }
 
-      done.push(expected)
-      undone.clear()
+      if is_step {
+        done.push(expected)
+        undone.clear()
+      }
     }
 
     expect saved_archive(tab) == done[done.size - 1]
@@ -674,6 +681,34 @@ test "a date that's been used stays until this week's hours change" {
   expect saved(tab) == ["2027-01-04 2910", "2026-12-28 2790"]
   tab.click("Undo")
   expect saved(tab) == ["2027-01-04 2970", "2026-12-28 2790"]
+}
+
+test "a used date outlasts an edit that leaves the hours alone, but not a move" {
+  tab = open_fort()
+  put_away(tab, "2026-12-28")
+  enter(tab, "New heading", "Dog")
+  add_activity(tab, "Walks", "0")
+  open_heading(tab, "Me")
+  expect tab.value(date_field) == "2026-12-28"
+  move(tab, "Running", "Dog")
+  expect tab.value(date_field) == "2027-01-09"
+}
+
+test "a used date gives way to another tab's hours, even while it has the focus" {
+  (tab, second) = (open_fort(), open_fort())
+  enter(tab, date_field, "2026-12-28")
+  set_nights(second, "45h")
+  expect tab.is_focused(date_field) and tab.value(date_field) == "2027-01-09"
+}
+
+test "a double click keeps its date when the first click finds another tab's hours" {
+  var week = sample_week()
+  week.set_minutes(1, 2, :actual, 600)
+  tab = open_fort()
+  tab.type(date_field, "2026-12-28")
+  tab.store(:local, "week", json.encode(week), is_heard: false)
+  tab.double_click(put_away_button)
+  expect saved(tab) == ["2026-12-28 870"]
 }
 
 // What the README's rules say about the date and the filings. A week is known by its minutes of

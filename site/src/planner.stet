@@ -271,22 +271,20 @@ pub fn today() -> Date {
 pub fn put_away(date: Date) -> Bool {
   read_again()
   (before, now) = (current_version(), today())
-  has_replaced = @past_store.change(it => it.put_away(before.week, date, now)) catch refusal {
+  filing = @past_store.change(it => it.put_away(before.week, date, now)) catch refusal {
     warn(filing_explanation(refusal))
     return false
   }
 
   // A sample that had never been saved would otherwise start afresh, apart from its own past week.
   @store.set(before.week)
-  record(before, Place { tab: :past_weeks, monday: date.monday() })
+  if filing != :already_there { record(before, Place { tab: :past_weeks, monday: date.monday() }) }
   title = week_of(date.monday())
-  toasts.show(
-    if has_replaced {
-      "This week replaced the {title}. Undo brings the old one back."
-    } else {
-      "Put away under Past weeks, as the {title}."
-    }
-  )
+  toasts.show(match filing {
+    :added => "Put away under Past weeks, as the {title}."
+    :replaced => "This week replaced the {title}. Undo brings the old one back."
+    :already_there => "It’s already under Past weeks, as the {title}."
+  })
 
   true
 }
