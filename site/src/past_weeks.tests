@@ -711,6 +711,31 @@ test "a double click keeps its date when the first click finds another tab's hou
   expect saved(tab) == ["2026-12-28 870"]
 }
 
+test "a chosen date outlasts an edit and a look at the other weeks, but not a reload" {
+  tab = open_with_a_past_week()
+  tab.type(date_field, "2026-12-28")
+  set_nights(tab, "10h")
+  for label in ["Past weeks", "Ideal week", "This week"] { tab.click(role(:tab, label)) }
+  expect tab.value(date_field) == "2026-12-28"
+  tab.click(put_away_button)
+  expect saved(tab) == ["2027-01-04 2790", "2026-12-28 870"]
+  tab.type(date_field, "2026-12-21")
+  tab.reload()
+  expect tab.value(date_field) == "2027-01-09"
+}
+
+test "with no past weeks, their tab has the same date as this week's, even a blank one" {
+  tab = open_fort()
+  tab.type(date_field, "")
+  tab.click("Past weeks")
+  tab.click(put_away_button)
+  expect saved(tab) == [] and tab.value(date_field) == ""
+  tab.type(date_field, "2026-12-28")
+  tab.double_click(put_away_button)
+  tab.click("This week")
+  expect saved(tab) == ["2026-12-28 2790"] and tab.value(date_field) == "2026-12-28"
+}
+
 // What the README's rules say about the date and the filings. A week is known by its minutes of
 // Nights and by the name that Naps has.
 type FilingModel {
