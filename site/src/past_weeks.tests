@@ -746,7 +746,12 @@ type FilingModel {
   undoable: List<ModelVersion> = [],
 }
 
-data ModelVersion { nights: Int = 2520, naps: Text = "Naps", filed: Map<Date, (Int, Text)> = Map() }
+data ModelVersion {
+  nights: Int = 2520,
+  ideal_nights: Int = 3150,
+  naps: Text = "Naps",
+  filed: Map<Date, (Int, Text)> = Map(),
+}
 
 fn FilingModel.date(self) -> Date { @chosen else @today }
 
@@ -785,25 +790,50 @@ test "in drawn runs, a week is filed under just the date that was asked for, and
   set_time_limit(3m)
   var rng = random.new(each(0..3)), model = FilingModel {}
   tab = open_fort()
-  open_heading(tab, "Sleep")
-  for _ in 0..40 {
-    match rng.below(6) {
-      0 => {
+  for _ in 0..50 {
+    if not tab.is_visible("Time for Nights") { open_heading(tab, "Sleep") }
+    match rng.below(13) {
+      0 | 1 => {
         date = Date.from_day_number(model.today.day_number() + 3 - rng.below(20))
         tab.type(date_field, "{date}")
         (model.chosen, model.is_used) = (date, false)
       }
-      1 => {
+      2 | 3 => {
         nights = 2400 + 60 * rng.below(3)
         set_nights(tab, "{nights}m")
         model.change(ModelVersion { ..model.now, nights })
       }
-      2 => {
+      4 => {
         naps = ["Naps", "Dozes"][rng.below(2)]
         enter(tab, "Name of {model.now.naps}", naps)
         model.change(ModelVersion { ..model.now, naps })
       }
-      3 => {
+      5 => {
+        tab.click(role(:tab, "Past weeks"))
+        tab.click(role(:tab, "This week"))
+      }
+      6 => {
+        ideal_nights = 3000 + 60 * rng.below(3)
+        tab.click(role(:tab, "Ideal week"))
+        set_nights(tab, "{ideal_nights}m")
+        tab.click(role(:tab, "This week"))
+        model.change(ModelVersion { ..model.now, ideal_nights })
+      }
+      7 => if model.undoable.pop() is some(version) {
+        tab.click("Undo")
+        tab.click(role(:tab, "This week"))
+        model.become(version)
+      }
+      8 => if rng.below(3) == 0 {
+        tab.reload()
+        model = FilingModel { today: model.today, now: model.now }
+      } else {
+        tab.hide()
+        wait(24h)
+        tab.show()
+        model.today = Date.from_day_number(model.today.day_number() + 1)
+      }
+      9 | 10 => {
         put_away_twice(tab, Twice.all[rng.below(3)])
         _ = model.put_away()
       }
