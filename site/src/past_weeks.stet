@@ -22,28 +22,29 @@ live hours: List<Stint> = planner.week.headings.flat_map(
 // Why the date is what it is. One that's been used knows the hours that were put away under it.
 type Reason = calendar | chosen | used(List<Stint>)
 
+// These outlast the form, which goes whenever another week is on show.
+var filing_date: Date? = planner.today()
+var reason = Reason.calendar
+
+// The page may be left open from one week to the next.
+task follow_the_calendar {
+  run while @reason == :calendar
+
+  loop {
+    @filing_date = planner.today()
+    await sleep(10s)
+  }
+}
+
+task give_up_used_date {
+  run while @reason is :used(filed) and filed != @hours
+
+  @reason = :calendar
+}
+
 pub view PutAway() {
-  var date: Date? = planner.today()
-  var reason = Reason.calendar
-
-  // The page may be left open from one week to the next.
-  task follow_the_calendar {
-    run while @reason == :calendar
-
-    loop {
-      @date = planner.today()
-      await sleep(10s)
-    }
-  }
-
-  task give_up_used_date {
-    run while @reason is :used(filed) and filed != @hours
-
-    @reason = :calendar
-  }
-
   fn put_away() {
-    chosen = @date else return
+    chosen = @filing_date else return
     if not planner.put_away(chosen) { return }
     if @reason != :calendar { @reason = :used(@hours) }
 
@@ -57,7 +58,7 @@ pub view PutAway() {
       type="date"
       aria-label="A date in the week to put away"
       required
-      value={edit @date}
+      value={edit @filing_date}
       on.input={@reason = :chosen}
     />
     <button>"Put this week away"</button>
