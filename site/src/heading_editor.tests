@@ -159,6 +159,51 @@ test "a field that's half typed keeps the focus while the page is hidden" {
   expect tab.is_disabled("Undo")
 }
 
+// A real browser tells the field that it's been left, although it keeps the focus, and `hide`
+// doesn't.
+fn look_away(tab: BrowserTab) {
+  for event in ["change", "blur"] { tab.fire_event(css("input:focus"), event) }
+  tab.hide()
+}
+
+fn glance(tab: BrowserTab) {
+  look_away(tab)
+  tab.show()
+}
+
+fn press_all(tab: BrowserTab, keys: [Str]) {
+  for key in keys { tab.press(key) }
+}
+
+test "a half-typed time can be finished after a glance at another tab" {
+  tab = open_fort()
+  open_heading(tab, "Sleep")
+  tab.type("Time for Nights", "4")
+  glance(tab)
+  expect tab.value("Time for Nights") == "4"
+  press_all(tab, ["5", "enter"])
+  expect tab.value("Time for Nights") == "45h"
+  expect (listed(tab)[0], listed(tab)[6]) == ("Sleep 49h 30m", "Bare floor 13h 15m")
+  tab.type("Time for Nights", "8h x")
+  glance(tab)
+  press_all(tab, ["7", "enter"])
+  expect tab.value("Time for Nights") == "56h" and last_notice(tab) == ""
+  expect (listed(tab)[0], listed(tab)[6]) == ("Sleep 60h 30m", "Bare floor 2h 15m")
+}
+
+test "a half-typed name keeps its space, and a time is saved for someone who never comes back" {
+  tab = open_fort()
+  open_heading(tab, "Sleep")
+  tab.type("Name of Naps", "Long ")
+  glance(tab)
+  press_all(tab, ["n", "a", "p", "enter"])
+  expect tab.value("Time for Long nap") == "1h"
+  tab.type("Time for Nights", "4")
+  look_away(tab)
+  tab.close()
+  expect listed(open_fort())[0] == "Sleep 8h 30m"
+}
+
 test "a daily habit can be typed with its number of times first" {
   tab = open_fort()
   open_heading(tab, "Sleep")
