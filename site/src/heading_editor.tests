@@ -1,4 +1,5 @@
 import json
+import random
 import test_tabs { BrowserTab, css, open_blank_tab, role }
 import ./helpers {
   choose, click_floor, enter, last_notice, listed, move, open_fort, open_heading, open_with, settle,
@@ -120,11 +121,7 @@ type Leaving = reload | hide | close
 test "what's typed in any kind of field is saved, however the page is left" {
   set_time_limit(3m)
   for i, leaving in Leaving.all {
-    for j, field in [
-      ".activity:first-child .quiet",
-      ".activity:first-child .time",
-      "details input",
-    ] {
+    for j, field in saved_fields {
       typed = "{i + 1}h {j + 1}m"
       tab = open_settings()
       tab.type(css(field), typed)
@@ -202,6 +199,64 @@ test "a half-typed name keeps its space, and a time is saved for someone who nev
   look_away(tab)
   tab.close()
   expect listed(open_fort())[0] == "Sleep 8h 30m"
+}
+
+const saved_fields: List<Text> = [
+  ".activity:first-child .quiet",
+  ".activity:first-child .time",
+  "details input",
+]
+
+// Every kind of field that takes a name or a time. This fails if the page gains another.
+fn text_fields(tab: BrowserTab) -> List<Text> {
+  fields = saved_fields + ["#new-activity", ".new-activity .time", "#new-heading"]
+  expect tab.count(css("input:not([type=date], .activity + .activity input)")) == fields.size
+  fields.map(it => css(it))
+}
+
+// Texts that are saved as they are, tidied or refused, whether as a name or as a time.
+const half_typed: List<Text> = ["4", "4h", " 90m ", "8h x", "500", "", " "]
+
+test "in any field, a glance at another tab changes neither the text nor the cursor" {
+  set_time_limit(3m)
+  var rng = random.new(0)
+  tab = open_settings()
+  for field in text_fields(tab) {
+    for text in half_typed {
+      tab.type(field, text)
+      var expected = copy text
+      cursor = rng.below(text.size + 1)
+      for _ in cursor..text.size { tab.press("left") }
+      for n in 0..2 {
+        notices = tab.count(css(".toast"))
+        glance(tab)
+        expect tab.value(field) == expected and tab.is_focused(field)
+        expect tab.count(css(".toast")) <= notices
+        tab.press("1")
+        expected = "{text[..cursor]}{"1".repeat(n + 1)}{text[cursor..]}"
+        expect tab.value(field) == expected
+      }
+    }
+  }
+}
+
+test "typing gives way to another tab's change to the same field, and to no other" {
+  set_time_limit(3m)
+  (tab, second) = (open_settings(), open_settings())
+  for i, field in saved_fields.map(it => css(it)) {
+    for j, other in saved_fields.map(it => css(it)) {
+      for k, text in ["4 ", " "] + if i == 1 { ["8h x"] } else { [] } {
+        theirs = "{j + 1}h {10 * i + k + 1}m"
+        tab.type(field, text)
+        look_away(tab)
+        enter(second, other, theirs)
+        tab.show()
+        expect tab.value(field) == if i == j { theirs } else { text }
+        tab.press("enter")
+        expect tab.value(other) == theirs and tab.value(field) == second.value(field)
+      }
+    }
+  }
 }
 
 test "a daily habit can be typed with its number of times first" {
