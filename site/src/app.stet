@@ -1,5 +1,4 @@
 // The page: the room on one side, and the list of hours on the other.
-import browser
 import icons { Icon }
 import widgets/shortcuts { Command }
 import widgets/tabs
@@ -36,17 +35,6 @@ fn press(event: KeyEvent) {
       stage.let_go()
       planner.crawl_out()
     }
-  }
-}
-
-// A field's change waits for Enter or for the focus to move, and a page that's closed gets neither.
-task save_typing {
-  loop {
-    await Window.wait_for(["visibilitychange"])
-    if Window.is_visible() { continue }
-    field = document.active_element?.as<HTMLInputElement>() else continue
-    field.blur()
-    field.focus(prevent_scroll: true)
   }
 }
 

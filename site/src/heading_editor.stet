@@ -6,6 +6,7 @@ import ./fabric { Fabric }
 import ./minutes { written }
 import ./planner
 import ./stage
+import ./typing { SavedField }
 import ./week { Activity, Heading, max_activities }
 
 const step = 15
@@ -38,11 +39,12 @@ view BlanketSettings(heading: Heading) {
   <details class="blanket-settings">
     <summary>"Rename, recolor, move or remove"</summary>
     <div>
-      <input
+      <SavedField
         aria-label="Heading’s name"
         maxlength="40"
-        value={heading.name[..]}
-        on.change={planner.rename_heading(heading.id, value)}
+        saved={heading.name}
+        tidied={planner.tidied_name}
+        on.save={planner.rename_heading(heading.id, value)}
       />
       <button class="ghost danger" on.click={planner.remove_heading(heading.id)}>
         "Remove blanket"
@@ -92,12 +94,13 @@ view ActivityRow(heading_id: Int, activity: Activity) {
     on.focusin={stage.single_out(:patch(activity.id))}
     on.focusout={stage.single_out(none)}
   >
-    <input
+    <SavedField
       class="quiet"
       aria-label="Name of {activity.name}"
       maxlength="40"
-      value={activity.name[..]}
-      on.change={planner.rename_activity(heading_id, activity.id, value)}
+      saved={activity.name}
+      tidied={planner.tidied_name}
+      on.save={planner.rename_activity(heading_id, activity.id, value)}
     />
     if planner.plan == :ideal {
       <small class="was">"This week: {written(activity.actual)}"</small>
@@ -110,13 +113,14 @@ view ActivityRow(heading_id: Int, activity: Activity) {
     >
       <Icon name={icons.minus}/>
     </button>
-    <input
+    <SavedField
       id="time-{activity.id}"
       class="time"
       aria-label="Time for {activity.name}"
       autocomplete="off"
-      value={written(@minutes)}
-      on.change={planner.set_time(heading_id, activity.id, value)}
+      saved={written(@minutes)}
+      tidied={planner.tidied_time}
+      on.save={planner.set_time(heading_id, activity.id, value)}
     />
     <button
       class="ghost icon small"

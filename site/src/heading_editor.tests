@@ -259,6 +259,43 @@ test "typing gives way to another tab's change to the same field, and to no othe
   }
 }
 
+test "after a glance, typing is finished or refused as ever, and Undo takes back what was saved" {
+  tab = open_fort()
+  open_heading(tab, "Sleep")
+  tab.type("Time for Nights", "4")
+  glance(tab)
+  press_all(tab, ["2", "h", "shift+enter"])
+  expect listed(tab)[0] == "Sleep 46h 30m"
+  tab.type("Time for Nights", "8h x")
+  glance(tab)
+  tab.press("tab")
+  expect last_notice(tab).starts_with("“8h x” isn’t") and tab.value("Time for Nights") == "42h"
+  tab.type("Time for Nights", "5")
+  glance(tab)
+  tab.press("escape")
+  expect listed(tab)[0] == "Sleep 9h 30m"
+  tab.click("Undo")
+  expect listed(tab)[0] == "Sleep 46h 30m"
+}
+
+test "a click or a tap that leaves the blanket saves what's typed first" {
+  tab = open_on_phone(true)
+  open_heading(tab, "Sleep")
+  settle(tab)
+  tab.type("Time for Nights", "45")
+  corner = tab.bounding_box(css("#room")).width - 20.0
+  if each(false, true) {
+    tab.finger_down(css("#room"), corner, 20.0)
+    tab.finger_up()
+  } else {
+    tab.point_at(css("#room"), corner, 20.0)
+    tab.pointer_down()
+    tab.pointer_up()
+  }
+
+  expect listed(tab)[0] == "Sleep 49h 30m" and tab.count(css("#heading-1.open")) == 0
+}
+
 test "a daily habit can be typed with its number of times first" {
   tab = open_fort()
   open_heading(tab, "Sleep")

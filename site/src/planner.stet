@@ -134,7 +134,18 @@ pub fn travel(direction: Direction) {
   @made_in = state.made_in
 }
 
-fn warn(text: Str) { toasts.show(text, kind: :warning) }
+var is_quiet = false
+
+// Does the work without saying why any of it is refused.
+pub fn quietly(work: fn()) {
+  @is_quiet = true
+  work()
+  @is_quiet = false
+}
+
+fn warn(text: Str) {
+  if not @is_quiet { toasts.show(text, kind: :warning) }
+}
 
 fn explanation(refusal: Refusal) -> Text {
   match refusal {
@@ -147,15 +158,24 @@ fn explanation(refusal: Refusal) -> Text {
   }
 }
 
+fn name_in(typed: Str) -> Name? { Name.of(unicode.trim(typed)) }
+
+// An empty field means no time.
+fn minutes_in(typed: Str) -> Int? {
+  if typed.is_blank() { 0 } else { parse(typed) }
+}
+
+pub fn tidied_name(typed: Str) -> Text? { try name_in(typed) }
+pub fn tidied_time(typed: Str) -> Text? { written(try minutes_in(typed)) }
+
 fn read_name(typed: Str) -> Name? {
-  name = Name.of(unicode.trim(typed))
+  name = name_in(typed)
   if name is none { warn("That needs a name.") }
   name
 }
 
-// An empty field means no time.
 fn read_time(typed: Str) -> Int? {
-  minutes = if typed.is_blank() { some(0) } else { parse(typed) }
+  minutes = minutes_in(typed)
   if minutes is none {
     warn("“{typed}” isn’t a length of time. Try 1h 30m, 45m or 8h x 7.")
   }
@@ -278,7 +298,10 @@ pub fn put_away(date: Date) -> Bool {
 
   // A sample that had never been saved would otherwise start afresh, apart from its own past week.
   @store.set(before.week)
-  if filing != :already_there { record(before, Place { tab: :past_weeks, monday: date.monday() }) }
+  if filing != :already_there {
+    record(before, Place { tab: :past_weeks, monday: date.monday() })
+  }
+
   title = week_of(date.monday())
   toasts.show(match filing {
     :added => "Put away under Past weeks, as the {title}."

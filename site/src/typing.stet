@@ -1,0 +1,50 @@
+// What becomes of a name or a time that's still being typed.
+import browser
+import ./planner
+
+// A field for something that's saved. It holds the typing itself, since the browser's own `change`
+// takes a look at another tab for the end of it.
+// `tidied` gives what `saved` would become if some text were saved.
+pub view SavedField(saved: Str, tidied: fn(Str) -> Text?, on.save: Text, ...input) {
+  var draft: Text? = none
+
+  fn finish() {
+    if @draft.take() is some(typed) { on.save(typed) }
+  }
+
+  // The person may never come back. If they do, they'll type on, so it isn't a mistake yet.
+  fn save_so_far() {
+    typed = copy @draft else return
+    planner.quietly(() => on.save(typed))
+  }
+
+  // A page that's closed or reloaded gets no blur.
+  task save_when_hidden {
+    run while @draft is not none
+
+    loop {
+      await Window.wait_for(["visibilitychange"])
+      if not Window.is_visible() { save_so_far() }
+    }
+  }
+
+  task give_way_to_another_tab {
+    restart on saved
+
+    if @draft is some(typed) and tidied(typed) != saved { @draft = none }
+  }
+
+  // When it's the whole page that's been left, the field is still the active element.
+  <input
+    ...
+    value={@draft else saved}
+    on.input={@draft = value}
+    on.keydown={if event.key == "Enter" { finish() }}
+    on.blur={if is_active(event.handle) { save_so_far() } else { finish() }}
+  />
+}
+
+fn is_active(handle: EventHandle) -> Bool {
+  browser.event_of(handle)?.target?.as<Element>() is some(field)
+    and field.is_same_node(document.active_element)
+}
