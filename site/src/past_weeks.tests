@@ -736,6 +736,33 @@ test "with no past weeks, their tab has the same date as this week's, even a bla
   expect saved(tab) == ["2026-12-28 2790"] and tab.value(date_field) == "2026-12-28"
 }
 
+const copy_choice = "Make the ideal week match this one"
+
+test "the ideal week can be made to match this one from its own tab or this week's, and no other" {
+  tab = open_with_a_past_week()
+  set_nights(tab, "10h")
+  for title in [the_usual, fourth] {
+    look_at(tab, title)
+    tab.click("More")
+    expect tab.is_disabled(copy_choice)
+    tab.point_at(copy_choice, 20.0, 10.0)
+    tab.pointer_down()
+    tab.pointer_up()
+    tab.press("escape")
+    expect tab.texts(css("h2")) == [title]
+  }
+
+  for label in ["This week", "Ideal week"] {
+    tab.click(role(:tab, "Ideal week"))
+    expect listed(tab)[0] == "Sleep 55h 30m"
+    tab.click(role(:tab, label))
+    choose(tab, copy_choice)
+    expect tab.texts(css("h2")) == ["Ideal week"] and listed(tab)[0] == "Sleep 14h 30m"
+    tab.click("Undo")
+    expect listed(tab)[0] == "Sleep 55h 30m"
+  }
+}
+
 // What the README's rules say about the date and the filings. A week is known by its minutes of
 // Nights and by the name that Naps has.
 type FilingModel {
