@@ -763,6 +763,33 @@ test "the ideal week can be made to match this one from its own tab or this week
   }
 }
 
+// It presses whatever it finds. Starting over keeps no activity, and shows This week.
+test "on Past weeks, no button or choice changes an activity of the weeks that are out of sight" {
+  set_time_limit(3m)
+  title = each(the_usual, fourth)
+  tab = open_with_a_past_week()
+  set_nights(tab, "10h")
+  (week, past) = (tab.stored(:local, "week") else "", tab.stored(:local, "past-weeks"))
+  look_at(tab, title)
+  tab.click("More")
+  controls = ":is(main button, [role=menuitem]):enabled"
+  labels = tab.texts(css(controls))
+  tab.press("escape")
+  expect labels.has("Empty the room") and labels.has("Crawl out")
+  for label in labels {
+    tab.store(:local, "week", week)
+    tab.store(:local, "past-weeks", past)
+    look_at(tab, title)
+    if not tab.is_visible("Crawl out") { open_heading(tab, "Sleep") }
+    if tab.count(css(controls, text: label)) == 0 { tab.click("More") }
+    tab.click(css(controls, text: label))
+    after = json.decode<Week>(tab.stored(:local, "week") else "")
+    for was in json.decode<Week>(week).headings.flat_map(it => it.activities) {
+      if after.activity(was.id) is some(now) { expect now == was }
+    }
+  }
+}
+
 // What the README's rules say about the date and the filings. A week is known by its minutes of
 // Nights and by the name that Naps has.
 type FilingModel {
