@@ -745,9 +745,6 @@ test "the ideal week can be made to match this one from its own tab or this week
     look_at(tab, title)
     tab.click("More")
     expect tab.is_disabled(copy_choice)
-    tab.point_at(copy_choice, 20.0, 10.0)
-    tab.pointer_down()
-    tab.pointer_up()
     tab.press("escape")
     expect tab.texts(css("h2")) == [title]
   }

@@ -30,7 +30,7 @@ pub view Toolbar() {
     <menus.Menu class="ghost icon" aria-label="More" popup_class="light">
       view label() { <Icon name={icons.ellipsis}/> }
       <menus.MenuItem on.click={save_picture()}>"Save a picture"</menus.MenuItem>
-      <menus.MenuItem on.click={planner.copy_to_ideal()}>
+      <menus.MenuItem disabled={planner.is_looking_back} on.click={planner.copy_to_ideal()}>
         "Make the ideal week match this one"
       </menus.MenuItem>
       <menus.MenuItem on.click={planner.start_over(Week())}>"Empty the room"</menus.MenuItem>
