@@ -1,6 +1,6 @@
 import json
 import random
-import test_tabs { BrowserTab, css, open_blank_tab, role }
+import test_tabs { BrowserTab, css, open_blank_tab, role, wait }
 import ./helpers {
   choose, click_floor, enter, last_notice, listed, move, open_fort, open_heading, open_with, settle,
   shuffling, status, tags,
@@ -294,6 +294,37 @@ test "a click or a tap that leaves the blanket saves what's typed first" {
   }
 
   expect listed(tab)[0] == "Sleep 49h 30m" and tab.count(css("#heading-1.open")) == 0
+}
+
+fn rest_on(tab: BrowserTab, target: Str) {
+  tab.hover(target)
+  wait(1s)
+  expect tab.is_visible(role(:tooltip))
+}
+
+test "one Escape drops a time or a name while a tooltip shows" {
+  tab = open_fort()
+  open_heading(tab, "Sleep")
+  tab.type("Time for Nights", "4")
+  rest_on(tab, "Move Nights to another heading")
+  expect tab.texts(role(:tooltip)) == ["Move to another heading"]
+  tab.press("escape")
+  expect not tab.is_visible("Crawl out") and listed(tab)[0] == "Sleep 46h 30m"
+  open_heading(tab, "Sleep")
+  tab.type("Name of Naps", "Doze")
+  rest_on(tab, "Remove Naps")
+  tab.press("escape")
+  open_heading(tab, "Work")
+  expect under(tab, 0) == "Nights, Lying awake, Naps" and tab.is_disabled("Undo")
+}
+
+test "Escape drops a new heading's name" {
+  tab = open_fort()
+  tab.type("New heading", "Dog")
+  tab.press("escape")
+  expect tab.value("New heading") == "" and tab.is_focused("New heading")
+  tab.press("enter")
+  expect tab.is_disabled("Undo")
 }
 
 test "a daily habit can be typed with its number of times first" {
