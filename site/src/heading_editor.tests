@@ -327,6 +327,31 @@ test "Escape drops a new heading's name" {
   expect tab.is_disabled("Undo")
 }
 
+test "in any field, one Escape drops all that hasn't been saved, whatever else is showing" {
+  set_time_limit(3m)
+  (has_glanced, has_tooltip) = (each(false, true), each(false, true))
+  tab = open_settings()
+  fields = text_fields(tab)
+  for field in fields {
+    tab.type(field, "4")
+    if has_glanced { glance(tab) }
+    before = (tab.stored(:local, "week"), listed(tab))
+    tab.press("5")
+    if has_tooltip { rest_on(tab, "Remove Naps") }
+    tab.press("escape")
+    expect not tab.is_visible("Crawl out") and not tab.is_visible(role(:tooltip))
+
+    // Each of these would save it, if it were still there.
+    tab.press("enter")
+    tab.hide()
+    tab.show()
+    tab.click(css(".heading:first-child .summary"))
+    tab.click(css(".blanket-settings summary"))
+    expect (tab.stored(:local, "week"), listed(tab)) == before
+    expect fields.all(it => tab.value(it) != "45")
+  }
+}
+
 test "a daily habit can be typed with its number of times first" {
   tab = open_fort()
   open_heading(tab, "Sleep")
