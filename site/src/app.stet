@@ -12,6 +12,7 @@ import ./past_weeks { PastCaption }
 import ./planner { Tab }
 import ./stage { Stage }
 import ./toolbar { Toolbar }
+import ./typing { EscapeInField }
 import ./week { Heading }
 
 with Lettering = Ink {}
@@ -31,11 +32,14 @@ fn press(event: KeyEvent) {
   match shortcut {
     :undo => planner.travel(:back)
     :redo => planner.travel(:forward)
-    :crawl_out => {
-      stage.let_go()
-      planner.crawl_out()
-    }
+    :crawl_out => escape()
   }
+}
+
+// The open heading's fields go, and so does whatever was being typed in them.
+fn escape() {
+  stage.let_go()
+  planner.crawl_out()
 }
 
 view Page() {
@@ -71,6 +75,7 @@ view Page() {
     </main>
     <toasts.ToastList class="light"/>
     <tooltips.Tooltips/>
+    <EscapeInField on.press={escape()}/>
   </div>
 }
 

@@ -331,6 +331,9 @@ test "in any field, one Escape drops all that hasn't been saved, whatever else i
   set_time_limit(3m)
   (has_glanced, has_tooltip) = (each(false, true), each(false, true))
   tab = open_settings()
+
+  // A scroll would hide the tooltip, so everything has to fit.
+  tab.resize(1280, 1200)
   fields = text_fields(tab)
   for field in fields {
     tab.type(field, "4")

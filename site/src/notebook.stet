@@ -5,6 +5,7 @@ import ./minutes { minutes_in_week, signed, written }
 import ./past_weeks { NoPastWeeks, PastHeading, PutAway, ThrowOut, WeekPicker, title_of }
 import ./planner
 import ./stage
+import ./typing { EscapeInField }
 import ./week { Heading, Week, max_headings }
 
 pub view Notebook() {
@@ -111,6 +112,7 @@ view NewHeading() {
       value={edit @name}
     />
     <button disabled={@name.is_blank()}>"Add a blanket"</button>
+    <EscapeInField on.press={if value == "new-heading" { @name = "" }}/>
   </form>
 }
 
