@@ -296,6 +296,16 @@ test "a click or a tap that leaves the blanket saves what's typed first" {
   expect listed(tab)[0] == "Sleep 49h 30m" and tab.count(css("#heading-1.open")) == 0
 }
 
+test "typing in a sample that's never been saved outlasts another tab's putting it away" {
+  (tab, second) = (open_fort(), open_fort())
+  open_heading(tab, "Sleep")
+  tab.type("Time for Nights", "8h x")
+  look_away(tab)
+  second.click("Put this week away")
+  tab.show()
+  expect tab.is_focused("Time for Nights") and tab.value("Time for Nights") == "8h x"
+}
+
 fn rest_on(tab: BrowserTab, target: Str) {
   tab.hover(target)
   wait(1s)
