@@ -306,6 +306,55 @@ test "typing in a sample that's never been saved outlasts another tab's putting 
   expect tab.is_focused("Time for Nights") and tab.value("Time for Nights") == "8h x"
 }
 
+type Errand =
+  | put_away
+  | throw_out
+  | copy_to_ideal
+  | add_heading
+  | remove_heading
+  | move_in
+  | remove_row
+
+fn run_errand(tab: BrowserTab, errand: Errand) {
+  match errand {
+    :put_away => tab.click("Put this week away")
+    :throw_out => {
+      run_errand(tab, :put_away)
+      tab.click(role(:tab, "Past weeks"))
+      tab.click(css(".shelf label:last-child .title"))
+      tab.click(css("button", text: "Throw out"))
+    }
+    :copy_to_ideal => choose(tab, "Make the ideal week match this one")
+    :add_heading => enter(tab, "New heading", "Dog")
+    :remove_heading => {
+      open_heading(tab, "Work")
+      tab.click(css(".blanket-settings summary"))
+      tab.click("Remove blanket")
+    }
+    :move_in => {
+      open_heading(tab, "Me")
+      move(tab, "Reading", "Sleep")
+    }
+    :remove_row => {
+      open_heading(tab, "Sleep")
+      tab.click("Remove Nights")
+    }
+  }
+}
+
+test "typing outlasts any other errand in another tab, and its Undo, whether or not it's saved" {
+  set_time_limit(2m)
+  (errand, text) = (each(Errand.all), each("8h x", "4"))
+  (tab, second) = (open_fort(), open_fort())
+  open_heading(tab, "Sleep")
+  tab.type("Time for Naps", text)
+  look_away(tab)
+  run_errand(second, errand)
+  second.click("Undo")
+  tab.show()
+  expect tab.is_focused("Time for Naps") and tab.value("Time for Naps") == text
+}
+
 fn rest_on(tab: BrowserTab, target: Str) {
   tab.hover(target)
   wait(1s)
