@@ -290,14 +290,17 @@ pub fn today() -> Date {
 // Returns false if it's refused.
 pub fn put_away(date: Date) -> Bool {
   read_again()
-  (before, now) = (current_version(), today())
-  filing = @past_store.change(it => it.put_away(before.week, date, now)) catch refusal {
+  before = current_version()
+  var past_weeks = copy @archive
+  filing = past_weeks.put_away(before.week, date, today()) catch refusal {
     warn(filing_explanation(refusal))
     return false
   }
 
   // A sample that had never been saved would otherwise start afresh, apart from its own past week.
+  // It goes first, or another tab would see that happen, and lose what's being typed there.
   @store.set(before.week)
+  @past_store.set(past_weeks)
   if filing != :already_there {
     record(before, Place { tab: :past_weeks, monday: date.monday() })
   }
