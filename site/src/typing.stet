@@ -2,8 +2,8 @@
 import browser
 import ./planner
 
-// A field for something that's saved. It holds the typing itself, since the browser's own `change`
-// takes a look at another tab for the end of it.
+// A field for something that's saved. The browser sends `change` when the person only looks at
+// another tab, so this keeps a draft, and decides for itself when that's finished.
 // `tidied` gives what `saved` would become if some text were saved.
 pub view SavedField(saved: Str, tidied: fn(Str) -> Text?, on.save: Text, ...input) {
   var draft: Text? = none
