@@ -1,9 +1,35 @@
 import test_tabs { css, open_blank_tab, wait }
 import ./helpers {
-  enter, listed, open_fort, open_heading, pixel_at, settle, shuffling, status, tags,
+  enter, listed, on_saturday, open_fort, open_heading, pixel_at, settle, shuffling, status, tags,
 }
 
 with test_tabs
+
+test "the README's example runs as it's shown" with Clock = on_saturday() {
+  tab = open_fort()
+  tab.click("start with an empty room")
+  for (heading, activity, time) in [("Sleep", "Nights", "7 x 7h"), ("Work", "Desk", "5 x 9h")] {
+    enter(tab, "New heading", heading)
+    tab.type("New activity", activity)
+    enter(tab, "Its time", time)
+  }
+
+  expect listed(tab) == ["Sleep 49h", "Work 45h", "Bare floor 74h"]
+  tab.click("Ideal week")
+  tab.click("Start from this week’s hours")
+  enter(tab, "Time for Desk", "40")
+  open_heading(tab, "Sleep")
+  enter(tab, "Time for Nights", "7 x 8h")
+  tab.click("Crawl out")
+  expect listed(tab) == ["Sleep 56h", "Work 40h", "Bare floor 72h"]
+  expect tab.texts(css(".caption"))
+    == ["Sleep (+7h) swallowed the floor. Work (−5h) gave some back."]
+  tab.click("This week")
+  tab.click("Put this week away")
+  tab.click("Past weeks")
+  expect tab.texts(css(".shelf label"))
+    == ["The usual week 7h from the ideal", "Week of 4 Jan 2027 7h from the ideal"]
+}
 
 test "the blankets spread out before they're called settled" {
   tab = open_fort(is_animated: true)

@@ -39,6 +39,14 @@ test "a time that can't be read or doesn't fit is explained, and the field goes 
   expect tab.value("Time for Email") == "7h 30m" and listed(tab)[1] == "Work 44h 30m"
 }
 
+test "an empty time means none, and isn't a mistake" {
+  tab = open_fort()
+  open_heading(tab, "Sleep")
+  enter(tab, "Time for Naps", "")
+  expect tab.value("Time for Naps") == "0h" and last_notice(tab) == ""
+  expect (listed(tab)[0], listed(tab)[6]) == ("Sleep 45h 30m", "Bare floor 17h 15m")
+}
+
 test "the steppers stop at no time, and at the last of the floor" {
   tab = open_fort()
   open_heading(tab, "Work")
@@ -276,6 +284,21 @@ test "after a glance, typing is finished or refused as ever, and Undo takes back
   expect listed(tab)[0] == "Sleep 9h 30m"
   tab.click("Undo")
   expect listed(tab)[0] == "Sleep 46h 30m"
+}
+
+test "what a glance at another tab saves is a step of Undo of its own" {
+  tab = open_fort()
+  open_heading(tab, "Sleep")
+  tab.type("Time for Nights", "4")
+  glance(tab)
+  press_all(tab, ["5", "enter"])
+  expect tab.value("Time for Nights") == "45h"
+  for earlier in ["4h", "42h"] {
+    tab.click("Undo")
+    expect tab.value("Time for Nights") == earlier
+  }
+
+  expect tab.is_disabled("Undo")
 }
 
 test "a click or a tap that leaves the blanket saves what's typed first" {

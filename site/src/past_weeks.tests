@@ -364,6 +364,18 @@ test "throwing a week out changes the usual one, and is one step of Undo" {
   expect tab.texts(css("h2")) == ["Week of 21 Dec 2026"] and saved(tab) == five
 }
 
+test "a new heading is folded away in the usual week, and throwing out the only week says so" {
+  tab = open_with_a_past_week()
+  enter(tab, "New heading", "Dog")
+  tab.click("Past weeks")
+  expect caption(tab)
+    == "The usual week has just one week to go by so far. "
+      + "This blanket is folded away, since it has no time."
+  look_at(tab, fourth)
+  tab.click("Throw out the Week of 4 Jan 2027")
+  expect last_notice(tab) == "The Week of 4 Jan 2027 is thrown out. Undo brings it back."
+}
+
 test "the keyboard can pick each week and throw it out, without losing its place" {
   tab = open_with_a_past_week()
   put_away(tab, "2026-12-28")
@@ -680,6 +692,17 @@ test "a date that's been used stays until this week's hours change" {
   expect last_notice(tab).starts_with("This week replaced the Week of 4 Jan 2027.")
   expect saved(tab) == ["2027-01-04 2910", "2026-12-28 2790"]
   tab.click("Undo")
+  expect saved(tab) == ["2027-01-04 2970", "2026-12-28 2790"]
+}
+
+test "a used date gives way to today's when the click that files the week also saves a new time" {
+  tab = open_fort()
+  put_away(tab, "2026-12-28")
+  open_heading(tab, "Sleep")
+  tab.type("Time for Nights", "45")
+  expect tab.value(date_field) == "2026-12-28"
+  tab.click(put_away_button)
+  expect last_notice(tab) == "Put away under Past weeks, as the Week of 4 Jan 2027."
   expect saved(tab) == ["2027-01-04 2970", "2026-12-28 2790"]
 }
 

@@ -129,3 +129,17 @@ test "a blanket that has gone stays closed, whatever comes to have its id" {
     second.close()
   }
 }
+
+test "Undo goes back 200 steps, and no further" {
+  set_time_limit(5m)
+  tab = open_fort()
+  open_heading(tab, "Sleep")
+  tab.click("Remove Nights")
+  for _ in 0..100 {
+    for way in ["more", "less"] { tab.click("15 minutes {way} for Naps") }
+  }
+
+  for _ in 0..200 { tab.click("Undo") }
+  expect tab.is_disabled("Undo")
+  expect (listed(tab)[0], listed(tab)[6]) == ("Sleep 4h 30m", "Bare floor 58h 15m")
+}

@@ -1,5 +1,5 @@
 import test_tabs { becomes_true, css }
-import ./helpers { choose, enter, listed, open_fort, open_heading, settle, tags }
+import ./helpers { choose, enter, last_notice, listed, open_fort, open_heading, settle, tags }
 
 with test_tabs
 
@@ -35,6 +35,22 @@ test "emptying the room can be undone, and the sample can be brought back" {
   choose(tab, "Bring back the sample week")
   expect listed(tab)[0] == "Sleep 46h 30m"
   settle(tab)
+}
+
+test "emptying the room offers Undo unless it was the sample, and shows This week" {
+  tab = open_fort()
+  choose(tab, "Empty the room")
+  expect listed(tab) == ["Bare floor 168h"] and last_notice(tab) == ""
+  tab.click("Undo")
+  open_heading(tab, "Me")
+  tab.click("Rename, recolor, move or remove")
+  tab.click("Remove blanket")
+  expect last_notice(tab) == "The blanket is gone from both weeks. Undo brings it back."
+  tab.click("Past weeks")
+  choose(tab, "Empty the room")
+  expect tab.texts(css("h2")) == ["This week"] and last_notice(tab) == "Undo brings your week back."
+  tab.click("Undo")
+  expect tab.texts(css("h2")) == ["This week"] and listed(tab)[5..] == ["Bare floor 26h 30m"]
 }
 
 test "the ideal week can be made to match this one" {
