@@ -42,9 +42,8 @@ view BlanketSettings(heading: Heading) {
       <SavedField
         aria-label="Heading’s name"
         maxlength="40"
+        field={:heading_name(heading.id)}
         saved={heading.name}
-        tidied={planner.tidied_name}
-        on.save={planner.rename_heading(heading.id, value)}
       />
       <button class="ghost danger" on.click={planner.remove_heading(heading.id)}>
         "Remove blanket"
@@ -98,9 +97,8 @@ view ActivityRow(heading_id: Int, activity: Activity) {
       class="quiet"
       aria-label="Name of {activity.name}"
       maxlength="40"
+      field={:activity_name(heading_id, activity.id)}
       saved={activity.name}
-      tidied={planner.tidied_name}
-      on.save={planner.rename_activity(heading_id, activity.id, value)}
     />
     if planner.plan == :ideal {
       <small class="was">"This week: {written(activity.actual)}"</small>
@@ -118,9 +116,8 @@ view ActivityRow(heading_id: Int, activity: Activity) {
       class="time"
       aria-label="Time for {activity.name}"
       autocomplete="off"
+      field={:activity_time(heading_id, activity.id)}
       saved={written(@minutes)}
-      tidied={planner.tidied_time}
-      on.save={planner.set_time(heading_id, activity.id, value)}
     />
     <button
       class="ghost icon small"

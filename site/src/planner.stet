@@ -3,18 +3,17 @@
 import locale
 import storage
 import time { Date }
-import unicode
 import extra/undo
-import widgets/toasts
-import ./archive { Archive, FilingRefusal, max_past_weeks, week_of }
+import ./archive { Archive }
 import ./fabric { Fabric }
 import ./furnishing { fresh_fabric, roomiest_home }
 import ./landing
-import ./minutes { parse, written }
+import ./notices
 import ./point { Point }
 import ./sample { sample_week }
+import ./typed { minutes_in, name_in }
 import ./usual { usual_week }
-import ./week { Home, Name, Plan, Refusal, Week, max_activities }
+import ./week { Home, Plan, Refusal, Week }
 
 // A past week's times are what "this week's" were then.
 pub table Tab | label: Str   | plan: Plan {
@@ -88,17 +87,19 @@ pub fn pick(monday: Date?) { @chosen_monday = monday }
 pub fn crawl_into(id: Int) { @opened = id }
 pub fn crawl_out() { @opened = none }
 
-// Makes a change and saves it, or else says why it can't be made and returns false.
-fn change(make_change: pure fn(edit Week) fails Refusal) -> ignorable Bool {
+// The closure runs again if another tab saves meanwhile, so it can't read a var. It's handed the
+// plan that's on show instead.
+fn change(make_change: pure fn(edit Week, Plan) fails Refusal) {
+  shown = @plan
   @store.read_again()
   before = current_version()
-  @store.change(make_change) catch refusal {
-    warn(explanation(refusal))
-    return false
-  }
-
+  @store.change(it => make_change(edit it, shown))
   if @week != before.week { record(before, Place { tab: @current_tab }) }
-  true
+}
+
+// Makes a change, or else says why it can't be made and returns false.
+fn change_or_explain(make_change: pure fn(edit Week, Plan) fails Refusal) -> ignorable Bool {
+  notices.attempt(() => change(make_change))
 }
 
 fn current_version() -> Version {
@@ -134,141 +135,98 @@ pub fn travel(direction: Direction) {
   @made_in = state.made_in
 }
 
-var is_quiet = false
+// A name or a time that can be typed over.
+pub type Field =
+  | heading_name(id: Int)
+  | activity_name(heading_id: Int, id: Int)
+  | activity_time(heading_id: Int, id: Int)
 
-// Does the work without saying why any of it is refused.
-pub fn quietly(work: fn()) {
-  @is_quiet = true
-  work()
-  @is_quiet = false
-}
-
-fn warn(text: Str) {
-  if not @is_quiet { toasts.show(text, kind: :warning) }
-}
-
-fn explanation(refusal: Refusal) -> Text {
-  match refusal {
-    :no_room(0) => "There’s no bare floor left. Take some time from something else first."
-    :no_room(available) =>
-      "A week has only 168 hours, so there’s room for {written(available)} at most."
-    :too_many => "There’s no room for another."
-    :full(heading) => "{heading} already has {max_activities} patches, which is all that it holds."
-    :gone => "That has just been moved or removed in another tab."
+// This fails rather than saying why, since text that's still being typed isn't a mistake yet.
+pub fn type_over(field: Field, typed: Str) {
+  match field {
+    :heading_name(id) => {
+      name = name_in(typed)
+      change((it, _) => it.rename_heading(id, name))
+    }
+    :activity_name(heading_id, id) => {
+      name = name_in(typed)
+      change((it, _) => it.rename_activity(heading_id, id, name))
+    }
+    :activity_time(heading_id, id) => {
+      minutes = minutes_in(typed)
+      change((it, plan) => it.set_minutes(heading_id, id, plan, minutes))
+    }
   }
-}
-
-fn name_in(typed: Str) -> Name? { Name.of(unicode.trim(typed)) }
-
-// An empty field means no time.
-fn minutes_in(typed: Str) -> Int? {
-  if typed.is_blank() { 0 } else { parse(typed) }
-}
-
-pub fn tidied_name(typed: Str) -> Text? { try name_in(typed) }
-pub fn tidied_time(typed: Str) -> Text? { written(try minutes_in(typed)) }
-
-fn read_name(typed: Str) -> Name? {
-  name = name_in(typed)
-  if name is none { warn("That needs a name.") }
-  name
-}
-
-fn read_time(typed: Str) -> Int? {
-  minutes = minutes_in(typed)
-  if minutes is none {
-    warn("“{typed}” isn’t a length of time. Try 1h 30m, 45m or 8h x 7.")
-  }
-
-  minutes
-}
-
-pub fn set_time(heading_id: Int, id: Int, typed: Str) {
-  minutes = read_time(typed) else return
-  shown = @plan
-  change(it => it.set_minutes(heading_id, id, shown, minutes))
 }
 
 // Near either limit, this takes a smaller step.
 pub fn nudge(heading_id: Int, id: Int, step: Int) {
-  shown = @plan
-  change(it => {
-    floor = it.bare_floor(shown)
+  change_or_explain((it, plan) => {
+    floor = it.bare_floor(plan)
     if step > 0 and floor == 0 { fail Refusal.no_room(0) }
-    had = it.minutes_of(heading_id, id, shown) else fail Refusal.gone
-    it.set_minutes(heading_id, id, shown, (had + step).clamp(0, had + floor))
+    had = it.minutes_of(heading_id, id, plan) else fail Refusal.gone
+    it.set_minutes(heading_id, id, plan, (had + step).clamp(0, had + floor))
   })
 }
 
 // The time goes to the plan that's on show, and the other has none for it yet.
 pub fn add_activity(heading_id: Int, typed_name: Str, typed_time: Str) -> Bool {
-  name = read_name(typed_name) else return false
-  minutes = read_time(typed_time) else return false
-  shown = @plan
-  change(it => {
-    id = it.add_activity(heading_id, name)
-    it.set_minutes(heading_id, id, shown, minutes)
+  notices.attempt(() => {
+    (name, minutes) = (name_in(typed_name), minutes_in(typed_time))
+    change((it, plan) => {
+      id = it.add_activity(heading_id, name)
+      it.set_minutes(heading_id, id, plan, minutes)
+    })
   })
 }
 
-pub fn rename_activity(heading_id: Int, id: Int, typed: Str) {
-  name = read_name(typed) else return
-  change(it => it.rename_activity(heading_id, id, name))
-}
-
 pub fn remove_activity(heading_id: Int, id: Int) {
-  change(it => it.remove_activity(heading_id, id))
+  change_or_explain((it, _) => it.remove_activity(heading_id, id))
 }
 
 pub fn move_activity(from: Int, id: Int, to: Int) {
-  if not change(it => it.move_activity(from, id, to)) { return }
+  if not change_or_explain((it, _) => it.move_activity(from, id, to)) { return }
   if @week.activity(id) is some(activity) and @week.heading(to) is some(heading) {
-    toasts.show("{activity.name} is now under {heading.name}.")
+    notices.show(:moved(activity.name, heading.name))
   }
 }
 
 pub fn copy_to_ideal() {
   @current_tab = :ideal_week
-  change(it => it.copy_to_ideal())
+  change_or_explain((it, _) => it.copy_to_ideal())
 }
 
 pub fn start_over(start: Week) {
   read_again()
   fresh = @archive.afresh(start)
-  if @week != fresh and not @is_sample { toasts.show("Undo brings your week back.") }
+  if @week != fresh and not @is_sample { notices.show(:started_over) }
 
   // Past weeks wouldn't be the place to see this undone.
   if @is_looking_back { @current_tab = :this_week }
-  change(it => it = copy fresh)
+  change_or_explain((it, _) => it = copy fresh)
   (@current_tab, @opened) = (:this_week, none)
 }
 
 // Crawls into the new heading, which has no activities yet.
 pub fn add_heading(typed: Str) -> Bool {
-  name = read_name(typed) else return false
-  is_added = change(it => {
-    _ = it.add_heading(name, fresh_fabric(it), roomiest_home(it))
+  notices.attempt(() => {
+    name = name_in(typed)
+    change((it, _) => _ = it.add_heading(name, fresh_fabric(it), roomiest_home(it)))
+    @opened = @week.headings.last()?.id
   })
-
-  if is_added { @opened = @week.headings.last()?.id }
-  is_added
 }
 
-pub fn rename_heading(id: Int, typed: Str) {
-  name = read_name(typed) else return
-  change(it => it.rename_heading(id, name))
+pub fn set_fabric(id: Int, fabric: Fabric) {
+  change_or_explain((it, _) => it.set_fabric(id, fabric))
 }
-
-pub fn set_fabric(id: Int, fabric: Fabric) { change(it => it.set_fabric(id, fabric)) }
 
 pub fn drop_blanket(id: Int, spot: Point) {
-  shown = @plan
-  change(it => landing.land(edit it, shown, id, spot))
+  change_or_explain((it, plan) => landing.land(edit it, plan, id, spot))
 }
 
 // Moves a blanket's home by hundredths of the room, as far as the walls allow.
 pub fn shift_home(id: Int, across: Int, down: Int) {
-  change(it => {
+  change_or_explain((it, _) => {
     home = it.heading(id)?.home else fail Refusal.gone
     it.set_home(id, Home {
       across: (home.across + across).clamp(0, 100),
@@ -278,9 +236,9 @@ pub fn shift_home(id: Int, across: Int, down: Int) {
 }
 
 pub fn remove_heading(id: Int) {
-  if not change(it => it.remove_heading(id)) { return }
+  if not change_or_explain((it, _) => it.remove_heading(id)) { return }
   crawl_out()
-  toasts.show("The blanket is gone from both weeks. Undo brings it back.")
+  notices.show(:blanket_removed)
 }
 
 pub fn today() -> Date {
@@ -289,45 +247,32 @@ pub fn today() -> Date {
 
 // Returns false if it's refused.
 pub fn put_away(date: Date) -> Bool {
-  read_again()
-  before = current_version()
-  var past_weeks = copy @archive
-  filing = past_weeks.put_away(before.week, date, today()) catch refusal {
-    warn(filing_explanation(refusal))
-    return false
-  }
+  notices.attempt(() => {
+    read_again()
+    before = current_version()
+    var past_weeks = copy @archive
+    filing = past_weeks.put_away(before.week, date, today())
 
-  // A sample that had never been saved would otherwise start afresh, apart from its own past week.
-  // It goes first, or another tab would see that happen, and lose what's being typed there.
-  @store.set(before.week)
-  @past_store.set(past_weeks)
-  if filing != :already_there {
-    record(before, Place { tab: :past_weeks, monday: date.monday() })
-  }
+    // A sample that had never been saved would otherwise start afresh, apart from its own past
+    // week. It goes first, or another tab would see that happen, and lose what's being typed there.
+    @store.set(before.week)
+    @past_store.set(past_weeks)
+    if filing != :already_there {
+      record(before, Place { tab: :past_weeks, monday: date.monday() })
+    }
 
-  title = week_of(date.monday())
-  toasts.show(match filing {
-    :added => "Put away under Past weeks, as the {title}."
-    :replaced => "This week replaced the {title}. Undo brings the old one back."
-    :already_there => "It’s already under Past weeks, as the {title}."
+    notices.show(:put_away(filing, date.monday()))
   })
-
-  true
 }
 
 pub fn throw_out(monday: Date) {
-  read_again()
-  before = current_version()
-  if @archive.filed(monday) is none { return warn(explanation(:gone)) }
-  @past_store.change(it => it.throw_out(monday))
-  record(before, Place { tab: :past_weeks, monday })
-  pick(none)
-  toasts.show("The {week_of(monday)} is thrown out. Undo brings it back.")
-}
-
-fn filing_explanation(refusal: FilingRefusal) -> Text {
-  match refusal {
-    :not_begun => "That week hasn’t begun, so it can’t be put away yet."
-    :full => "There’s room for {max_past_weeks} past weeks. Throw one out first."
-  }
+  notices.attempt(() => {
+    read_again()
+    before = current_version()
+    if @archive.filed(monday) is none { fail Refusal.gone }
+    @past_store.change(it => it.throw_out(monday))
+    record(before, Place { tab: :past_weeks, monday })
+    pick(none)
+    notices.show(:thrown_out(monday))
+  })
 }

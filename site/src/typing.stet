@@ -1,21 +1,23 @@
 // What becomes of a name or a time that's still being typed.
 import browser
-import ./planner
+import ./minutes { written }
+import ./notices
+import ./planner { Field }
+import ./typed { minutes_in, name_in }
 
 // A field for something that's saved. The browser sends `change` when the person only looks at
 // another tab, so this keeps a draft, and decides for itself when that's finished.
-// `tidied` gives what `saved` would become if some text were saved.
-pub view SavedField(saved: Str, tidied: fn(Str) -> Text?, on.save: Text, ...input) {
+pub view SavedField(field: Field, saved: Str, ...input) {
   var draft: Text? = none
 
   fn finish() {
-    if @draft.take() is some(typed) { on.save(typed) }
+    if @draft.take() is some(typed) { notices.attempt(() => planner.type_over(field, typed)) }
   }
 
   // The person may never come back. If they do, they'll type on, so it isn't a mistake yet.
   fn save_so_far() {
     typed = copy @draft else return
-    planner.quietly(() => on.save(typed))
+    planner.type_over(field, typed) catch _ {}
   }
 
   // A page that's closed or reloaded gets no blur.
@@ -31,7 +33,7 @@ pub view SavedField(saved: Str, tidied: fn(Str) -> Text?, on.save: Text, ...inpu
   task give_way_to_another_tab {
     restart on saved
 
-    if @draft is some(typed) and tidied(typed) != saved { @draft = none }
+    if @draft is some(typed) and tidied(field, typed) != saved { @draft = none }
   }
 
   // When it's the whole page that's been left, the field is still the active element.
@@ -42,6 +44,14 @@ pub view SavedField(saved: Str, tidied: fn(Str) -> Text?, on.save: Text, ...inpu
     on.keydown={if event.key == "Enter" { finish() }}
     on.blur={if is_active(event.handle) { save_so_far() } else { finish() }}
   />
+}
+
+// What the field would show if this text were saved, or none if it can't be read.
+fn tidied(field: Field, typed: Str) -> Text? {
+  match field {
+    :heading_name(_) | :activity_name(_, _) => name_in(typed) catch _ { none }
+    :activity_time(_, _) => written(minutes_in(typed)) catch _ { none }
+  }
 }
 
 fn is_active(handle: EventHandle) -> Bool {
