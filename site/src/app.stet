@@ -5,11 +5,13 @@ import widgets/tabs
 import widgets/toasts
 import widgets/tooltips
 import ./comparison
+import ./history
 import ./measure { tolerance_percent }
 import ./notebook { Notebook }
 import ./paint/lettering { Ink, Lettering }
 import ./past_weeks { PastCaption }
-import ./planner { Tab }
+import ./saved
+import ./showing { Tab }
 import ./stage { Stage }
 import ./toolbar { Toolbar }
 import ./typing { EscapeInField }
@@ -30,8 +32,8 @@ var listener = shortcuts.Listener()
 fn press(event: KeyEvent) {
   shortcut = @listener.press(event, commands) else return
   match shortcut {
-    :undo => planner.travel(:back)
-    :redo => planner.travel(:forward)
+    :undo => history.travel(:back)
+    :redo => history.travel(:forward)
     :crawl_out => escape()
   }
 }
@@ -39,7 +41,7 @@ fn press(event: KeyEvent) {
 // The open heading's fields go, and so does whatever was being typed in them.
 fn escape() {
   stage.let_go()
-  planner.crawl_out()
+  showing.crawl_out()
 }
 
 view Page() {
@@ -50,8 +52,8 @@ view Page() {
         id="plans"
         aria-label="Week"
         items={Tab.all}
-        selected={planner.current_tab}
-        on.select={planner.show(value)}
+        selected={showing.current_tab}
+        on.select={showing.show(value)}
       >
         view label(tab) { {tab.label} }
       </tabs.Tabs>
@@ -62,8 +64,8 @@ view Page() {
         <section class="stage" aria-label="The fort">
           <div class="room">
             <Stage/>
-            if planner.inside is not none {
-              <button class="crawl-out" on.click={planner.crawl_out()}>
+            if showing.inside is not none {
+              <button class="crawl-out" on.click={showing.crawl_out()}>
                 <Icon name={icons.arrow_left}/>"Crawl out"
               </button>
             }
@@ -81,13 +83,13 @@ view Page() {
 
 view Caption() {
   <p class="caption">
-    if planner.is_looking_back {
+    if showing.is_looking_back {
       <PastCaption/>
-    } else if planner.inside is some(id) and planner.week.heading(id) is some(heading) {
+    } else if showing.inside is some(id) and saved.week.heading(id) is some(heading) {
       <InsideCaption heading={heading}/>
-    } else if planner.plan == :ideal {
-      {comparison.story(planner.week)}
-    } else if planner.week.assigned(:actual) == 0 {
+    } else if showing.plan == :ideal {
+      {comparison.story(saved.week)}
+    } else if saved.week.assigned(:actual) == 0 {
       "The floor is the week’s 168 hours, and the cat has all of them."
     } else {
       "The floor is the week’s 168 hours. Click a blanket to crawl inside, or drag it somewhere else."
@@ -96,10 +98,10 @@ view Caption() {
 }
 
 view InsideCaption(heading: Heading) {
-  if heading.minutes(planner.plan) == 0 {
+  if heading.minutes(showing.plan) == 0 {
     <span>"This blanket is folded away until one of its activities has some time."</span>
     if heading.minutes(:actual) > 0 { <span>" {comparison.patch_story(heading)}"</span> }
-  } else if planner.plan == :ideal {
+  } else if showing.plan == :ideal {
     {comparison.patch_story(heading)}
   } else {
     "Each patch is an activity. Click one to change its time."

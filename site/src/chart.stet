@@ -1,13 +1,14 @@
 // A heading's hours in the latest past weeks, as piles of folded blankets, against its ideal.
 import ./archive { short_month, week_of }
 import ./minutes { written }
-import ./planner
 import ./progress
+import ./saved
+import ./showing
 import ./week { Heading }
 
 // The heading is today's.
 pub view Chart(heading: Heading) {
-  live readings = progress.trend(planner.archive, heading.id)
+  live readings = progress.trend(saved.archive, heading.id)
   live fabric = heading.fabric
   live ideal = heading.minutes(:ideal)
   live top = max(@ideal, @readings.map(it => it.minutes).max() else 0)
@@ -19,7 +20,7 @@ pub view Chart(heading: Heading) {
     </figcaption>
     <ol role="list">
       for it in @readings {
-        <li aria-current={it.monday == planner.picked}>
+        <li aria-current={it.monday == showing.picked}>
           <span class="sr-only">"{week_of(it.monday)}: {written(it.minutes)}"</span>
           <div aria-hidden="true">
             <small>{written(it.minutes)}</small>

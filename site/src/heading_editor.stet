@@ -5,6 +5,8 @@ import widgets/menus
 import ./fabric { Fabric }
 import ./minutes { written }
 import ./planner
+import ./saved
+import ./showing
 import ./stage
 import ./typing { SavedField }
 import ./week { Activity, Heading, max_activities }
@@ -84,7 +86,7 @@ pub view Swatch(fabric: Fabric) {
 }
 
 view ActivityRow(heading_id: Int, activity: Activity) {
-  live minutes = activity.minutes(planner.plan)
+  live minutes = activity.minutes(showing.plan)
 
   <li
     class="activity"
@@ -100,7 +102,7 @@ view ActivityRow(heading_id: Int, activity: Activity) {
       field={:activity_name(heading_id, activity.id)}
       saved={activity.name}
     />
-    if planner.plan == :ideal {
+    if showing.plan == :ideal {
       <small class="was">"This week: {written(activity.actual)}"</small>
     }
     <button
@@ -126,7 +128,7 @@ view ActivityRow(heading_id: Int, activity: Activity) {
     >
       <Icon name={icons.plus}/>
     </button>
-    if planner.week.headings.size > 1 { <MoveMenu heading_id={heading_id} activity={activity}/> }
+    if saved.week.headings.size > 1 { <MoveMenu heading_id={heading_id} activity={activity}/> }
     <button
       class="ghost icon small remove"
       aria-label="Remove {activity.name}"
@@ -148,7 +150,7 @@ view MoveMenu(heading_id: Int, activity: Activity) {
   >
     view label() { <Icon name={icons.corner_up_right}/> }
     <p class="hint" aria-hidden="true">"Move to"</p>
-    for heading in planner.week.headings {
+    for heading in saved.week.headings {
       if heading.id == heading_id { continue }
       <menus.MenuItem on.click={planner.move_activity(heading_id, activity.id, heading.id)}>
         <Swatch fabric={heading.fabric}/>

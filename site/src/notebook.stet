@@ -4,16 +4,18 @@ import ./heading_editor { HeadingEditor, Swatch }
 import ./minutes { minutes_in_week, signed, written }
 import ./past_weeks { NoPastWeeks, PastHeading, PutAway, ThrowOut, WeekPicker, title_of }
 import ./planner
+import ./saved
+import ./showing
 import ./stage
 import ./typing { EscapeInField }
 import ./week { Heading, Week, max_headings }
 
 pub view Notebook() {
   <section class="notebook light" aria-label="Hours">
-    if planner.is_looking_back and planner.archive.weeks.is_empty() {
+    if showing.is_looking_back and saved.archive.weeks.is_empty() {
       <NoPastWeeks/>
     } else {
-      if planner.is_looking_back { <WeekPicker/> }
+      if showing.is_looking_back { <WeekPicker/> }
       <Hours/>
     }
   </section>
@@ -22,43 +24,43 @@ pub view Notebook() {
 view Hours() {
   <header>
     <h2>
-      if planner.is_looking_back { {title_of(planner.picked)} } else { {planner.current_tab.label} }
+      if showing.is_looking_back { {title_of(showing.picked)} } else { {showing.current_tab.label} }
     </h2>
-    if planner.is_looking_back and planner.picked is some(monday) { <ThrowOut monday={monday}/> }
+    if showing.is_looking_back and showing.picked is some(monday) { <ThrowOut monday={monday}/> }
     <p class="covered">
-      "{written(planner.shown_week.assigned(planner.plan))} of {written(minutes_in_week)} under blankets"
+      "{written(showing.week.assigned(showing.plan))} of {written(minutes_in_week)} under blankets"
     </p>
   </header>
   <div class="pages">
     <ul class="headings" tabindex="-1">
-      for heading in planner.shown_week.headings { <HeadingRow heading={heading}/> }
+      for heading in showing.week.headings { <HeadingRow heading={heading}/> }
     </ul>
-    if not planner.is_looking_back { <Planning/> }
+    if not showing.is_looking_back { <Planning/> }
   </div>
   <BareFloor/>
 }
 
 view Planning() {
-  if planner.week.headings.is_empty() {
+  if saved.week.headings.is_empty() {
     <p class="hint">"The room is empty. Start with a heading such as Sleep, Work or Play."</p>
   }
-  if planner.week.headings.size < max_headings {
+  if saved.week.headings.size < max_headings {
     <NewHeading/>
   } else {
     <p class="hint">"The room holds up to {max_headings} blankets."</p>
   }
-  if planner.plan == :ideal { <IdealNotes/> } else { <PutAway/> }
-  if planner.is_sample { <SampleNote/> }
+  if showing.plan == :ideal { <IdealNotes/> } else { <PutAway/> }
+  if saved.is_sample { <SampleNote/> }
 }
 
 // These come last, so that a row doesn't move under the pointer when one appears.
 view IdealNotes() {
-  if planner.week.assigned(:ideal) == 0 and planner.week.assigned(:actual) > 0 {
+  if saved.week.assigned(:ideal) == 0 and saved.week.assigned(:actual) > 0 {
     <button class="primary" on.click={planner.copy_to_ideal()}>
       "Start from this week’s hours"
     </button>
   }
-  if planner.week.headings.any(heading => heading.gain() > 0) {
+  if saved.week.headings.any(heading => heading.gain() > 0) {
     <p class="hint legend">"Gold stripes show how much floor was swallowed."</p>
   }
 }
@@ -70,7 +72,7 @@ view SampleNote() {
   }
 
   <p class="sample-note">
-    if planner.is_unreadable { <strong>"Your saved week couldn’t be read. "</strong> }
+    if saved.is_unreadable { <strong>"Your saved week couldn’t be read. "</strong> }
     "This is a sample. Open a heading and make it yours, or "
     <button class="link" on.click={start()}>"start with an empty room"</button>
     ". Your hours stay in this browser."
@@ -82,13 +84,13 @@ view BareFloor() {
     <span class="swatch"></span>
     <span class="name">"Bare floor"</span>
     <small>"Time that has no heading"</small>
-    <span class="hours">{written(planner.shown_week.bare_floor(planner.plan))}</span>
-    <Gain minutes={planner.shown_week.floor_gain()}/>
+    <span class="hours">{written(showing.week.bare_floor(showing.plan))}</span>
+    <Gain minutes={showing.week.floor_gain()}/>
   </div>
 }
 
 view Gain(minutes: Int) {
-  if planner.plan.shown_gain(minutes) != 0 {
+  if showing.plan.shown_gain(minutes) != 0 {
     <span class="gain" class.grown={minutes > 0}>{signed(minutes)}</span>
   }
 }
@@ -117,7 +119,7 @@ view NewHeading() {
 }
 
 view HeadingRow(heading: Heading) {
-  live is_open = planner.inside == heading.id
+  live is_open = showing.inside == heading.id
 
   <li id="heading-{heading.id}" class="heading" class.open={@is_open}>
     <button
@@ -127,7 +129,7 @@ view HeadingRow(heading: Heading) {
       on.pointerleave={stage.single_out(none)}
       on.focus={stage.single_out(:blanket(heading.id))}
       on.blur={stage.single_out(none)}
-      on.click={if @is_open { planner.crawl_out() } else { planner.crawl_into(heading.id) }}
+      on.click={if @is_open { showing.crawl_out() } else { showing.crawl_into(heading.id) }}
     >
       <Swatch fabric={heading.fabric}/>
       <span class="name">{heading.name}</span>
@@ -138,11 +140,11 @@ view HeadingRow(heading: Heading) {
           {heading.activities.map(activity => activity.name).join(", ")}
         }
       </small>
-      <span class="hours">{written(heading.minutes(planner.plan))}</span>
+      <span class="hours">{written(heading.minutes(showing.plan))}</span>
       <Gain minutes={heading.gain()}/>
       <Icon name={icons.chevron_down}/>
     </button>
-    if @is_open and planner.is_looking_back {
+    if @is_open and showing.is_looking_back {
       <PastHeading heading={heading}/>
     } else if @is_open {
       <HeadingEditor heading={heading}/>

@@ -6,6 +6,8 @@ import ./minutes { written }
 import ./planner
 import ./progress
 import ./rounding { most_weeks_averaged }
+import ./saved
+import ./showing
 import ./stage
 import ./usual { has_removed_time }
 import ./week { Heading, Week }
@@ -13,7 +15,7 @@ import ./week { Heading, Week }
 data Stint { heading_id: Int, activity_id: Int, minutes: Int }
 
 // This week's hours, apart from their names, and from any activity that has none.
-live hours: List<Stint> = planner.week.headings.flat_map(
+live hours: List<Stint> = saved.week.headings.flat_map(
   heading => heading.activities
     .filter(it => it.actual > 0)
     .map(it => Stint { heading_id: heading.id, activity_id: it.id, minutes: it.actual })
@@ -49,7 +51,7 @@ pub view PutAway() {
     if @reason != :calendar { @reason = :used(@hours) }
 
     // There, this form gives way to the list.
-    if planner.is_looking_back { Window.focus("usual-week") }
+    if showing.is_looking_back { Window.focus("usual-week") }
   }
 
   <form class="put-away" on.submit={put_away()}>
@@ -71,7 +73,7 @@ pub view NoPastWeeks() {
   <header><h2>"Past weeks"</h2></header>
   <div class="pages">
     <p class="beginning">
-      if planner.are_past_weeks_unreadable { <strong>"Your past weeks couldn’t be read. "</strong> }
+      if saved.are_past_weeks_unreadable { <strong>"Your past weeks couldn’t be read. "</strong> }
       "Nothing has been put away yet. When This week has your hours, put it away under its date. "
       "Do that each week, and you’ll see here whether you’re nearing the ideal."
     </p>
@@ -89,16 +91,16 @@ pub view WeekPicker() {
     aria-label="Past weeks"
     on.focusin={Window.scroll_into_view("shelf")}
   >
-    <WeekChoice monday={none} week={planner.average_week}/>
-    for past in planner.archive.weeks {
+    <WeekChoice monday={none} week={showing.average_week}/>
+    for past in saved.archive.weeks {
       <WeekChoice monday={past.monday} week={past.week.value}/>
     }
   </div>
 }
 
 view WeekChoice(monday: Date?, week: Week) {
-  live distance = progress.distance(week, planner.week)
-  live is_picked = planner.picked == monday
+  live distance = progress.distance(week, saved.week)
+  live is_picked = showing.picked == monday
   live id: HtmlName = if monday is some(date) { "week-{date.day_number()}" } else { "usual-week" }
 
   // Undo can pick a week that's far down the list.
@@ -114,7 +116,7 @@ view WeekChoice(monday: Date?, week: Week) {
       id={@id}
       name="past-week"
       checked={@is_picked}
-      on.change={planner.pick(monday)}
+      on.change={showing.pick(monday)}
     />
     <span class="title">{title_of(monday)}</span>
     if @distance is some(minutes) {
@@ -128,7 +130,7 @@ view WeekChoice(monday: Date?, week: Week) {
 pub view ThrowOut(monday: Date) {
   fn throw_out() {
     planner.throw_out(monday)
-    Window.focus(if planner.archive.weeks.is_empty() { "filing-date" } else { "usual-week" })
+    Window.focus(if saved.archive.weeks.is_empty() { "filing-date" } else { "usual-week" })
   }
 
   <button
@@ -159,14 +161,14 @@ pub view PastHeading(heading: Heading) {
         </li>
       }
     </ul>
-    if planner.week.heading(heading.id) is some(today) { <Chart heading={today}/> }
+    if saved.week.heading(heading.id) is some(today) { <Chart heading={today}/> }
   </div>
 }
 
 pub view PastCaption() {
-  live count = planner.archive.latest(most_weeks_averaged).size
+  live count = saved.archive.latest(most_weeks_averaged).size
 
-  live subject = if planner.picked is some(monday) {
+  live subject = if showing.picked is some(monday) {
     "{week_of(monday)}, as it was put away."
   } else if @count == 1 {
     "The usual week has just one week to go by so far."
@@ -174,11 +176,11 @@ pub view PastCaption() {
     "The usual week is the average of the latest {@count}."
   }
 
-  live note = if planner.picked is none and has_removed_time(planner.archive, planner.week) {
+  live note = if showing.picked is none and has_removed_time(saved.archive, saved.week) {
     "Time for anything since removed is counted as bare floor."
-  } else if planner.inside is some(id) and planner.shown_week.heading(id)?.minutes(:actual) == 0 {
+  } else if showing.inside is some(id) and showing.week.heading(id)?.minutes(:actual) == 0 {
     "This blanket is folded away, since it has no time."
-  } else if planner.inside is none {
+  } else if showing.inside is none {
     "Click a blanket to crawl inside."
   } else {
     "Each patch is an activity."

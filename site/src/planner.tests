@@ -1,6 +1,7 @@
 import random
 import test_tabs { css, open_blank_tab, role }
 import ./helpers { enter, listed, open_fort, open_heading, settle }
+import ./showing { Tab }
 
 with test_tabs
 

@@ -12,7 +12,9 @@ import ./paint/prints { Prints }
 import ./paint/tags { TagPlaces, tagged_at }
 import ./planner
 import ./point { Point }
+import ./saved
 import ./scene { Scene, Spot }
+import ./showing
 import ./tagging { Placement }
 import ./week { Week }
 
@@ -41,22 +43,22 @@ var last_lit: Spot? = none
 // tap would land on whatever had scrolled under the finger.
 var pending_click: Click? = none
 
-live is_dragging = @gesture?.dragged() is not none and not planner.is_looking_back
+live is_dragging = @gesture?.dragged() is not none and not showing.is_looking_back
 
 // A past week's blankets aim to lie near their places in this one.
-live near: Week? = if planner.is_looking_back { planner.week } else { none }
+live near: Week? = if showing.is_looking_back { saved.week } else { none }
 
 // This measures the layout that's painted, so it turns false the moment that the week changes.
-pub live is_settled = @fort.has_arrived(planner.shown_week)
-  and measure.is_settled(@fort.layout, planner.shown_week, planner.plan)
+pub live is_settled =
+  @fort.has_arrived(showing.week) and measure.is_settled(@fort.layout, showing.week, showing.plan)
 
 live scene = Scene {
-  week: planner.shown_week,
-  plan: planner.plan,
+  week: showing.week,
+  plan: showing.plan,
   layout: @fort.layout,
   breeze: @breeze,
   lens: @camera.lens(@canvas_size),
-  inside: planner.inside,
+  inside: showing.inside,
   dusk: @dusk,
 }
 
@@ -83,9 +85,9 @@ pub fn single_out(spot: Spot?) {
 
 // The week as it would be if the blanket that's being dragged were dropped now.
 fn week_in_hand() -> Week {
-  var week = copy planner.shown_week
+  var week = copy showing.week
   (id, place) = dropping_place() else return week
-  week.set_home(id, home_at(place)) catch :gone { return planner.shown_week }
+  week.set_home(id, home_at(place)) catch :gone { return showing.week }
   week
 }
 
@@ -130,8 +132,8 @@ fn is_motion_reduced() -> Bool { Window.matches_media("(prefers-reduced-motion: 
 
 fn advance(seconds: F64) {
   week = week_in_hand()
-  if not @fort.is_at_rest(week, planner.plan, is_rough: @is_dragging, near: @near) {
-    @fort.advance(week, planner.plan, seconds, is_rough: @is_dragging, near: @near)
+  if not @fort.is_at_rest(week, showing.plan, is_rough: @is_dragging, near: @near) {
+    @fort.advance(week, showing.plan, seconds, is_rough: @is_dragging, near: @near)
   }
 
   wanted = if @is_settled { gentle_breeze } else { gust }
@@ -143,9 +145,9 @@ fn advance(seconds: F64) {
 fn skip_ahead() {
   week = week_in_hand()
   if @is_dragging {
-    @fort.leap(week, planner.plan)
-  } else if not @fort.is_at_rest(week, planner.plan, near: @near) {
-    @fort.come_to_rest(week, planner.plan, near: @near)
+    @fort.leap(week, showing.plan)
+  } else if not @fort.is_at_rest(week, showing.plan, near: @near) {
+    @fort.come_to_rest(week, showing.plan, near: @near)
   }
 
   @breeze = Breeze { strength: gentle_breeze }
@@ -154,7 +156,7 @@ fn skip_ahead() {
 
 fn is_idle() -> Bool {
   @gesture is none
-    and @fort.is_at_rest(planner.shown_week, planner.plan, near: @near)
+    and @fort.is_at_rest(showing.week, showing.plan, near: @near)
     and @camera.is_near(camera_goal())
 }
 
@@ -228,14 +230,14 @@ fn click() {
   Click { spot, is_touch } = @pending_click.take() else return
   match spot {
     some(:blanket(id)) => {
-      planner.crawl_into(id)
+      showing.crawl_into(id)
       Window.scroll_into_view("heading-{id}")
       @pointer = none
     }
     // A phone's keyboard would cover the room, so a tap only brings the field into view.
     some(:patch(id)) if is_touch => Window.scroll_into_view("time-{id}")
     some(:patch(id)) => Window.focus("time-{id}")
-    some(:floor) | none => planner.crawl_out()
+    some(:floor) | none => showing.crawl_out()
   }
 }
 

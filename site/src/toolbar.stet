@@ -3,8 +3,10 @@ import browser
 import icons { Icon }
 import widgets/menus
 import widgets/toasts
+import ./history
 import ./planner
 import ./sample { sample_week }
+import ./showing
 import ./week { Week }
 
 pub view Toolbar() {
@@ -13,8 +15,8 @@ pub view Toolbar() {
       class="ghost icon"
       aria-label="Undo"
       data-tip="Undo"
-      disabled={not planner.can_undo}
-      on.click={planner.travel(:back)}
+      disabled={not history.can_undo}
+      on.click={history.travel(:back)}
     >
       <Icon name={icons.undo_2}/>
     </button>
@@ -22,15 +24,15 @@ pub view Toolbar() {
       class="ghost icon"
       aria-label="Redo"
       data-tip="Redo"
-      disabled={not planner.can_redo}
-      on.click={planner.travel(:forward)}
+      disabled={not history.can_redo}
+      on.click={history.travel(:forward)}
     >
       <Icon name={icons.redo_2}/>
     </button>
     <menus.Menu class="ghost icon" aria-label="More" popup_class="light">
       view label() { <Icon name={icons.ellipsis}/> }
       <menus.MenuItem on.click={save_picture()}>"Save a picture"</menus.MenuItem>
-      <menus.MenuItem disabled={planner.is_looking_back} on.click={planner.copy_to_ideal()}>
+      <menus.MenuItem disabled={showing.is_looking_back} on.click={planner.copy_to_ideal()}>
         "Make the ideal week match this one"
       </menus.MenuItem>
       <menus.MenuItem on.click={planner.start_over(Week())}>"Empty the room"</menus.MenuItem>
