@@ -2,9 +2,9 @@
 import icons { Icon }
 import widgets/floating { Placement }
 import widgets/menus
+import ./edits
 import ./fabric { Fabric }
 import ./minutes { written }
-import ./planner
 import ./saved
 import ./showing
 import ./stage
@@ -47,7 +47,7 @@ view BlanketSettings(heading: Heading) {
         field={:heading_name(heading.id)}
         saved={heading.name}
       />
-      <button class="ghost danger" on.click={planner.remove_heading(heading.id)}>
+      <button class="ghost danger" on.click={edits.remove_heading(heading.id)}>
         "Remove blanket"
       </button>
       <div class="fabrics" role="group" aria-label="Fabric">
@@ -56,7 +56,7 @@ view BlanketSettings(heading: Heading) {
             class="plain"
             aria-label={fabric.label}
             aria-pressed={fabric == heading.fabric}
-            on.click={planner.set_fabric(heading.id, fabric)}
+            on.click={edits.set_fabric(heading.id, fabric)}
           >
             <Swatch fabric={fabric}/>
           </button>
@@ -71,7 +71,7 @@ view BlanketSettings(heading: Heading) {
 view MoveButtons(heading_id: Int) {
   <div class="moves">
     for way in Way.all {
-      <button class="small" on.click={planner.shift_home(heading_id, way.x, way.y)}>
+      <button class="small" on.click={edits.shift_home(heading_id, way.x, way.y)}>
         "Move {way.name}"
       </button>
     }
@@ -109,7 +109,7 @@ view ActivityRow(heading_id: Int, activity: Activity) {
       class="ghost icon small"
       aria-label="{step} minutes less for {activity.name}"
       aria-disabled={@minutes == 0}
-      on.click={planner.nudge(heading_id, activity.id, -step)}
+      on.click={edits.nudge(heading_id, activity.id, -step)}
     >
       <Icon name={icons.minus}/>
     </button>
@@ -124,7 +124,7 @@ view ActivityRow(heading_id: Int, activity: Activity) {
     <button
       class="ghost icon small"
       aria-label="{step} minutes more for {activity.name}"
-      on.click={planner.nudge(heading_id, activity.id, step)}
+      on.click={edits.nudge(heading_id, activity.id, step)}
     >
       <Icon name={icons.plus}/>
     </button>
@@ -133,7 +133,7 @@ view ActivityRow(heading_id: Int, activity: Activity) {
       class="ghost icon small remove"
       aria-label="Remove {activity.name}"
       data-tip="Remove from both weeks"
-      on.click={planner.remove_activity(heading_id, activity.id)}
+      on.click={edits.remove_activity(heading_id, activity.id)}
     >
       <Icon name={icons.x}/>
     </button>
@@ -152,7 +152,7 @@ view MoveMenu(heading_id: Int, activity: Activity) {
     <p class="hint" aria-hidden="true">"Move to"</p>
     for heading in saved.week.headings {
       if heading.id == heading_id { continue }
-      <menus.MenuItem on.click={planner.move_activity(heading_id, activity.id, heading.id)}>
+      <menus.MenuItem on.click={edits.move_activity(heading_id, activity.id, heading.id)}>
         <Swatch fabric={heading.fabric}/>
         <span class="name">{heading.name}</span>
       </menus.MenuItem>
@@ -165,7 +165,7 @@ view NewActivity(heading_id: Int) {
   var time = ""
 
   fn add() {
-    if not planner.add_activity(heading_id, @name, @time) { return }
+    if not edits.add_activity(heading_id, @name, @time) { return }
     (@name, @time) = ("", "")
     Window.focus("new-activity")
   }

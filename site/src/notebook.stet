@@ -1,9 +1,9 @@
 // The list of hours beside the room. The heading that's open is the blanket that's crawled into.
 import icons { Icon }
+import ./edits
 import ./heading_editor { HeadingEditor, Swatch }
 import ./minutes { minutes_in_week, signed, written }
 import ./past_weeks { NoPastWeeks, PastHeading, PutAway, ThrowOut, WeekPicker, title_of }
-import ./planner
 import ./saved
 import ./showing
 import ./stage
@@ -56,9 +56,7 @@ view Planning() {
 // These come last, so that a row doesn't move under the pointer when one appears.
 view IdealNotes() {
   if saved.week.assigned(:ideal) == 0 and saved.week.assigned(:actual) > 0 {
-    <button class="primary" on.click={planner.copy_to_ideal()}>
-      "Start from this week’s hours"
-    </button>
+    <button class="primary" on.click={edits.copy_to_ideal()}>"Start from this week’s hours"</button>
   }
   if saved.week.headings.any(heading => heading.gain() > 0) {
     <p class="hint legend">"Gold stripes show how much floor was swallowed."</p>
@@ -67,7 +65,7 @@ view IdealNotes() {
 
 view SampleNote() {
   fn start() {
-    planner.start_over(Week())
+    edits.start_over(Week())
     Window.focus("new-heading")
   }
 
@@ -99,7 +97,7 @@ view NewHeading() {
   var name = ""
 
   fn add() {
-    if not planner.add_heading(@name) { return }
+    if not edits.add_heading(@name) { return }
     @name = ""
     Window.focus("new-activity")
   }

@@ -1,9 +1,10 @@
-// Putting this week away, and the parts of the page that look back at past ones.
+// The parts of the page that put this week away, and look back at past ones.
 import time { Date }
 import ./archive { week_of }
 import ./chart { Chart }
+import ./filing
+import ./filing_date { DateField }
 import ./minutes { written }
-import ./planner
 import ./progress
 import ./rounding { most_weeks_averaged }
 import ./saved
@@ -12,57 +13,16 @@ import ./stage
 import ./usual { has_removed_time }
 import ./week { Heading, Week }
 
-data Stint { heading_id: Int, activity_id: Int, minutes: Int }
-
-// This week's hours, apart from their names, and from any activity that has none.
-live hours: List<Stint> = saved.week.headings.flat_map(
-  heading => heading.activities
-    .filter(it => it.actual > 0)
-    .map(it => Stint { heading_id: heading.id, activity_id: it.id, minutes: it.actual })
-)
-
-// Why the date is what it is. One that's been used knows the hours that were put away under it.
-type Reason = calendar | chosen | used(List<Stint>)
-
-// These outlast the form, which goes whenever another week is on show.
-var filing_date: Date? = planner.today()
-var reason = Reason.calendar
-
-// The page may be left open from one week to the next.
-task follow_the_calendar {
-  run while @reason == :calendar
-
-  loop {
-    @filing_date = planner.today()
-    await sleep(10s)
-  }
-}
-
-task give_up_used_date {
-  run while @reason is :used(filed) and filed != @hours
-
-  @reason = :calendar
-}
-
 pub view PutAway() {
   fn put_away() {
-    chosen = @filing_date else return
-    if not planner.put_away(chosen) { return }
-    if @reason != :calendar { @reason = :used(@hours) }
+    if not filing.put_away() { return }
 
     // There, this form gives way to the list.
     if showing.is_looking_back { Window.focus("usual-week") }
   }
 
   <form class="put-away" on.submit={put_away()}>
-    <input
-      id="filing-date"
-      type="date"
-      aria-label="A date in the week to put away"
-      required
-      value={edit @filing_date}
-      on.input={@reason = :chosen}
-    />
+    <DateField id="filing-date" aria-label="A date in the week to put away"/>
     <button>"Put this week away"</button>
   </form>
 }
@@ -129,7 +89,7 @@ view WeekChoice(monday: Date?, week: Week) {
 
 pub view ThrowOut(monday: Date) {
   fn throw_out() {
-    planner.throw_out(monday)
+    filing.throw_out(monday)
     Window.focus(if saved.archive.weeks.is_empty() { "filing-date" } else { "usual-week" })
   }
 

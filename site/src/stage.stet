@@ -4,13 +4,13 @@ import page
 import ./board { Board, Rect }
 import ./breeze { Breeze, gentle_breeze, gust }
 import ./camera { Camera }
+import ./edits
 import ./fort { Fort, home_at }
 import ./gesture { Gesture }
 import ./measure
 import ./paint/picture
 import ./paint/prints { Prints }
 import ./paint/tags { TagPlaces, tagged_at }
-import ./planner
 import ./point { Point }
 import ./saved
 import ./scene { Scene, Spot }
@@ -213,7 +213,7 @@ fn release(event: PointerEvent) {
   if held.pointer_id != event.id { return }
   if dropping_place() is some((id, place)) {
     // A breeze that's blowing sways the floor to and fro, but a frozen one holds it to one side.
-    planner.drop_blanket(id, if is_motion_reduced() { @breeze.unbend(place) } else { place })
+    edits.drop_blanket(id, if is_motion_reduced() { @breeze.unbend(place) } else { place })
   }
 
   if held.is_click() {

@@ -3,8 +3,8 @@ import browser
 import icons { Icon }
 import widgets/menus
 import widgets/toasts
+import ./edits
 import ./history
-import ./planner
 import ./sample { sample_week }
 import ./showing
 import ./week { Week }
@@ -32,11 +32,11 @@ pub view Toolbar() {
     <menus.Menu class="ghost icon" aria-label="More" popup_class="light">
       view label() { <Icon name={icons.ellipsis}/> }
       <menus.MenuItem on.click={save_picture()}>"Save a picture"</menus.MenuItem>
-      <menus.MenuItem disabled={showing.is_looking_back} on.click={planner.copy_to_ideal()}>
+      <menus.MenuItem disabled={showing.is_looking_back} on.click={edits.copy_to_ideal()}>
         "Make the ideal week match this one"
       </menus.MenuItem>
-      <menus.MenuItem on.click={planner.start_over(Week())}>"Empty the room"</menus.MenuItem>
-      <menus.MenuItem on.click={planner.start_over(sample_week())}>
+      <menus.MenuItem on.click={edits.start_over(Week())}>"Empty the room"</menus.MenuItem>
+      <menus.MenuItem on.click={edits.start_over(sample_week())}>
         "Bring back the sample week"
       </menus.MenuItem>
     </menus.Menu>

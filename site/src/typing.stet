@@ -1,8 +1,8 @@
 // What becomes of a name or a time that's still being typed.
 import browser
+import ./edits { Field }
 import ./minutes { written }
 import ./notices
-import ./planner { Field }
 import ./typed { minutes_in, name_in }
 
 // A field for something that's saved. The browser sends `change` when the person only looks at
@@ -11,13 +11,13 @@ pub view SavedField(field: Field, saved: Str, ...input) {
   var draft: Text? = none
 
   fn finish() {
-    if @draft.take() is some(typed) { notices.attempt(() => planner.type_over(field, typed)) }
+    if @draft.take() is some(typed) { notices.attempt(() => edits.type_over(field, typed)) }
   }
 
   // The person may never come back. If they do, they'll type on, so it isn't a mistake yet.
   fn save_so_far() {
     typed = copy @draft else return
-    planner.type_over(field, typed) catch _ {}
+    edits.type_over(field, typed) catch _ {}
   }
 
   // A page that's closed or reloaded gets no blur.

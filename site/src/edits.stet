@@ -1,6 +1,4 @@
-// Every change that a person can make to the week, and putting it away.
-import locale
-import time { Date }
+// Every change that a person can make to the week.
 import ./fabric { Fabric }
 import ./furnishing { fresh_fabric, roomiest_home }
 import ./history
@@ -132,31 +130,4 @@ pub fn remove_heading(id: Int) {
   if not change_or_explain((it, _) => it.remove_heading(id)) { return }
   showing.crawl_out()
   notices.show(:blanket_removed)
-}
-
-pub fn today() -> Date {
-  locale.local_date(Clock.now()) else panic("the browser doesn't know its own time zone")
-}
-
-// Returns false if it's refused.
-pub fn put_away(date: Date) -> Bool {
-  notices.attempt(() => history.step(:past_week(date.monday()), () => {
-    var archive = copy saved.archive
-    filing = archive.put_away(saved.week, date, today())
-
-    // A sample that had never been saved would otherwise start afresh, apart from its own past
-    // week. It goes first, or another tab would see that happen, and lose what's being typed there.
-    saved.set_week(saved.week)
-    saved.set_archive(archive)
-    notices.show(:put_away(filing, date.monday()))
-  }))
-}
-
-pub fn throw_out(monday: Date) {
-  notices.attempt(() => history.step(:past_week(monday), () => {
-    if saved.archive.filed(monday) is none { fail Refusal.gone }
-    saved.change_archive(it => it.throw_out(monday))
-    showing.pick(none)
-    notices.show(:thrown_out(monday))
-  }))
 }
