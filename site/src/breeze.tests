@@ -1,5 +1,5 @@
 import random
-import ./fort { Fort }
+import ./fort_helpers { at_rest }
 import ./furnishing { roomiest_home }
 import ./huddle { outline_of }
 import ./layout { Piece, floor_id }
@@ -65,8 +65,7 @@ fn expect_true_to_size(piece: Piece, minutes: Int, breeze: Breeze) {
 }
 
 fn expect_all_true_to_size(week: Week, breeze: Breeze) {
-  var fort = Fort()
-  fort.come_to_rest(week, :actual)
+  fort = at_rest(week, :actual)
   expect measure.is_settled(fort.layout, week, :actual)
   for blanket in fort.layout.blankets {
     id = blanket.piece.id

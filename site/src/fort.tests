@@ -1,22 +1,12 @@
 import random
 import sim
+import ./fort_helpers { at_rest, center_of }
 import ./furnishing { roomiest_home }
 import ./huddle { outline_of }
 import ./measure
 import ./minutes { Minutes }
 import ./sample { sample_week }
 import ./week { Percent }
-
-fn at_rest(week: Week, plan: Plan) -> Fort {
-  var fort = Fort()
-  fort.come_to_rest(week, plan)
-  fort
-}
-
-fn center_of(fort: Fort, id: Int) -> Point {
-  blanket = fort.layout.blanket(id) else panic("there's no such blanket")
-  outline_of(blanket.piece).center() else panic("the blanket has no area")
-}
 
 test "the blankets spread, and settle within four seconds" {
   week = sample_week()

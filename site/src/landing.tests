@@ -1,5 +1,5 @@
 import ./breeze { Breeze, gentle_breeze }
-import ./fort { Fort }
+import ./fort_helpers { at_rest, blanket_of }
 import ./furnishing { roomiest_home }
 import ./huddle { outline_of }
 import ./measure
@@ -8,10 +8,9 @@ import ./sample { sample_week }
 
 // A blanket's outline on a page that's opened with this week.
 fn settled_outline(week: Week, plan: Plan, id: Int) -> Polygon {
-  var opened = Fort()
-  opened.come_to_rest(week, plan)
+  opened = at_rest(week, plan)
   expect measure.is_settled(opened.layout, week, plan)
-  outline_of((opened.layout.blanket(id) else panic("there's no such blanket")).piece)
+  outline_of(blanket_of(opened, id).piece)
 }
 
 fn dropped(take week: Week, plan: Plan, id: Int, spot: Point) -> Polygon {

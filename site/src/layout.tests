@@ -1,13 +1,14 @@
 // A strip across the room's depth, from one number of ticks to another.
-fn strip(id: Int, stake_x: Across, left: Across, right: Across) -> Piece {
+pub fn strip(id: Int, stake_x: Across, left: Across, right: Across) -> Piece {
+  bottom = room_depth * ticks
   Piece {
     id,
     stake: Stake { at: Corner { x: stake_x, y: 0 }, weight: 0 },
     corners: [
       Corner { x: left, y: 0 },
       Corner { x: right, y: 0 },
-      Corner { x: right, y: 100 },
-      Corner { x: left, y: 100 },
+      Corner { x: right, y: bottom },
+      Corner { x: left, y: bottom },
     ],
   }
 }

@@ -1,4 +1,4 @@
-import ./layout { Across, Corner, Piece, Stake }
+import ./layout { Across, Corner, strip }
 import ./week { Home }
 
 // The week has 42 hours of email, which is a quarter of the room: 315 of its 1260 units.
@@ -14,20 +14,6 @@ fn email_week() -> Week {
   _ = week.add_activity(work, "Email")
   week.set_minutes(work, email, :actual, 42 * 60)
   week
-}
-
-fn strip(id: Int, stake_x: Across, left: Across, right: Across) -> Piece {
-  bottom = room_depth * ticks
-  Piece {
-    id,
-    stake: Stake { at: Corner { x: stake_x, y: 0 }, weight: 0 },
-    corners: [
-      Corner { x: left, y: 0 },
-      Corner { x: right, y: 0 },
-      Corner { x: right, y: bottom },
-      Corner { x: left, y: bottom },
-    ],
-  }
 }
 
 // The seam is well clear of the blanket, which leaves the floor a little small but within 0.75%.

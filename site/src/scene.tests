@@ -1,16 +1,14 @@
 import ./camera { Camera }
-import ./fort { Fort }
+import ./fort_helpers { at_rest }
 import ./sample { sample_week }
 
 const work = 5
 
 fn sample_scene(plan: Plan, inside: Int?) -> Scene {
-  var fort = Fort()
-  fort.come_to_rest(sample_week(), plan)
   Scene {
     week: sample_week(),
     plan,
-    layout: fort.layout,
+    layout: at_rest(sample_week(), plan).layout,
     breeze: Breeze { time: 2.0, strength: 0.5 },
     lens: Camera.whole_room().lens(Point { x: 900.0, y: 700.0 }),
     inside,

@@ -22,7 +22,7 @@ import ./week { Week }
 const idle_frame_ms = 30.0
 
 // The Crawl out button lies over this many pixels at the top of the canvas.
-const button_headroom = 56.0
+pub const button_headroom = 56.0
 
 data Click { spot: Spot?, is_touch: Bool }
 

@@ -1,7 +1,7 @@
 // Reads the canvas back, to check that what's painted is what was measured.
 import json
 import test_tabs { BrowserTab, TestColor, css, wait }
-import ../fort { Fort }
+import ../fort_helpers { at_rest, blanket_of, center_of }
 import ../helpers { enter, open_fort, open_heading, open_with, pixel_at, settle }
 import ../huddle { outline_of }
 import ../layout { Piece, floor_id }
@@ -82,10 +82,8 @@ test "half an hour of bare floor isn't hidden by its own tag" {
   tab.click("Crawl out")
   settle(tab)
 
-  var fort = Fort()
-  fort.come_to_rest(json.decode<Week>(tab.stored(:local, "week") else ""), :actual)
-  floor = fort.layout.blanket(floor_id) else panic("there's no bare floor")
-  center = outline_of(floor.piece).center() else panic("the bare floor has no area")
+  fort = at_rest(json.decode<Week>(tab.stored(:local, "week") else ""), :actual)
+  center = center_of(fort, floor_id)
   pixel = pixel_at(tab, center.x, center.y)
 
   // The tag's string ends at the center, and its paper is lighter than any floorboard.
@@ -106,8 +104,6 @@ fn brightness(tab: BrowserTab, piece: Piece) -> Int {
 
 test "patches are painted where the layout has them, each in its own shade" {
   tab = open_with(sample_week())
-  var fort = Fort()
-  fort.come_to_rest(sample_week(), :actual)
-  work = fort.layout.blanket(sample_week().headings[1].id) else panic("Work has no blanket")
+  work = blanket_of(at_rest(sample_week(), :actual), sample_week().headings[1].id)
   expect brightness(tab, work.patches[0]) > brightness(tab, work.patches[1]) + 30
 }

@@ -3,8 +3,7 @@
 import random
 import test_tabs { BrowserTab, TestColor, css, wait }
 import ../breeze { gentle_breeze }
-import ../camera { Camera }
-import ../fort { Fort }
+import ../fort_helpers { at_rest, blanket_of, lens_inside }
 import ../helpers { open_heading, open_with, pixel_at }
 import ../sample { sample_week }
 import ../week { Home, Name, Percent, Week }
@@ -44,11 +43,7 @@ fn expect_painted_in_place(piece: Piece, seam: F64, week: Week, recolored: Week)
   expect is_changed[inside.size..].count(it => it) == 0
 }
 
-fn blanket_in(week: Week, id: Int) -> Blanket {
-  var fort = Fort()
-  fort.come_to_rest(week, :actual)
-  fort.layout.blanket(id) else panic("there's no such blanket")
-}
+fn blanket_in(week: Week, id: Int) -> Blanket { blanket_of(at_rest(week, :actual), id) }
 
 // The second heading takes one minute, and is squeezed among larger ones.
 fn with_a_scrap(fabric: Fabric) -> Week {
@@ -98,8 +93,7 @@ test "a one-minute patch isn't lost in a huge blanket's rounded corner" {
 // From inside a blanket, how bright the picture is at each of these places in the room.
 fn brightness_inside(tab: BrowserTab, outline: Polygon, places: [Point]) -> List<Int> {
   canvas = tab.bounding_box(css("#room"))
-  size = Point { x: canvas.width, y: canvas.height.round() }
-  lens = Camera.around(outline).with_headroom(56.0, size).lens(size)
+  lens = lens_inside(outline, Point { x: canvas.width, y: canvas.height.round() })
   places.map(place => {
     pixel = lens.to_screen(Breeze { strength: gentle_breeze }.bend(place))
     color = tab.color_at(css("#room"), pixel.x, pixel.y)

@@ -4,9 +4,9 @@ import random
 import test_tabs { BrowserTab, css, open_blank_tab, wait }
 import ../breeze { Breeze, gentle_breeze }
 import ../camera { Camera }
-import ../fort { Fort }
+import ../fort_helpers { at_rest, lens_inside }
 import ../furnishing { roomiest_home }
-import ../helpers { enter, open_fort, open_heading, open_with, pixel_at, settle }
+import ../helpers { enter, open_heading, open_with, pixel_at, settle }
 import ../huddle { outline_of }
 import ../sample { sample_week }
 import ../week { Home, Name, Percent, Plan, Week }
@@ -51,8 +51,7 @@ fn words(lines: [Line]) -> List<Text> { tags_in(lines).map(tag => tag.text) }
 
 // The heading whose blanket is under each tag in the sample week.
 fn blankets_under(tab: BrowserTab, lines: [Line], plan: Plan) -> List<Text> {
-  var fort = Fort()
-  fort.come_to_rest(sample_week(), plan)
+  fort = at_rest(sample_week(), plan)
   origin = pixel_at(tab, 0.0, 0.0)
   scale = pixel_at(tab, 1.0, 0.0).x - origin.x
   tags_in(lines).map(tag => {
@@ -149,18 +148,18 @@ fn with_a_minute_of_tea() -> Week {
 test "a tiny blanket has a tag, which goes on top while its row is pointed at or has the focus"
     with test_tabs, Lettering = Reader {} {
   tab = open_with(with_a_minute_of_tea())
-  at_rest = copy Lettering.lines
-  expect words(at_rest) == ["Work/166h 59m", "Tea/1m", "Bare floor/1h"]
+  unlit = copy Lettering.lines
+  expect words(unlit) == ["Work/166h 59m", "Tea/1m", "Bare floor/1h"]
   tab.press_in("New heading", "shift+tab")
   wait(1s)
   expect words(Lettering.lines) == ["Work/166h 59m", "Bare floor/1h", "Tea/1m"]
   tab.press("tab")
   wait(1s)
-  expect Lettering.lines == at_rest
+  expect Lettering.lines == unlit
   tab.hover(css(".name", text: "Tea"))
   wait(1s)
   expect words(Lettering.lines) == ["Work/166h 59m", "Bare floor/1h", "Tea/1m"]
-  expect Lettering.lines.all(line => at_rest.has(line))
+  expect Lettering.lines.all(line => unlit.has(line))
 }
 
 test "a piece that has no room for a tag gets one while it's lit up, and the rest stay put"
@@ -171,12 +170,12 @@ test "a piece that has no room for a tag gets one while it's lit up, and the res
   open_heading(tab, "Errands")
   tab.resize(300, 400)
   wait(1s)
-  at_rest = copy Lettering.lines
-  expect words(at_rest).size >= 3 and words(at_rest).all(it => it.ends_with("/1h"))
+  unlit = copy Lettering.lines
+  expect words(unlit).size >= 3 and words(unlit).all(it => it.ends_with("/1h"))
   tab.focus("Time for Taking things to place 1")
   wait(1s)
-  expect Lettering.lines[..at_rest.size] == at_rest
-  expect words(Lettering.lines[at_rest.size..]) == ["Taking things to place 1/5m"]
+  expect Lettering.lines[..unlit.size] == unlit
+  expect words(Lettering.lines[unlit.size..]) == ["Taking things to place 1/5m"]
 }
 
 test "on a phone, every patch of Kids has a tag" with test_tabs, Lettering = Reader {} {
@@ -366,18 +365,15 @@ fn drawn_name(number: Int, length: Int) -> Name {
 }
 
 fn scene_on(tab: BrowserTab, week: Week, plan: Plan, inside: Int?) -> Scene {
-  var fort = Fort()
-  for shown in [Plan.actual, plan] {
-    if not fort.is_at_rest(week, shown) { fort.come_to_rest(week, shown) }
-  }
-
+  var fort = at_rest(week, :actual)
+  if not fort.is_at_rest(week, plan) { fort.come_to_rest(week, plan) }
   canvas = tab.bounding_box(css("#room"))
   size = Point { x: canvas.width.round(), y: canvas.height.round() }
   breeze = Breeze { strength: gentle_breeze }
   lens = Camera.whole_room().lens(size)
   scene = Scene { week, plan, layout: fort.layout, breeze, lens, inside }
   outline = scene.shelter() else return scene
-  Scene { ..scene, lens: Camera.around(outline).with_headroom(56.0, size).lens(size) }
+  Scene { ..scene, lens: lens_inside(outline, size) }
 }
 
 // Each tag lies on the piece that it names, or else its string leads there. This returns the pieces
