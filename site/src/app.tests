@@ -1,6 +1,7 @@
-import test_tabs { css, open_blank_tab, wait }
+import test_tabs { css, wait }
 import ./helpers {
-  enter, listed, on_saturday, open_fort, open_heading, pixel_at, settle, shuffling, status, tags,
+  Screen, add_activity, enter, listed, on_saturday, open_fort, open_heading, phone, pixel_at,
+  settle, shuffling, status, tags, tap_at,
 }
 
 with test_tabs
@@ -10,8 +11,7 @@ test "the README's example runs as it's shown" with Clock = on_saturday() {
   tab.click("start with an empty room")
   for (heading, activity, time) in [("Sleep", "Nights", "7 x 7h"), ("Work", "Desk", "5 x 9h")] {
     enter(tab, "New heading", heading)
-    tab.type("New activity", activity)
-    enter(tab, "Its time", time)
+    add_activity(tab, activity, time)
   }
 
   expect listed(tab) == ["Sleep 49h", "Work 45h", "Bare floor 74h"]
@@ -85,8 +85,7 @@ test "a time belongs to the week that it was typed in, which is where Undo retur
 test "a heading that has no time in the ideal week is folded away there" {
   tab = open_fort()
   enter(tab, "New heading", "Taxes")
-  tab.type("New activity", "Forms")
-  enter(tab, "Its time", "3")
+  add_activity(tab, "Forms", "3")
   expect tab.is_visible("Each patch is an activity. Click one to change its time.")
   tab.click("Ideal week")
   settle(tab)
@@ -95,15 +94,9 @@ test "a heading that has no time in the ideal week is folded away there" {
 }
 
 test "on a phone the page fits, and a tap crawls in without pressing what scrolls under it" {
-  tab = open_blank_tab()
-  tab.add_touch_screen()
-  tab.set_reduced_motion(true)
-  tab.resize(360, 740)
-  tab.visit("/")
+  tab = open_fort(screen: Screen { ..phone, width: 360, height: 740 })
   settle(tab)
-  chores = pixel_at(tab, 1100.0, 760.0)
-  tab.finger_down(css("#room"), chores.x, chores.y)
-  tab.finger_up()
+  tap_at(tab, pixel_at(tab, 1100.0, 760.0))
   wait(500ms)
   expect tags(tab).starts_with("Inside Chores") and tab.is_disabled("Undo")
   expect not tab.overflows_horizontally(css("html"))
@@ -126,8 +119,7 @@ test "the steppers and the form change only the ideal week while that's on show"
   tab.click("Ideal week")
   open_heading(tab, "Sleep")
   tab.click("15 minutes more for Naps")
-  tab.type("New activity", "Lie-ins")
-  enter(tab, "Its time", "2")
+  add_activity(tab, "Lie-ins", "2")
   expect listed(tab)[0] == "Sleep 57h 45m"
   tab.click("This week")
   expect listed(tab)[0] == "Sleep 46h 30m" and tab.value("Time for Lie-ins") == "0h"

@@ -1,6 +1,6 @@
 import random
-import test_tabs { css, open_blank_tab, role }
-import ./helpers { enter, listed, open_fort, open_heading, settle }
+import test_tabs { css, role }
+import ./helpers { choose, enter, listed, open_fort, open_heading, open_settings, settle }
 import ./showing { Tab }
 
 with test_tabs
@@ -38,19 +38,15 @@ test "two tabs share the week, and neither's Undo erases the other's work" {
 test "a blanket that another tab removes lets out whoever was in it" {
   (first, second) = (open_fort(), open_fort())
   open_heading(first, "Sleep")
-  open_heading(second, "Sleep")
+  open_settings(second, "Sleep")
   expect first.is_visible("Crawl out")
-  second.click("Rename, recolor, move or remove")
   second.click("Remove blanket")
   expect not first.is_visible("Crawl out")
   settle(first)
 }
 
 test "a saved week that's damaged gives the sample, and is kept" {
-  tab = open_blank_tab()
-  tab.set_reduced_motion(true)
-  tab.store(:local, "week", `{"headings":7}`)
-  tab.visit("/")
+  tab = open_fort(stored: `{"headings":7}`)
   expect tab.is_visible("Your saved week couldn’t be read.")
   open_heading(tab, "Sleep")
   enter(tab, "Time for Naps", "2")
@@ -119,8 +115,7 @@ test "a blanket that has gone stays closed, whatever comes to have its id" {
     (first, second) = (open_fort(), open_fort())
     open_heading(first, "Sleep")
     actor = if is_other_tab { second } else { first }
-    actor.click("More")
-    actor.click("Empty the room")
+    choose(actor, "Empty the room")
     enter(actor, "New heading", "Dog")
     expect first.is_visible("Crawl out") != is_other_tab
     actor.click("Undo")

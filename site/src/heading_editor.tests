@@ -1,10 +1,12 @@
 import json
 import random
-import test_tabs { BrowserTab, css, open_blank_tab, role, wait }
+import test_tabs { BrowserTab, css, role, wait }
 import ./helpers {
-  choose, click_floor, enter, last_notice, listed, move, open_fort, open_heading, open_with, settle,
-  shuffling, status, tags,
+  Screen, add_activity, choose, click_at, click_floor, enter, last_notice, listed, move, open_fort,
+  open_heading, open_settings, open_with, phone, remove_blanket, settle, shuffling, status, tags,
+  tap_at,
 }
+import ./point { Point }
 import ./sample { sample_week }
 
 with test_tabs
@@ -81,8 +83,7 @@ test "an activity is sewn on, renamed and removed" {
   tab = open_fort()
   open_heading(tab, "Sleep")
   expect tab.is_disabled("Sew on")
-  tab.type("New activity", " Snoozing ")
-  enter(tab, "Its time", "9m x 7")
+  add_activity(tab, " Snoozing ", "9m x 7")
   expect listed(tab)[0] == "Sleep 47h 33m"
   expect tab.is_focused("New activity") and tab.value("Its time") == ""
 
@@ -97,8 +98,7 @@ test "an activity is sewn on, renamed and removed" {
 test "an activity that doesn't fit isn't half added, and stays in the form" {
   tab = open_fort()
   open_heading(tab, "Sleep")
-  tab.type("New activity", "Hibernating")
-  enter(tab, "Its time", "17")
+  add_activity(tab, "Hibernating", "17")
   expect last_notice(tab) == "A week has only 168 hours, so there’s room for 16h 15m at most."
   expect tab.count(css(".activity")) == 3 and tab.value("New activity") == "Hibernating"
   tab.click("Sew on")
@@ -131,7 +131,7 @@ test "what's typed in any kind of field is saved, however the page is left" {
   for i, leaving in Leaving.all {
     for j, field in saved_fields {
       typed = "{i + 1}h {j + 1}m"
-      tab = open_settings()
+      tab = open_every_field()
       tab.type(css(field), typed)
       match leaving {
         :reload => tab.reload()
@@ -139,7 +139,7 @@ test "what's typed in any kind of field is saved, however the page is left" {
         :close => tab.close()
       }
 
-      later = open_settings()
+      later = open_every_field()
       expect later.value(css(field)) == typed
       later.close()
       if leaving != :close { tab.close() }
@@ -147,12 +147,14 @@ test "what's typed in any kind of field is saved, however the page is left" {
   }
 }
 
-fn open_settings() -> BrowserTab {
+fn open_every_field() -> BrowserTab {
   tab = open_fort()
-  tab.click(css(".heading:first-child .summary"))
-  tab.click(css(".blanket-settings summary"))
+  show_every_field(tab)
   tab
 }
+
+// The first heading may have been renamed.
+fn show_every_field(tab: BrowserTab) { open_settings(tab, tab.texts(css(".summary .name"))[0]) }
 
 test "a field that's half typed keeps the focus while the page is hidden" {
   tab = open_fort()
@@ -228,7 +230,7 @@ const half_typed: List<Text> = ["4", "4h", " 90m ", "8h x", "500", "", " "]
 test "in any field, a glance at another tab changes neither the text nor the cursor" {
   set_time_limit(3m)
   var rng = random.new(0)
-  tab = open_settings()
+  tab = open_every_field()
   for field in text_fields(tab) {
     for text in half_typed {
       tab.type(field, text)
@@ -250,7 +252,7 @@ test "in any field, a glance at another tab changes neither the text nor the cur
 
 test "typing gives way to another tab's change to the same field, and to no other" {
   set_time_limit(3m)
-  (tab, second) = (open_settings(), open_settings())
+  (tab, second) = (open_every_field(), open_every_field())
   for i, field in saved_fields.map(it => css(it)) {
     for j, other in saved_fields.map(it => css(it)) {
       for k, text in ["4 ", " "] + if i == 1 { ["8h x"] } else { [] } {
@@ -302,20 +304,12 @@ test "what a glance at another tab saves is a step of Undo of its own" {
 }
 
 test "a click or a tap that leaves the blanket saves what's typed first" {
-  tab = open_on_phone(true)
+  tab = open_fort(screen: phone)
   open_heading(tab, "Sleep")
   settle(tab)
   tab.type("Time for Nights", "45")
-  corner = tab.bounding_box(css("#room")).width - 20.0
-  if each(false, true) {
-    tab.finger_down(css("#room"), corner, 20.0)
-    tab.finger_up()
-  } else {
-    tab.point_at(css("#room"), corner, 20.0)
-    tab.pointer_down()
-    tab.pointer_up()
-  }
-
+  corner = Point { x: tab.bounding_box(css("#room")).width - 20.0, y: 20.0 }
+  if each(false, true) { tap_at(tab, corner) } else { click_at(tab, corner) }
   expect listed(tab)[0] == "Sleep 49h 30m" and tab.count(css("#heading-1.open")) == 0
 }
 
@@ -349,11 +343,7 @@ fn run_errand(tab: BrowserTab, errand: Errand) {
     }
     :copy_to_ideal => choose(tab, "Make the ideal week match this one")
     :add_heading => enter(tab, "New heading", "Dog")
-    :remove_heading => {
-      open_heading(tab, "Work")
-      tab.click(css(".blanket-settings summary"))
-      tab.click("Remove blanket")
-    }
+    :remove_heading => remove_blanket(tab, "Work")
     :move_in => {
       open_heading(tab, "Me")
       move(tab, "Reading", "Sleep")
@@ -412,7 +402,7 @@ test "Escape drops a new heading's name" {
 test "in any field, one Escape drops all that hasn't been saved, whatever else is showing" {
   set_time_limit(3m)
   (has_glanced, has_tooltip) = (each(false, true), each(false, true))
-  tab = open_settings()
+  tab = open_every_field()
 
   // A scroll would hide the tooltip, so everything has to fit.
   tab.resize(1280, 1200)
@@ -430,8 +420,7 @@ test "in any field, one Escape drops all that hasn't been saved, whatever else i
     tab.press("enter")
     tab.hide()
     tab.show()
-    tab.click(css(".heading:first-child .summary"))
-    tab.click(css(".blanket-settings summary"))
+    show_every_field(tab)
     expect (tab.stored(:local, "week"), listed(tab)) == before
     expect fields.all(it => tab.value(it) != "45")
   }
@@ -537,8 +526,7 @@ test "a heading that loses its last activity stays in the list, with its blanket
 test "two activities of the same name are both kept" {
   tab = open_fort()
   open_heading(tab, "Kids")
-  tab.type("New activity", "Reading")
-  enter(tab, "Its time", "2h")
+  add_activity(tab, "Reading", "2h")
   open_heading(tab, "Me")
   move(tab, "Reading", "Kids")
   expect (listed(tab)[2], listed(tab)[5], listed(tab)[6])
@@ -567,8 +555,7 @@ test "no move is offered until there's a second heading" {
   tab = open_fort()
   choose(tab, "Empty the room")
   enter(tab, "New heading", "Sleep")
-  tab.type("New activity", "Nights")
-  enter(tab, "Its time", "56h")
+  add_activity(tab, "Nights", "56h")
   expect tab.is_visible("Remove Nights") and not tab.is_visible("Move Nights to another heading")
   enter(tab, "New heading", "Rest")
   open_heading(tab, "Sleep")
@@ -597,17 +584,6 @@ test "when two tabs move one activity at once, it goes to just one heading" {
   expect tab.stored(:local, "week") == json.encode(week) and under(tab, 1).ends_with("Running")
 }
 
-// A touch screen has larger letters and buttons.
-fn open_on_phone(is_touch: Bool) -> BrowserTab {
-  tab = open_blank_tab()
-  if is_touch { tab.add_touch_screen() }
-  tab.set_frame_rate(4)
-  tab.set_reduced_motion(true)
-  tab.resize(390, 800)
-  tab.visit("/")
-  tab
-}
-
 fn tab_to(tab: BrowserTab, target: Str) {
   for _ in 0..30 {
     if tab.is_focused(target) { return }
@@ -619,7 +595,7 @@ fn tab_to(tab: BrowserTab, target: Str) {
 
 test "on a phone, the keyboard alone moves an activity, and keeps its place in the list" {
   set_time_limit(2m)
-  tab = open_on_phone(each(false, true))
+  tab = open_fort(screen: Screen { ..phone, is_touch: each(false, true) })
   tab_to(tab, css("#heading-10 .summary"))
   tab.press("enter")
   tab_to(tab, "Move Bath and stories to another heading")
@@ -636,7 +612,7 @@ test "on a phone, the keyboard alone moves an activity, and keeps its place in t
 }
 
 test "on a touch screen, the names and times can be read in full, and taps move an activity" {
-  tab = open_on_phone(true)
+  tab = open_fort(screen: phone)
   tab.click("Ideal week")
   open_heading(tab, "Kids")
   expect not tab.overflows_horizontally(css("html, .pages, .activity, .activity input"))

@@ -1,5 +1,7 @@
 import test_tabs { css }
-import ./helpers { enter, listed, open_fort, open_heading, settle, tags }
+import ./helpers {
+  add_activity, enter, listed, open_fort, open_heading, open_settings, settle, tags,
+}
 
 with test_tabs
 
@@ -15,8 +17,7 @@ test "a new heading is ready for its first activity, which gives it a blanket" {
   enter(tab, "New heading", "Dog")
   expect tab.is_focused("New activity") and listed(tab)[6] == "Dog 0h"
   settle(tab)
-  tab.type("New activity", "Walks")
-  enter(tab, "Its time", "30m x 14")
+  add_activity(tab, "Walks", "30m x 14")
   tab.click("Crawl out")
   settle(tab)
   expect tags(tab).starts_with("The living room: Bare floor 9h 15m, ")
@@ -25,8 +26,7 @@ test "a new heading is ready for its first activity, which gives it a blanket" {
 
 test "a heading is renamed, recolored and removed, and its hours go back to the floor" {
   tab = open_fort()
-  open_heading(tab, "Chores")
-  tab.click("Rename, recolor, move or remove")
+  open_settings(tab, "Chores")
   enter(tab, "Heading’s name", "Housework")
   tab.click("Plum")
   expect listed(tab)[3] == "Housework 21h 30m" and tab.attribute("Plum", "aria-pressed") == "true"

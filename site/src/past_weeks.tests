@@ -1,11 +1,12 @@
 import json
 import random
-import test_tabs { BrowserTab, css, open_blank_tab, role, wait }
+import test_tabs { BrowserTab, css, role, wait }
 import ./archive { Archive }
 import ./furnishing { roomiest_home }
 import ./helpers {
-  choose, date_field, enter, last_notice, listed, move, on_saturday, open_fort, open_heading,
-  open_with, put_away, settle, tags, click_floor, point_at_floor, shuffling, status,
+  add_activity, caption, choose, click_floor, date_field, drag_floor, enter, last_notice, listed,
+  move, on_saturday, open_fort, open_heading, open_settings, open_with, put_away, remove_blanket,
+  saved_week, settle, shuffling, status, tags,
 }
 import ./sample { sample_week }
 import ./week { Name, Week }
@@ -62,10 +63,7 @@ test "putting away what's already there isn't a step of Undo, and leaves Redo al
 }
 
 test "today goes by the local calendar, even on a page that's left open" {
-  tab = open_blank_tab()
-  tab.set_reduced_motion(true)
-  tab.set_time_zone("Pacific/Kiritimati")
-  tab.visit("/")
+  tab = open_fort(time_zone: "Pacific/Kiritimati")
   expect tab.value(date_field) == "2027-01-10"
 
   // It's now Monday there, and still Sunday in Greenwich.
@@ -103,9 +101,7 @@ test "a tab that missed another's filing neither undoes it nor writes over it" {
   }
 }
 
-fn saved_ids(tab: BrowserTab) -> List<Int> {
-  json.decode<Week>(tab.stored(:local, "week") else "").headings.map(it => it.id)
-}
+fn saved_ids(tab: BrowserTab) -> List<Int> { saved_week(tab).headings.map(it => it.id) }
 
 test "starting over leaves past weeks alone, and shares no id with them" {
   tab = open_fort()
@@ -141,7 +137,6 @@ const the_usual = "The usual week"
 const fourth = "Week of 4 Jan 2027"
 
 fn titles(tab: BrowserTab) -> List<Text> { tab.texts(css(".shelf .title")) }
-fn caption(tab: BrowserTab) -> Text { tab.texts(css(".caption")).join("") }
 fn patches(tab: BrowserTab) -> List<Text> { tab.texts(css(".past-activity")) }
 
 fn look_at(tab: BrowserTab, title: Str) {
@@ -178,9 +173,7 @@ test "a past week and the usual week settle with their hours, and a drag changes
     look_at(tab, title)
     expect tab.texts(css("h2")) == [title] and listed(tab) == sample_hours
     expect tagged(tab) == sample_hours.sorted()
-    point_at_floor(tab, 166.0, 710.0)
-    tab.pointer_down()
-    point_at_floor(tab, 1012.0, 275.0)
+    drag_floor(tab, (166.0, 710.0), (1012.0, 275.0))
     wait(500ms)
     expect tab.count(css(".dragging")) == 0 and status(tab) != shuffling
     tab.pointer_up()
@@ -208,14 +201,11 @@ test "a past week can be crawled into, but has nothing to edit" {
 }
 
 fn rename_work_and_remove_me(tab: BrowserTab) {
-  open_heading(tab, "Work")
+  open_settings(tab, "Work")
   enter(tab, "Time for Email", "3h")
-  tab.click("Rename, recolor, move or remove")
   enter(tab, "Heading’s name", "Job")
   tab.click("Plum")
-  open_heading(tab, "Me")
-  tab.click("Rename, recolor, move or remove")
-  tab.click("Remove blanket")
+  remove_blanket(tab, "Me")
 }
 
 test "a past week has its own names and times, and the usual week has today's names" {
@@ -243,10 +233,7 @@ test "a past week has its own names and times, and the usual week has today's na
 test "the seams slide to a past week, which lies as this week does now" {
   set_time_limit(2m)
   tab = open_with_a_past_week(is_animated: true)
-  settle(tab)
-  point_at_floor(tab, 166.0, 710.0)
-  tab.pointer_down()
-  point_at_floor(tab, 1012.0, 275.0)
+  drag_floor(tab, (166.0, 710.0), (1012.0, 275.0))
   tab.pointer_up()
   open_heading(tab, "Sleep")
   enter(tab, "Time for Nights", "38h")
@@ -273,11 +260,6 @@ test "Undo goes to the past week that it changes, and back to this week for an e
   tab.click("Past weeks")
   tab.click("Undo")
   expect tab.texts(css("h2")) == ["This week"] and listed(tab)[0] == "Sleep 49h 30m"
-}
-
-fn add_activity(tab: BrowserTab, name: Str, time: Str) {
-  tab.type("New activity", name)
-  enter(tab, "Its time", time)
 }
 
 fn start_again_with_sleep(tab: BrowserTab) {
@@ -616,7 +598,7 @@ test "in a drawn run, only a filing, or undoing or redoing one, changes the past
       if roll < 5 or listed(tab).size > 9 {
         date = Date { year: 2026, month: 12, day: 1 + rng.below(21) }
         put_away(tab, "{date}")
-        week = json.decode<Week>(tab.stored(:local, "week") else "")
+        week = saved_week(tab)
         is_step = expected.put_away(week, date, date) != :already_there
       } else if roll == 5 and listed(tab).size > 1 {
         choose(tab, "Empty the room")
@@ -789,7 +771,7 @@ test "on Past weeks, no button or choice changes an activity of the weeks that a
   title = each(the_usual, fourth)
   tab = open_with_a_past_week()
   set_nights(tab, "10h")
-  (week, past) = (tab.stored(:local, "week") else "", tab.stored(:local, "past-weeks"))
+  (week, past) = (saved_week(tab), tab.stored(:local, "past-weeks"))
   look_at(tab, title)
   tab.click("More")
   controls = ":is(main button, [role=menuitem]):enabled"
@@ -797,14 +779,14 @@ test "on Past weeks, no button or choice changes an activity of the weeks that a
   tab.press("escape")
   expect labels.has("Empty the room") and labels.has("Crawl out")
   for label in labels {
-    tab.store(:local, "week", week)
+    tab.store(:local, "week", json.encode(week))
     tab.store(:local, "past-weeks", past)
     look_at(tab, title)
     if not tab.is_visible("Crawl out") { open_heading(tab, "Sleep") }
     if tab.count(css(controls, text: label)) == 0 { tab.click("More") }
     tab.click(css(controls, text: label))
-    after = json.decode<Week>(tab.stored(:local, "week") else "")
-    for was in json.decode<Week>(week).headings.flat_map(it => it.activities) {
+    after = saved_week(tab)
+    for was in week.headings.flat_map(it => it.activities) {
       if after.activity(was.id) is some(now) { expect now == was }
     }
   }

@@ -1,6 +1,7 @@
-import json
 import test_tabs { BrowserTab, css, role, wait }
-import ./helpers { click_floor, open_fort, pixel_at, point_at_floor, settle, tags }
+import ./helpers {
+  click_at, click_floor, drag_floor, open_fort, pixel_at, point_at, saved_week, settle, tags,
+}
 import ./sample { sample_week }
 import ./week { Home }
 
@@ -28,9 +29,7 @@ test "clicking a blanket crawls inside, and there are three ways out" {
   wait(2s)
   click_floor(tab, 100.0, 200.0)
   wait(2s)
-  tab.point_at(css("#room"), 5.0, 300.0)
-  tab.pointer_down()
-  tab.pointer_up()
+  click_at(tab, Point { x: 5.0, y: 300.0 })
   expect tags(tab) == whole_room
 }
 
@@ -53,12 +52,9 @@ fn heading_at(tab: BrowserTab, x: F64, y: F64) -> Text {
 }
 
 fn drag_chores_to_far_left(tab: BrowserTab) {
-  settle(tab)
-  point_at_floor(tab, 1100.0, 700.0)
-  tab.pointer_down()
-  point_at_floor(tab, 600.0, 400.0)
+  drag_floor(tab, (1100.0, 700.0), (600.0, 400.0))
   wait(500ms)
-  point_at_floor(tab, 40.0, 40.0)
+  point_at(tab, pixel_at(tab, 40.0, 40.0))
   wait(500ms)
 }
 
@@ -76,16 +72,9 @@ test "a dragged blanket stays where it's dropped, with the same hours, until tha
   expect heading_at(tab, 60.0, 60.0) == "Chores"
 }
 
-fn drag(tab: BrowserTab, from: (F64, F64), to: (F64, F64)) {
-  settle(tab)
-  point_at_floor(tab, from.0, from.1)
-  tab.pointer_down()
-  point_at_floor(tab, to.0, to.1)
-}
-
 test "Me lands on the middle of Sleep, in one step of Undo" {
   tab = open_fort()
-  drag(tab, (166.0, 710.0), (227.0, 317.0))
+  drag_floor(tab, (166.0, 710.0), (227.0, 317.0))
   tab.pointer_up()
   settle(tab)
   expect heading_at(tab, 227.0, 317.0) == "Me" and tags(tab) == whole_room
@@ -101,7 +90,7 @@ test "in either week, the page says that it's settled only once the blanket has 
   set_time_limit(2m)
   tab = open_fort(is_animated: true)
   tab.click(role(:tab, each("This week", "Ideal week")))
-  drag(tab, (166.0, 740.0), (1012.0, 275.0))
+  drag_floor(tab, (166.0, 740.0), (1012.0, 275.0))
   tab.pointer_up()
   settle(tab)
   click_floor(tab, 1012.0, 275.0)
@@ -111,7 +100,7 @@ test "in either week, the page says that it's settled only once the blanket has 
 test "Escape puts every blanket back, with nothing to undo" {
   set_time_limit(2m)
   tab = open_fort()
-  drag(tab, (1012.0, 667.0), (1012.0, 275.0))
+  drag_floor(tab, (1012.0, 667.0), (1012.0, 275.0))
   wait(500ms)
   tab.press("escape")
   tab.pointer_up()
@@ -156,10 +145,7 @@ fn arrangement(tab: BrowserTab) -> List<Text> {
 
 test "the room is as it was left when the page is opened again" {
   tab = open_fort()
-  settle(tab)
-  point_at_floor(tab, 200.0, 300.0)
-  tab.pointer_down()
-  point_at_floor(tab, 630.0, 400.0)
+  drag_floor(tab, (200.0, 300.0), (630.0, 400.0))
   tab.pointer_up()
   wait(500ms)
   left = arrangement(tab)
@@ -185,8 +171,6 @@ test "the keyboard can move a blanket, as a drag does" {
   move_by_keys(tab, "Chores", ["Move left", "Move up"], 8)
   expect heading_at(tab, 60.0, 60.0) == "Chores" and tags(tab) == whole_room
 }
-
-fn saved_week(tab: BrowserTab) -> Week { json.decode<Week>(tab.stored(:local, "week") else "") }
 
 test "the keyboard can take a blanket to each corner that a drag can, and changes nothing else" {
   set_time_limit(2m)

@@ -1,5 +1,8 @@
 import test_tabs { becomes_true, css }
-import ./helpers { choose, enter, last_notice, listed, open_fort, open_heading, settle, tags }
+import ./helpers {
+  add_activity, choose, enter, last_notice, listed, open_fort, open_heading, remove_blanket, settle,
+  tags,
+}
 
 with test_tabs
 
@@ -12,8 +15,7 @@ test "a parent starts with an empty room, and builds both weeks" {
   expect tab.is_visible("The floor is the week’s 168 hours, and the cat has all of them.")
 
   enter(tab, "New heading", "Sleep")
-  tab.type("New activity", "Nights")
-  enter(tab, "Its time", "6:30 x 7")
+  add_activity(tab, "Nights", "6:30 x 7")
   tab.click("Ideal week")
   expect listed(tab) == ["Sleep 0h", "Bare floor 168h"]
   tab.click("Start from this week’s hours")
@@ -42,9 +44,7 @@ test "emptying the room offers Undo unless it was the sample, and shows This wee
   choose(tab, "Empty the room")
   expect listed(tab) == ["Bare floor 168h"] and last_notice(tab) == ""
   tab.click("Undo")
-  open_heading(tab, "Me")
-  tab.click("Rename, recolor, move or remove")
-  tab.click("Remove blanket")
+  remove_blanket(tab, "Me")
   expect last_notice(tab) == "The blanket is gone from both weeks. Undo brings it back."
   tab.click("Past weeks")
   choose(tab, "Empty the room")

@@ -1,8 +1,7 @@
 // Reads the canvas back, to check that what's painted is what was measured.
-import json
 import test_tabs { BrowserTab, TestColor, css, wait }
 import ../fort_helpers { at_rest, blanket_of, center_of }
-import ../helpers { enter, open_fort, open_heading, open_with, pixel_at, settle }
+import ../helpers { enter, open_fort, open_heading, open_with, pixel_at, saved_week, settle }
 import ../huddle { outline_of }
 import ../layout { Piece, floor_id }
 import ../sample { sample_week }
@@ -82,7 +81,7 @@ test "half an hour of bare floor isn't hidden by its own tag" {
   tab.click("Crawl out")
   settle(tab)
 
-  fort = at_rest(json.decode<Week>(tab.stored(:local, "week") else ""), :actual)
+  fort = at_rest(saved_week(tab), :actual)
   center = center_of(fort, floor_id)
   pixel = pixel_at(tab, center.x, center.y)
 

@@ -1,12 +1,14 @@
 // Reads the words that are written on the canvas.
-import json
 import random
-import test_tabs { BrowserTab, css, open_blank_tab, wait }
+import test_tabs { BrowserTab, css, wait }
 import ../breeze { Breeze, gentle_breeze }
 import ../camera { Camera }
 import ../fort_helpers { at_rest, lens_inside }
 import ../furnishing { roomiest_home }
-import ../helpers { enter, open_heading, open_with, pixel_at, settle }
+import ../helpers {
+  add_activity, drag, enter, open_fort, open_heading, open_with, phone, pixel_at, point_at,
+  saved_week, settle, tap_at,
+}
 import ../huddle { outline_of }
 import ../sample { sample_week }
 import ../week { Home, Name, Percent, Plan, Week }
@@ -201,8 +203,7 @@ test "on a phone, every patch of Kids has a tag" with test_tabs, Lettering = Rea
 fn open_with_partner() -> BrowserTab {
   tab = open_with(sample_week())
   enter(tab, "New heading", "Partner")
-  tab.type("New activity", "Talking")
-  enter(tab, "Its time", "15m")
+  add_activity(tab, "Talking", "15m")
   tab.click("Crawl out")
   wait(1s)
   tab
@@ -455,7 +456,7 @@ test "pointing at or clicking any part of a hanging tag acts on its own blanket"
   set_time_limit(2m)
   tab = open_with_partner()
   for pixel in paper_of(Lettering.papers, "Partner").probes() {
-    tab.point_at(css("#room"), pixel.x, pixel.y)
+    point_at(tab, pixel)
     wait(500ms)
     expect lit_up(Lettering.lines) == "Partner"
     tab.pointer_down()
@@ -468,24 +469,16 @@ test "pointing at or clicking any part of a hanging tag acts on its own blanket"
 
 test "dragging a hanging tag moves its own blanket" with test_tabs, Lettering = Reader {} {
   tab = open_with_partner()
-  (from, to) = (paper_of(Lettering.papers, "Partner").middle(), pixel_at(tab, 20.0, 20.0))
-  tab.point_at(css("#room"), from.x, from.y)
-  tab.pointer_down()
-  tab.point_at(css("#room"), to.x, to.y)
+  drag(tab, paper_of(Lettering.papers, "Partner").middle(), pixel_at(tab, 20.0, 20.0))
   tab.pointer_up()
-  partner = json.decode<Week>(tab.stored(:local, "week") else "").headings[6]
+  partner = saved_week(tab).headings[6]
   expect partner.home.across < 20 and partner.home.down < 20
 }
 
 test "on a phone, a tap on a hanging tag or its badge stays inside, and shows its activity's time"
     with test_tabs, Lettering = Reader {} {
   set_time_limit(2m)
-  tab = open_blank_tab()
-  tab.add_touch_screen()
-  tab.set_frame_rate(4)
-  tab.set_reduced_motion(true)
-  tab.resize(390, 800)
-  tab.visit("/")
+  tab = open_fort(screen: phone)
   tab.click("Ideal week")
   open_heading(tab, "Kids")
   wait(1s)
@@ -493,8 +486,7 @@ test "on a phone, a tap on a hanging tag or its badge stays inside, and shows it
     tab.scroll_by(css("#room"), 0.0, -2000.0)
     wait(500ms)
     expect not is_in_sight(tab, "Time for Finding shoes")
-    tab.finger_down(css("#room"), pixel.x, pixel.y)
-    tab.finger_up()
+    tap_at(tab, pixel)
     wait(500ms)
     expect tab.is_visible("Crawl out") and is_in_sight(tab, "Time for Finding shoes")
   }
@@ -515,7 +507,7 @@ test "in a crowd, each tag lights up its own patch" with test_tabs, Lettering = 
   papers = copy Lettering.papers
   expect papers.size == 12
   for paper in papers {
-    tab.point_at(css("#room"), paper.middle().x, paper.middle().y)
+    point_at(tab, paper.middle())
     wait(500ms)
     expect Lettering.papers.last() == paper
   }
