@@ -1,8 +1,9 @@
 import test_tabs { css, wait }
 import ./helpers {
-  Screen, add_activity, enter, listed, on_saturday, open_fort, open_heading, phone, pixel_at,
-  settle, shuffling, status, tags, tap_at,
+  Screen, add_activity, enter, listed, open_fort, open_heading, phone, pixel_at, settle, shuffling,
+  status, tags, tap_at,
 }
+import ./past_helpers { on_saturday }
 
 with test_tabs
 

@@ -1,5 +1,4 @@
 // Steps that several files of page tests share.
-import clock { FakeClock }
 import json
 import test_tabs { BrowserTab, becomes_true, css, open_blank_tab, role }
 import ./camera { Camera }
@@ -104,6 +103,11 @@ pub fn enter(tab: BrowserTab, field: Str, text: Str) {
   tab.press("enter")
 }
 
+pub fn set_nights(tab: BrowserTab, time: Str) {
+  if not tab.is_visible("Time for Nights") { open_heading(tab, "Sleep") }
+  enter(tab, "Time for Nights", time)
+}
+
 // A heading has to be open.
 pub fn add_activity(tab: BrowserTab, name: Str, time: Str) {
   tab.type("New activity", name)
@@ -133,14 +137,4 @@ pub fn move(tab: BrowserTab, activity: Str, heading: Str) {
 // The newest toast's words, without its close button.
 pub fn last_notice(tab: BrowserTab) -> Text {
   (tab.texts(css(".toast")).first() else "").replace(" ×", "")
-}
-
-// Noon in Greenwich on Saturday 9 January 2027.
-pub fn on_saturday() -> FakeClock { FakeClock { ms: 1_799_496_000_000 } }
-
-pub const date_field = "A date in the week to put away"
-
-pub fn put_away(tab: BrowserTab, date: Str) {
-  tab.type(date_field, date)
-  tab.click("Put this week away")
 }

@@ -1,10 +1,12 @@
-import test_tabs { becomes_true, css }
+import json
+import test_tabs { becomes_true, css, role }
 import ./helpers {
-  add_activity, choose, enter, last_notice, listed, open_fort, open_heading, remove_blanket, settle,
-  tags,
+  add_activity, choose, enter, last_notice, listed, open_fort, open_heading, remove_blanket,
+  saved_week, set_nights, settle, tags,
 }
+import ./past_helpers { fourth, look_at, on_saturday, open_with_a_past_week, the_usual }
 
-with test_tabs
+with test_tabs, Clock = on_saturday()
 
 test "a parent starts with an empty room, and builds both weeks" {
   tab = open_fort()
@@ -59,6 +61,57 @@ test "the ideal week can be made to match this one" {
   choose(tab, "Make the ideal week match this one")
   expect tab.is_visible("Every blanket is the same size as it is this week.")
   expect listed(tab) == this_week
+}
+
+const copy_choice = "Make the ideal week match this one"
+
+test "the ideal week can be made to match this one from its own tab or this week's, and no other" {
+  tab = open_with_a_past_week()
+  set_nights(tab, "10h")
+  for title in [the_usual, fourth] {
+    look_at(tab, title)
+    tab.click("More")
+    expect tab.is_disabled(copy_choice)
+    tab.press("escape")
+    expect tab.texts(css("h2")) == [title]
+  }
+
+  for label in ["This week", "Ideal week"] {
+    tab.click(role(:tab, "Ideal week"))
+    expect listed(tab)[0] == "Sleep 55h 30m"
+    tab.click(role(:tab, label))
+    choose(tab, copy_choice)
+    expect tab.texts(css("h2")) == ["Ideal week"] and listed(tab)[0] == "Sleep 14h 30m"
+    tab.click("Undo")
+    expect listed(tab)[0] == "Sleep 55h 30m"
+  }
+}
+
+// It presses whatever it finds. Starting over keeps no activity, and shows This week.
+test "on Past weeks, no button or choice changes an activity of the weeks that are out of sight" {
+  set_time_limit(3m)
+  title = each(the_usual, fourth)
+  tab = open_with_a_past_week()
+  set_nights(tab, "10h")
+  (week, past) = (saved_week(tab), tab.stored(:local, "past-weeks"))
+  look_at(tab, title)
+  tab.click("More")
+  controls = ":is(main button, [role=menuitem]):enabled"
+  labels = tab.texts(css(controls))
+  tab.press("escape")
+  expect labels.has("Empty the room") and labels.has("Crawl out")
+  for label in labels {
+    tab.store(:local, "week", json.encode(week))
+    tab.store(:local, "past-weeks", past)
+    look_at(tab, title)
+    if not tab.is_visible("Crawl out") { open_heading(tab, "Sleep") }
+    if tab.count(css(controls, text: label)) == 0 { tab.click("More") }
+    tab.click(css(controls, text: label))
+    after = saved_week(tab)
+    for was in week.headings.flat_map(it => it.activities) {
+      if after.activity(was.id) is some(now) { expect now == was }
+    }
+  }
 }
 
 test "a picture of the fort can be saved" {
