@@ -96,6 +96,11 @@ pub fn listed(tab: BrowserTab) -> List<Text> {
   List.filled_by(names.size, i => "{names[i]} {hours[i]}")
 }
 
+// The activities of the heading at this place in the list, counting from 0.
+pub fn under(tab: BrowserTab, place: Int) -> Text {
+  tab.texts(css(".heading .summary small"))[place]
+}
+
 pub fn open_heading(tab: BrowserTab, name: Str) { tab.click(css(".summary .name", text: name)) }
 
 pub fn enter(tab: BrowserTab, field: Str, text: Str) {

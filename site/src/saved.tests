@@ -1,8 +1,37 @@
 import test_tabs { BrowserTab, css }
-import ./helpers { choose, enter, listed, open_fort, saved_week }
+import ./helpers { choose, enter, listed, open_fort, open_heading, saved_week }
 import ./past_helpers { filed, on_saturday, open_with_a_past_week, put_away_button, sample_hours }
 
 with test_tabs, Clock = on_saturday()
+
+test "two tabs share the week, and neither's Undo erases the other's work" {
+  (first, second) = (open_fort(), open_fort())
+  open_heading(first, "Sleep")
+  open_heading(second, "Work")
+  enter(first, "Time for Naps", "11")
+  enter(second, "Time for Email", "20")
+  enter(second, "Time for Email", "10")
+  expect listed(first) == listed(second)
+  expect listed(first)[..2] == ["Sleep 56h 30m", "Work 47h"]
+  expect first.is_disabled("Undo") and second.is_enabled("Undo")
+}
+
+test "when the browser can't save, the page says so" {
+  tab = open_fort()
+  tab.set_storage_full(true)
+  open_heading(tab, "Sleep")
+  enter(tab, "Time for Naps", "2")
+  expect tab.screen().contains("saved")
+}
+
+test "a saved week that's damaged gives the sample, and is kept" {
+  tab = open_fort(stored: `{"headings":7}`)
+  expect tab.is_visible("Your saved week couldn’t be read.")
+  open_heading(tab, "Sleep")
+  enter(tab, "Time for Naps", "2")
+  expect listed(tab)[0] == "Sleep 47h 30m"
+  expect tab.stored(:local, "week.unread") == `{"headings":7}`
+}
 
 test "past weeks that are damaged are kept, and this week still opens" {
   tab = open_with_a_past_week()
