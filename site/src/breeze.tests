@@ -33,7 +33,7 @@ test "the gentle breeze keeps within its sway" {
   }
 }
 
-test "a seam really does move" {
+test "the breeze moves a seam as time passes" {
   point = Point { x: 150.0, y: 100.0 }
   expect gale(10).bend(point).distance_to(gale(40).bend(point)) > 10.0
 }
@@ -104,7 +104,7 @@ test "every piece is painted to its own size, within its own outline" (seed: Int
   expect_all_true_to_size(lopsided_week(seed), strongest(time))
 }
 
-test "so is one minute of bare floor, as a wedge or as a thread" (
+test "one minute of bare floor is painted to its own size, as a wedge or as a thread" (
   across: Percent,
   down: Percent,
   time: u8,
@@ -117,7 +117,9 @@ test "so is one minute of bare floor, as a wedge or as a thread" (
   }
 }
 
-test "and a minute's thread that crosses the room between two blankets" (time: u8) {
+test "a minute's thread between two blankets is painted to its own size, across the room" (
+  time: u8,
+) {
   var week = Week()
   for (across, minutes) in [(20, 4000), (50, 1), (80, 6079)] {
     heading = week.add_heading("Heading", :teal, Home { across: Percent(across), down: 50 })
@@ -140,13 +142,16 @@ fn dragged_about(take week: Week, seed: Int) -> Week {
 }
 
 // With longer curves, these paint a minute over 0.25% off, or stray by over 0.15.
-test "and the pieces of three weeks whose blankets have been dragged about" {
+test "the pieces of three weeks that need the shortest curves are painted to their own sizes" {
   for seed in [1090, 2041, 19_559] {
     expect_all_true_to_size(dragged_about(lopsided_week(seed), seed), strongest(u8.wrap(seed)))
   }
 }
 
-test "and every piece, wherever the blankets are dragged" (seed: Int, time: u8) {
+test "every piece is painted to its own size, wherever the blankets are dragged" (
+  seed: Int,
+  time: u8,
+) {
   set_time_limit(3m)
   expect_all_true_to_size(dragged_about(lopsided_week(seed), seed), strongest(time))
 }

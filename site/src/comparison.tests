@@ -19,7 +19,7 @@ test "a week may have no winners, no losers, or neither" {
   expect story(week) == "Sleep (−1h) gave some floor back."
 }
 
-test "a long list is cut short" {
+test "a caption with many winners or losers is cut short" {
   var week = sample_week()
   for heading in sample_week().headings {
     for activity in heading.activities { week.set_minutes(heading.id, activity.id, :ideal, 0) }

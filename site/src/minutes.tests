@@ -36,7 +36,7 @@ test "a fraction of a minute is rounded" {
   expect parse("0.4m") == 0
 }
 
-test "anything else is refused" {
+test "text that isn't a length of time is refused" {
   for typed in [
     "", "h", "-2", "7:5", "7:75", "2 days", "30m 2h", "1h 2h", "1 2", "2x", "1e3", "½", "1.2.3m",
   ] {

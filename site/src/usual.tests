@@ -27,7 +27,7 @@ test "there's no usual week until one is put away, and then it's that one" {
   expect usual_week(archive, sample_week()) == sample_week()
 }
 
-test "it averages the four latest by date, whichever was put away last" {
+test "the usual week averages the four latest by date, whichever was put away last" {
   var archive = Archive(), week = sample_week()
   for weeks_ago, nights in [49, 47, 45, 44, 30] {
     week.set_minutes(1, 2, :actual, nights * 60)
@@ -51,7 +51,7 @@ test "the headings are rounded before their activities, and ties go to the first
   expect usual_of(archive, week) == week.with_times([[2401, 300], [3600], [3779]])
 }
 
-test "the floor loses a tie, and wins with a larger fraction" {
+test "in rounding the usual week, the floor loses a tie, and wins with a larger fraction" {
   var archive = Archive(), week = Week()
   _ = week.add_activity(week.add_heading("Tea", :teal, middle), "Sipping")
   for weeks_ago, minutes in [1, 0] { file(edit archive, week.with_times([[minutes]]), weeks_ago) }

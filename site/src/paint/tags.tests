@@ -76,7 +76,8 @@ test "each tag gives the name and the time of what it lies on"
   expect blankets_under(tab, Lettering.lines, :actual) == sample_names
 }
 
-test "in the ideal week, it gives the gain or loss too" with test_tabs, Lettering = Reader {} {
+test "in the ideal week, each tag gives its gain or loss too"
+    with test_tabs, Lettering = Reader {} {
   tab = open_with(sample_week())
   tab.click("Ideal week")
   settle(tab)
