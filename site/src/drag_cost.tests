@@ -1,7 +1,7 @@
 // How much work a step of a drag takes.
 import random
 import sim
-import ./fort { home_at }
+import ./fort { Blueprint, home_at }
 import ./fort_helpers { at_rest, full_week }
 import ./point { Point }
 import ./week { Plan, Week }
@@ -10,20 +10,18 @@ import ./week { Plan, Week }
 // simulated, so this counts the memory that's asked for, which each cut of an outline adds to.
 fn cost_of_dragging(take week: Week, plan: Plan, is_animated: Bool) -> F64 {
   var fort = at_rest(week, if plan == :ideal { :actual } else { :ideal })
-  fort.advance(week, plan, 1.0 / 60.0)
+  switched = Blueprint { week, plan }
+  fort.advance(switched, 1.0 / 60.0)
   sliding = sim.bytes_allocated(() => {
-    for _ in 0..10 { fort.advance(week, plan, 1.0 / 60.0) }
+    for _ in 0..10 { fort.advance(switched, 1.0 / 60.0) }
   })
 
-  fort.come_to_rest(week, plan)
+  fort.come_to_rest(switched)
   dragging = sim.bytes_allocated(() => {
     for step in 0..10 {
       week.set_home(week.headings[0].id, home_at(Point { x: 120.0, y: 70.0 } * F64(step)))
-      if is_animated {
-        fort.advance(week, plan, 1.0 / 60.0, is_rough: true)
-      } else {
-        fort.leap(week, plan)
-      }
+      in_hand = Blueprint { week, plan, pegging: :rough }
+      if is_animated { fort.advance(in_hand, 1.0 / 60.0) } else { fort.leap(in_hand) }
     }
   })
 

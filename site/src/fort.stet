@@ -2,7 +2,7 @@
 import math { pi }
 import ./huddle { Cloth, Huddle, Wish, pegged }
 import ./layout { Blanket, Layout, floor_id, room_depth, room_width }
-import ./pegs
+import ./pegs { Pegging }
 import ./point { Point }
 import ./polygon { Line, Polygon }
 import ./week { Heading, Home, Plan, Week }
@@ -23,66 +23,46 @@ const patch_homes = [
   (-2, 1),
 ]
 
-// A fort `is_rough` while a blanket is being dragged, when speed matters more than the exact
-// places. A past week is laid out `near` this week, which it doesn't hold as the ideal one does.
+// What a fort is laid out for. The pegging is rough while a blanket is being dragged, when speed
+// matters more than the exact places. A past week is laid out `near` this week, which it doesn't
+// hold as the ideal one does.
+pub data Blueprint { week: Week, plan: Plan, pegging: Pegging = :steered, near: Week? = none }
+
+// The wishes are those of the blueprint, which is the one that the last step was for.
 pub type Fort {
+  blueprint: Blueprint? = none,
   wishes: List<Wish> = [],
   blankets: Huddle = Huddle { loyalty: pegged },
   patches: Map<Int, Huddle> = Map(),
   age: F64 = 0.0,
-  week: Week = Week(),
-  plan: Plan = :actual,
-  is_rough: Bool = false,
-  near: Week? = none,
   pub readonly layout: Layout = Layout([]),
 }
 
 pub fn Fort.new() -> Fort { Fort {} }
 
-// Whether the last step was for this week and moved nothing, so that there's no need for another.
-pub fn Fort.is_at_rest(
-  self,
-  week: Week,
-  plan: Plan,
-  is_rough: Bool = false,
-  near: Week? = none,
-) -> Bool {
+// Whether the last step was for this blueprint and moved nothing, so there's no need for another.
+pub fn Fort.is_at_rest(self, blueprint: Blueprint) -> Bool {
   @age >= seconds_to_unfold
     and @blankets.is_still
     and @patches.all((_, huddle) => huddle.is_still)
-    and @is_pegged_for(week, plan, is_rough, near)
+    and @blueprint == blueprint
 }
 
 // Whether the blankets have got to where this week's homes put them. Their areas are right all the
 // way there, so measuring those wouldn't tell.
 pub fn Fort.has_arrived(self, week: Week) -> Bool {
-  not @is_rough
-    and @week.headings.map(it => it.home) == week.headings.map(it => it.home)
+  @blueprint is some(blueprint)
+    and blueprint.pegging == :steered
+    and blueprint.week.headings.map(it => it.home) == week.headings.map(it => it.home)
     and @blankets.cloths.all(cloth => cloth.pin.at.distance_to(cloth.wish.home) < 1.0)
 }
 
-fn Fort.is_pegged_for(self, week: Week, plan: Plan, is_rough: Bool, near: Week?) -> Bool {
-  not @wishes.is_empty()
-    and @plan == plan
-    and @is_rough == is_rough
-    and @week == week
-    and @near == near
-}
-
-pub fn Fort.advance(
-  edit self,
-  week: Week,
-  plan: Plan,
-  seconds: F64,
-  is_rough: Bool = false,
-  near: Week? = none,
-) {
+pub fn Fort.advance(edit self, blueprint: Blueprint, seconds: F64) {
   fraction = 1.0 - (-briskness * seconds).exp()
-  if not @is_pegged_for(week, plan, is_rough, near) {
-    @wishes = pegged_wishes(near else week, week, plan, is_rough)
+  if @blueprint != blueprint {
+    (@blueprint, @wishes) = (blueprint, blueprint.pegged_wishes())
   }
 
-  (@week, @plan, @is_rough, @near) = (week, plan, is_rough, near)
   @age += seconds
   @blankets.advance(whole_floor, @wishes, fraction)
   @patches.retain((id, _) => @blankets.cloths.any(cloth => cloth.wish.id == id))
@@ -91,7 +71,8 @@ pub fn Fort.advance(
   for cloth in @blankets.cloths {
     spread = unfolded(cloth, @age)
     edit patches = @patches.get_or_insert(cloth.wish.id, Huddle { loyalty: patch_loyalty })
-    wishes = week.heading(cloth.wish.id).map(it => patch_wishes(it, plan, spread.outline)) else []
+    heading = blueprint.week.heading(cloth.wish.id)
+    wishes = heading.map(it => patch_wishes(it, blueprint.plan, spread.outline)) else []
     patches.advance(spread.outline, wishes, fraction)
     proposed.push(Blanket { piece: spread.piece(), patches: patches.cloths.map(it => it.piece()) })
   }
@@ -100,27 +81,28 @@ pub fn Fort.advance(
 }
 
 // Skips the animation, for someone who has asked for less motion.
-pub fn Fort.come_to_rest(edit self, week: Week, plan: Plan, near: Week? = none) {
+pub fn Fort.come_to_rest(edit self, blueprint: Blueprint) {
   for _ in 0..200 {
-    @advance(week, plan, 0.25, near: near)
-    if @is_at_rest(week, plan, near: near) { return }
+    @advance(blueprint, 0.25)
+    if @is_at_rest(blueprint) { return }
   }
 }
 
 // The same during a drag, in one long step.
-pub fn Fort.leap(edit self, week: Week, plan: Plan) {
-  if not @is_pegged_for(week, plan, true, none) { @advance(week, plan, 3.0, is_rough: true) }
+pub fn Fort.leap(edit self, blueprint: Blueprint) {
+  if @blueprint != blueprint { @advance(blueprint, 3.0) }
 }
 
 // Where the blankets would come to rest, without their patches.
-pub fn resting_blankets(week: Week, plan: Plan, is_rough: Bool) -> Huddle {
+pub fn resting_blankets(blueprint: Blueprint) -> Huddle {
   var blankets = Huddle { loyalty: pegged }
-  blankets.advance(whole_floor, pegged_wishes(week, week, plan, is_rough), 1.0)
+  blankets.advance(whole_floor, blueprint.pegged_wishes(), 1.0)
   blankets
 }
 
-fn pegged_wishes(this_week: Week, shown: Week, plan: Plan, is_rough: Bool) -> List<Wish> {
-  pegs.peg(whole_floor, blanket_wishes(this_week, :actual), blanket_wishes(shown, plan), is_rough)
+fn Blueprint.pegged_wishes(self) -> List<Wish> {
+  this_week = blanket_wishes(@near else @week, :actual)
+  pegs.peg(whole_floor, this_week, blanket_wishes(@week, @plan), @pegging)
 }
 
 fn blanket_wishes(week: Week, plan: Plan) -> List<Wish> {

@@ -9,7 +9,7 @@ test "the blankets spread, and settle within four seconds" {
   week = sample_week()
   var fort = Fort()
   for frame in 0..240 {
-    fort.advance(week, :actual, 1.0 / 60.0)
+    fort.advance(Blueprint { week, plan: :actual }, 1.0 / 60.0)
     if frame < 40 { expect not measure.is_settled(fort.layout, week, :actual) }
   }
 
@@ -25,9 +25,9 @@ test "an empty week is all bare floor" {
 fn expect_to_settle(week: Week) {
   var fort = Fort()
   for plan in Plan.all {
-    fort.come_to_rest(week, plan)
+    fort.come_to_rest(Blueprint { week, plan })
     expect measure.is_settled(fort.layout, week, plan)
-    expect fort.is_at_rest(week, plan) and fort.has_arrived(week)
+    expect fort.is_at_rest(Blueprint { week, plan }) and fort.has_arrived(week)
     expect_patches_in_blankets(fort)
   }
 }
@@ -98,8 +98,9 @@ fn expect_patches_in_blankets_throughout(seed: Int) {
     }
 
     seconds = [1.0 / 60.0, 0.1, 0.25][rng.below(3)]
+    pegging = if stage == 1 { Pegging.rough } else { :steered }
     for _ in 0..30 {
-      fort.advance(week, plan, seconds, is_rough: stage == 1)
+      fort.advance(Blueprint { week, plan, pegging }, seconds)
       expect_patches_in_blankets(fort)
     }
   }
@@ -118,8 +119,8 @@ test "a moved patch shrinks out of one blanket as it grows in the other, and the
   var week = sample_week()
   var fort = at_rest(week, :actual)
   week.move_activity(1, 2, 27)
-  for _ in 0..10 { fort.advance(week, :actual, 1.0 / 60.0) }
+  for _ in 0..10 { fort.advance(Blueprint { week, plan: :actual }, 1.0 / 60.0) }
   expect holders_of(fort, 2) == [1, 27] and not measure.is_settled(fort.layout, week, :actual)
-  fort.come_to_rest(week, :actual)
+  fort.come_to_rest(Blueprint { week, plan: :actual })
   expect holders_of(fort, 2) == [27] and measure.is_settled(fort.layout, week, :actual)
 }

@@ -1,7 +1,7 @@
 // What several files of tests need to make up a week, lay its fort out, and find things in that.
 import random
 import ./camera { Camera, Lens }
-import ./fort { Fort }
+import ./fort { Blueprint, Fort }
 import ./furnishing { roomiest_home }
 import ./huddle { outline_of }
 import ./layout { Blanket }
@@ -14,7 +14,7 @@ import ./week { Home, Plan, Week }
 // The fort on a page that's opened with this week, once it has stopped moving.
 pub fn at_rest(week: Week, plan: Plan) -> Fort {
   var fort = Fort()
-  fort.come_to_rest(week, plan)
+  fort.come_to_rest(Blueprint { week, plan })
   fort
 }
 

@@ -5,9 +5,10 @@
 // blankets lie depends on nothing but the week.
 import math { tau }
 import random { Rng }
-import ./fort { floor_home, home_at, place_of, resting_blankets }
+import ./fort { Blueprint, floor_home, home_at, place_of, resting_blankets }
 import ./huddle { Huddle, in_room }
 import ./minutes { minutes_in_week }
+import ./pegs { Pegging }
 import ./point { Point }
 import ./week { Home, Percent, Plan, Refusal, Week, keeps_all_but_homes }
 
@@ -41,13 +42,13 @@ pub fn land(edit week: Week, plan: Plan, id: Int, spot: Point) {
 // The first start leaves the others where they are, and is usually the only one.
 fn Drop.best_homes(self) -> List<Home> {
   var rng = random.new(0)
-  var best = @attempt(@week.headings.map(heading => heading.home), false)
+  var best = @attempt(@week.headings.map(heading => heading.home), :steered)
   for start in 0..most_starts {
     homes = if start == 0 { @homes_in_hand() } else { @fanned_out(best.blankets, edit rng) }
-    var found = @improved(homes, true, edit rng)
+    var found = @improved(homes, :rough, edit rng)
 
     // Only the ideal week is steered, so in this week a rough answer is exact.
-    if @plan == :ideal { found = @improved(found.homes, false, edit rng) }
+    if @plan == :ideal { found = @improved(found.homes, :steered, edit rng) }
     if not best.is_better_than(found) { best = found }
     if best.miss == 0.0 and best.shortfall < @margin() / 3.0 { break }
   }
@@ -62,10 +63,10 @@ fn Drop.homes_in_hand(self) -> List<Home> {
 // For a small blanket, it's a quarter of the side of a square of its size.
 fn Drop.margin(self) -> F64 { min(widest_margin, 2.5 * F64(@minutes).sqrt()) }
 
-fn Drop.attempt(self, homes: [Home], is_rough: Bool) -> Attempt {
+fn Drop.attempt(self, homes: [Home], pegging: Pegging) -> Attempt {
   var week = copy @week
   week.set_homes(homes)
-  blankets = resting_blankets(week, @plan, is_rough)
+  blankets = resting_blankets(Blueprint { week, plan: @plan, pegging })
   outline = blankets.cloth(@id)?.outline else panic("a heading with time has no blanket")
   ring = List.filled_by(8, i => in_room(@spot + Point.at_angle(F64(i) * tau / 8.0) * @margin()))
   Attempt {
@@ -81,14 +82,14 @@ fn Attempt.is_better_than(self, other: Attempt) -> Bool {
   @miss < other.miss or (@miss == other.miss and @shortfall < other.shortfall)
 }
 
-fn Drop.improved(self, homes: [Home], is_rough: Bool, edit rng: Rng) -> Attempt {
-  var best = @attempt(homes, is_rough)
-  rounds = if is_rough { rough_rounds } else { steered_rounds }
+fn Drop.improved(self, homes: [Home], pegging: Pegging, edit rng: Rng) -> Attempt {
+  var best = @attempt(homes, pegging)
+  rounds = if pegging == :rough { rough_rounds } else { steered_rounds }
   for _ in 0..rounds {
     if best.miss == 0.0 and best.shortfall == 0.0 { break }
-    a = @attempt(@shoved(best, edit rng), is_rough)
-    b = @attempt(@shoved(best, edit rng), is_rough)
-    blend = @attempt(@blended(best, a, b), is_rough)
+    a = @attempt(@shoved(best, edit rng), pegging)
+    b = @attempt(@shoved(best, edit rng), pegging)
+    blend = @attempt(@blended(best, a, b), pegging)
     for trial in [a, b, blend] {
       if trial.is_better_than(best) { best = trial }
     }

@@ -1,4 +1,5 @@
 // Where a past week's blankets lie, beside this week's.
+import ./fort { Blueprint }
 import ./fort_helpers {
   Plot, at_rest, center_of, drawn_times, expect_patches_in_blankets, farthest_move, full_week,
   furnished, week_of,
@@ -11,17 +12,18 @@ import ./week { Percent, Week }
 // have moved.
 fn move_in_looking_back(today: Week, past: Week) -> F64 {
   (before, shown) = (at_rest(today, :actual), past.dressed_like(today))
+  looking_back = Blueprint { week: shown, plan: :actual, near: today }
   var fort = copy before
-  fort.come_to_rest(shown, :actual, near: today)
+  fort.come_to_rest(looking_back)
   expect measure.is_settled(fort.layout, shown, :actual)
-  expect fort.is_at_rest(shown, :actual, near: today) and fort.has_arrived(shown)
+  expect fort.is_at_rest(looking_back) and fort.has_arrived(shown)
   expect_patches_in_blankets(fort)
   kept = today.headings.filter(it => {
     it.minutes(:actual) > 0 and (past.heading(it.id)?.minutes(:actual) else 0) > 0
   })
 
   moves = kept.map(it => center_of(before, it.id).distance_to(center_of(fort, it.id)))
-  fort.come_to_rest(today, :actual)
+  fort.come_to_rest(Blueprint { week: today, plan: :actual })
   expect farthest_move(before, fort, today) < 0.1
   moves.max() else 0.0
 }

@@ -28,16 +28,18 @@ const most_tugs = 60
 // another peg. That's a last resort, since it lets a small edit make a large difference.
 const hemmed_in = 50.0
 
-// What the blankets wish for in the week that's on show, with their pegs for homes. Steering takes
-// many times as long as the rest, so rough pegs go without it.
-pub fn peg(room: Polygon, this_week: [Wish], shown: [Wish], is_rough: Bool) -> List<Wish> {
+// Steering takes many times as long as the rest, so rough pegs go without it.
+pub type Pegging = steered | rough
+
+// What the blankets wish for in the week that's on show, with their pegs for homes.
+pub fn peg(room: Polygon, this_week: [Wish], shown: [Wish], pegging: Pegging) -> List<Wish> {
   var rehearsal = Huddle { loyalty }
   rehearsal.advance(room, this_week, 1.0)
   for _ in 0..rehearsal_rounds { rehearsal.advance(room, this_week, rehearsal_pace) }
 
   // A blanket that has no time this week is pegged at its home.
   wishes = shown.map(it => Wish { ..it, home: rehearsal.cloth(it.id)?.pin.at else it.home })
-  if is_rough or shown == this_week { wishes } else { steered(room, rehearsal, wishes) }
+  if pegging == :rough or shown == this_week { wishes } else { steered(room, rehearsal, wishes) }
 }
 
 // In the ideal week, a large blanket that grows can squirt a small one far along a wall. So this

@@ -1,4 +1,4 @@
-import ./fort { Fort }
+import ./fort { Blueprint, Fort }
 import ./fort_helpers { Plot, at_rest, center_of, drawn_times, farthest_move, furnished, week_of }
 import ./measure
 import ./minutes { Minutes }
@@ -9,7 +9,7 @@ import ./week { Home, Plan, Week }
 fn move_in_switch(week: Week) -> F64 {
   before = at_rest(week, :actual)
   var after = copy before
-  after.come_to_rest(week, :ideal)
+  after.come_to_rest(Blueprint { week, plan: :ideal })
   expect measure.is_settled(after.layout, week, :ideal)
   farthest_move(before, after, week)
 }
@@ -17,8 +17,8 @@ fn move_in_switch(week: Week) -> F64 {
 fn expect_to_return(week: Week) {
   before = at_rest(week, :actual)
   var fort = copy before
-  fort.come_to_rest(week, :ideal)
-  fort.come_to_rest(week, :actual)
+  fort.come_to_rest(Blueprint { week, plan: :ideal })
+  fort.come_to_rest(Blueprint { week, plan: :actual })
   expect farthest_move(before, fort, week) < 0.1
 }
 
@@ -26,7 +26,7 @@ fn expect_to_return(week: Week) {
 fn farthest_swing(from: Fort, week: Week, plan: Plan) -> F64 {
   var fort = copy from, farthest = 0.0
   for _ in 0..120 {
-    fort.advance(week, plan, 1.0 / 60.0)
+    fort.advance(Blueprint { week, plan }, 1.0 / 60.0)
     farthest = max(farthest, farthest_move(from, fort, week))
   }
 
@@ -77,13 +77,13 @@ test "switching weeks keeps each blanket near its place, and switching back retu
   week = sample_week()
   before = at_rest(week, :actual)
   var fort = copy before
-  fort.come_to_rest(week, :ideal)
+  fort.come_to_rest(Blueprint { week, plan: :ideal })
   expect measure.is_settled(fort.layout, week, :ideal)
   for heading in week.headings {
     expect center_of(fort, heading.id).distance_to(center_of(before, heading.id)) < 126.0
   }
 
-  fort.come_to_rest(week, :actual)
+  fort.come_to_rest(Blueprint { week, plan: :actual })
   for heading in week.headings {
     expect center_of(fort, heading.id).distance_to(center_of(before, heading.id)) < 3.0
   }
@@ -96,7 +96,7 @@ test "when every blanket changes by a quarter, each stays near its place and kee
   for growers in 0..64 {
     week = reshuffled(growers)
     var after = copy before
-    after.come_to_rest(week, :ideal)
+    after.come_to_rest(Blueprint { week, plan: :ideal })
     for own in week.headings {
       expect center_of(after, own.id).distance_to(center_of(before, own.id)) < 1260.0 / 5.0
       for other in week.headings.filter(other => other.id != own.id) {
@@ -166,10 +166,11 @@ test "switching to and fro in the middle of a slide ends in the same places" {
   week = furnished([(1032, 918), (670, 763), (8099, 6295)])
   var fort = Fort()
   for frame in 0..600 {
-    fort.advance(week, if frame < 300 and frame % 100 > 60 { :ideal } else { :actual }, 1.0 / 60.0)
+    plan = if frame < 300 and frame % 100 > 60 { Plan.ideal } else { :actual }
+    fort.advance(Blueprint { week, plan }, 1.0 / 60.0)
   }
 
-  expect fort.is_at_rest(week, :actual)
+  expect fort.is_at_rest(Blueprint { week, plan: :actual })
   expect farthest_move(at_rest(week, :actual), fort, week) < 0.1
 }
 
@@ -177,18 +178,21 @@ test "a steered ideal week is the same at every visit, and at any frame rate" {
   week = furnished([(8370, 9470), (392, 414), (152, 127), (66, 57)])
   first = at_rest(week, :ideal)
   var fort = copy first
-  fort.come_to_rest(week, :actual)
-  for _ in 0..300 { fort.advance(week, :ideal, 1.0 / 60.0) }
-  expect fort.is_at_rest(week, :ideal) and farthest_move(first, fort, week) < 0.1
+  fort.come_to_rest(Blueprint { week, plan: :actual })
+  for _ in 0..300 { fort.advance(Blueprint { week, plan: :ideal }, 1.0 / 60.0) }
+  expect fort.is_at_rest(Blueprint { week, plan: :ideal })
+    and farthest_move(first, fort, week) < 0.1
 }
 
 test "a drag that ends at the same home leaves a steered week as it was" {
   week = furnished([(8370, 9470), (392, 414), (152, 127), (66, 57)])
   before = at_rest(week, :ideal)
   var fort = copy before
-  for _ in 0..60 { fort.advance(week, :ideal, 0.25, is_rough: true) }
-  expect fort.is_at_rest(week, :ideal, is_rough: true) and not fort.is_at_rest(week, :ideal)
-  fort.come_to_rest(week, :ideal)
+  dropped = Blueprint { week, plan: :ideal }
+  in_hand = Blueprint { ..dropped, pegging: :rough }
+  for _ in 0..60 { fort.advance(in_hand, 0.25) }
+  expect fort.is_at_rest(in_hand) and not fort.is_at_rest(dropped)
+  fort.come_to_rest(dropped)
   expect farthest_move(before, fort, week) < 0.1
 }
 
@@ -202,11 +206,12 @@ test "a week's blankets lie in the same places, however it came about" (
   var fort = at_rest(week, plan)
   for (step, frames) in steps[..min(steps.size, 8)] {
     take_step(edit week, edit plan, step)
-    for _ in 0..frames % 8 { fort.advance(week, plan, 0.1, is_rough: step is :drag(_, _)) }
-    if frames >= 128 { fort.leap(week, plan) }
+    pegging = if step is :drag(_, _) { Pegging.rough } else { :steered }
+    for _ in 0..frames % 8 { fort.advance(Blueprint { week, plan, pegging }, 0.1) }
+    if frames >= 128 { fort.leap(Blueprint { week, plan, pegging: :rough }) }
   }
 
-  fort.come_to_rest(week, plan)
+  fort.come_to_rest(Blueprint { week, plan })
   expect measure.is_settled(fort.layout, week, plan)
   expect farthest_move(at_rest(week, plan), fort, week) < 0.1
 }
@@ -219,7 +224,7 @@ test "a quarter of an hour less makes a small difference to the room" {
     minutes = week.headings[0].minutes(plan)
     take_step(edit week, edit plan, :retime(0, Minutes(max(minutes - 15, 1))))
     var after = copy before
-    after.come_to_rest(week, plan)
+    after.come_to_rest(Blueprint { week, plan })
     expect farthest_move(before, after, week) < 126.0
   }
 }

@@ -5,7 +5,7 @@ import ./board { Board, Rect }
 import ./breeze { Breeze, gentle_breeze, gust }
 import ./camera { Camera }
 import ./edits
-import ./fort { Fort, home_at }
+import ./fort { Blueprint, Fort, home_at }
 import ./gesture { Gesture }
 import ./measure
 import ./paint/picture
@@ -46,7 +46,12 @@ var pending_click: Click? = none
 live is_dragging = @gesture?.dragged() is not none and not showing.is_looking_back
 
 // A past week's blankets aim to lie near their places in this one.
-live near: Week? = if showing.is_looking_back { saved.week } else { none }
+live blueprint = Blueprint {
+  week: week_in_hand(),
+  plan: showing.plan,
+  pegging: if @is_dragging { :rough } else { :steered },
+  near: if showing.is_looking_back { saved.week } else { none },
+}
 
 // This measures the layout that's painted, so it turns false the moment that the week changes.
 pub live is_settled =
@@ -87,7 +92,9 @@ pub fn single_out(spot: Spot?) {
 fn week_in_hand() -> Week {
   var week = copy showing.week
   (id, place) = dropping_place() else return week
-  week.set_home(id, home_at(place)) catch :gone { return showing.week }
+
+  // This fails only if another tab has just removed the blanket.
+  week.set_home(id, home_at(place)) catch _ { return showing.week }
   week
 }
 
@@ -131,11 +138,7 @@ fn animate(canvas: HTMLCanvasElement) {
 fn is_motion_reduced() -> Bool { Window.matches_media("(prefers-reduced-motion: reduce)") }
 
 fn advance(seconds: F64) {
-  week = week_in_hand()
-  if not @fort.is_at_rest(week, showing.plan, is_rough: @is_dragging, near: @near) {
-    @fort.advance(week, showing.plan, seconds, is_rough: @is_dragging, near: @near)
-  }
-
+  if not @fort.is_at_rest(@blueprint) { @fort.advance(@blueprint, seconds) }
   wanted = if @is_settled { gentle_breeze } else { gust }
   @breeze.strength += (wanted - @breeze.strength) * min(seconds * 2.0, 1.0)
   @breeze.time += seconds * @breeze.strength / gentle_breeze
@@ -143,11 +146,10 @@ fn advance(seconds: F64) {
 }
 
 fn skip_ahead() {
-  week = week_in_hand()
   if @is_dragging {
-    @fort.leap(week, showing.plan)
-  } else if not @fort.is_at_rest(week, showing.plan, near: @near) {
-    @fort.come_to_rest(week, showing.plan, near: @near)
+    @fort.leap(@blueprint)
+  } else if not @fort.is_at_rest(@blueprint) {
+    @fort.come_to_rest(@blueprint)
   }
 
   @breeze = Breeze { strength: gentle_breeze }
@@ -155,9 +157,7 @@ fn skip_ahead() {
 }
 
 fn is_idle() -> Bool {
-  @gesture is none
-    and @fort.is_at_rest(showing.week, showing.plan, near: @near)
-    and @camera.is_near(camera_goal())
+  @gesture is none and @fort.is_at_rest(@blueprint) and @camera.is_near(camera_goal())
 }
 
 fn camera_goal() -> Camera {

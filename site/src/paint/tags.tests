@@ -3,6 +3,7 @@ import random
 import test_tabs { BrowserTab, css, wait }
 import ../breeze { Breeze, gentle_breeze }
 import ../camera { Camera }
+import ../fort { Blueprint }
 import ../fort_helpers { at_rest, lens_inside }
 import ../furnishing { roomiest_home }
 import ../helpers {
@@ -368,7 +369,7 @@ fn drawn_name(number: Int, length: Int) -> Name {
 
 fn scene_on(tab: BrowserTab, week: Week, plan: Plan, inside: Int?) -> Scene {
   var fort = at_rest(week, :actual)
-  if not fort.is_at_rest(week, plan) { fort.come_to_rest(week, plan) }
+  if not fort.is_at_rest(Blueprint { week, plan }) { fort.come_to_rest(Blueprint { week, plan }) }
   canvas = tab.bounding_box(css("#room"))
   size = Point { x: canvas.width.round(), y: canvas.height.round() }
   breeze = Breeze { strength: gentle_breeze }
