@@ -1,11 +1,10 @@
 // The page: the room on one side, and the list of hours on the other.
 import icons { Icon }
-import widgets/shortcuts { Command }
 import widgets/tabs
 import widgets/toasts
 import widgets/tooltips
 import ./comparison
-import ./history
+import ./keys
 import ./measure { tolerance_percent }
 import ./notebook { Notebook }
 import ./paint/lettering { Ink, Lettering }
@@ -14,38 +13,12 @@ import ./saved
 import ./showing { Tab }
 import ./stage { Stage }
 import ./toolbar { Toolbar }
-import ./typing { EscapeInField }
 import ./week { Heading }
 
 with Lettering = Ink {}
 
-type Shortcut = undo | redo | crawl_out
-
-const commands = [
-  Command { id: Shortcut.undo, label: "Undo", keys: "mod+z" },
-  Command { id: Shortcut.redo, label: "Redo", keys: "mod+shift+z" },
-  Command { id: Shortcut.crawl_out, label: "Crawl out", keys: "escape" },
-]
-
-var listener = shortcuts.Listener()
-
-fn press(event: KeyEvent) {
-  shortcut = @listener.press(event, commands) else return
-  match shortcut {
-    :undo => history.travel(:back)
-    :redo => history.travel(:forward)
-    :crawl_out => escape()
-  }
-}
-
-// The open heading's fields go, and so does whatever was being typed in them.
-fn escape() {
-  stage.let_go()
-  showing.crawl_out()
-}
-
 view Page() {
-  <div class="page dark" on.keydown={press(event)}>
+  <div class="page dark" on.keydown={keys.press(event)}>
     <header class="masthead">
       <h1>"The Week’s Blanket Fort"</h1>
       <tabs.Tabs
@@ -77,7 +50,6 @@ view Page() {
     </main>
     <toasts.ToastList class="light"/>
     <tooltips.Tooltips/>
-    <EscapeInField on.press={escape()}/>
   </div>
 }
 

@@ -1,6 +1,6 @@
-// Escape, in the fields that take a name or a time.
 import test_tabs { BrowserTab, role, wait }
 import ./helpers { listed, open_fort, open_heading, under }
+import ./past_helpers { date_field }
 import ./typing { glance, open_every_field, show_every_field, text_fields }
 
 with test_tabs
@@ -34,6 +34,18 @@ test "Escape drops a new heading's name" {
   expect tab.value("New heading") == "" and tab.is_focused("New heading")
   tab.press("enter")
   expect tab.is_disabled("Undo")
+}
+
+test "Escape anywhere else leaves a new heading's name, and a chosen date, as they are" {
+  tab = open_fort()
+  tab.type("New heading", "Dog")
+  tab.type(date_field, "2026-12-28")
+  for place in ["Time for Naps", "15 minutes more for Naps", date_field] {
+    open_heading(tab, "Sleep")
+    tab.press_in(place, "escape")
+    expect not tab.is_visible("Crawl out")
+    expect tab.value("New heading") == "Dog" and tab.value(date_field) == "2026-12-28"
+  }
 }
 
 test "in any field, one Escape drops all that hasn't been saved, whatever else is showing" {

@@ -2,12 +2,12 @@
 import icons { Icon }
 import ./edits
 import ./heading_editor { HeadingEditor, Swatch }
+import ./keys { EscapableField }
 import ./minutes { minutes_in_week, signed, written }
 import ./past_weeks { NoPastWeeks, PastHeading, PutAway, ThrowOut, WeekPicker, title_of }
 import ./saved
 import ./showing
 import ./stage
-import ./typing { EscapeInField }
 import ./week { Heading, Week, max_headings }
 
 pub view Notebook() {
@@ -103,16 +103,15 @@ view NewHeading() {
   }
 
   <form class="new-heading" on.submit={add()}>
-    <input
+    <EscapableField
       id="new-heading"
       aria-label="New heading"
       placeholder="New heading"
       maxlength="40"
       autocomplete="off"
-      value={edit @name}
+      text={edit @name}
     />
     <button disabled={@name.is_blank()}>"Add a blanket"</button>
-    <EscapeInField on.press={if value == "new-heading" { @name = "" }}/>
   </form>
 }
 

@@ -58,17 +58,3 @@ fn is_active(handle: EventHandle) -> Bool {
   browser.event_of(handle)?.target?.as<Element>() is some(field)
     and field.is_same_node(document.active_element)
 }
-
-// Hears Escape in any text field, and sends that field's id. A tooltip that's showing keeps the key
-// from every element's handlers, so this listens before it does.
-pub view EscapeInField(on.press: Text) {
-  fn hear(event: KeyboardEvent) {
-    if event.key != "Escape" or not event.in_text_field or event.is_composing { return }
-    if document.active_element is some(field) { on.press(field.id) }
-  }
-
-  task listen {
-    window.on_keydown(event => hear(event), capture: true)
-    await sleep(forever)
-  }
-}
