@@ -3,17 +3,14 @@ import icons { Icon }
 import widgets/tabs
 import widgets/toasts
 import widgets/tooltips
-import ./comparison
+import ./caption { Caption }
 import ./keys
 import ./measure { tolerance_percent }
 import ./notebook { Notebook }
 import ./paint/lettering { Ink, Lettering }
-import ./past_weeks { PastCaption }
-import ./saved
 import ./showing { Tab }
 import ./stage { Stage }
 import ./toolbar { Toolbar }
-import ./week { Heading }
 
 with Lettering = Ink {}
 
@@ -51,33 +48,6 @@ view Page() {
     <toasts.ToastList class="light"/>
     <tooltips.Tooltips/>
   </div>
-}
-
-view Caption() {
-  <p class="caption">
-    if showing.is_looking_back {
-      <PastCaption/>
-    } else if showing.inside is some(id) and saved.week.heading(id) is some(heading) {
-      <InsideCaption heading={heading}/>
-    } else if showing.plan == :ideal {
-      {comparison.story(saved.week)}
-    } else if saved.week.assigned(:actual) == 0 {
-      "The floor is the week’s 168 hours, and the cat has all of them."
-    } else {
-      "The floor is the week’s 168 hours. Click a blanket to crawl inside, or drag it somewhere else."
-    }
-  </p>
-}
-
-view InsideCaption(heading: Heading) {
-  if heading.minutes(showing.plan) == 0 {
-    <span>"This blanket is folded away until one of its activities has some time."</span>
-    if heading.minutes(:actual) > 0 { <span>" {comparison.patch_story(heading)}"</span> }
-  } else if showing.plan == :ideal {
-    {comparison.patch_story(heading)}
-  } else {
-    "Each patch is an activity. Click one to change its time."
-  }
 }
 
 view Status() {

@@ -6,11 +6,9 @@ import ./filing
 import ./filing_date { DateField }
 import ./minutes { written }
 import ./progress
-import ./rounding { most_weeks_averaged }
 import ./saved
 import ./showing
 import ./stage
-import ./usual { has_removed_time }
 import ./week { Heading, Week }
 
 pub view PutAway() {
@@ -123,32 +121,4 @@ pub view PastHeading(heading: Heading) {
     </ul>
     if saved.week.heading(heading.id) is some(today) { <Chart heading={today}/> }
   </div>
-}
-
-pub view PastCaption() {
-  live count = saved.archive.latest(most_weeks_averaged).size
-
-  live subject = if showing.picked is some(monday) {
-    "{week_of(monday)}, as it was put away."
-  } else if @count == 1 {
-    "The usual week has just one week to go by so far."
-  } else {
-    "The usual week is the average of the latest {@count}."
-  }
-
-  live note = if showing.picked is none and has_removed_time(saved.archive, saved.week) {
-    "Time for anything since removed is counted as bare floor."
-  } else if showing.inside is some(id) and showing.week.heading(id)?.minutes(:actual) == 0 {
-    "This blanket is folded away, since it has no time."
-  } else if showing.inside is none {
-    "Click a blanket to crawl inside."
-  } else {
-    "Each patch is an activity."
-  }
-
-  if @count == 0 {
-    "The room is bare until a week has been put away."
-  } else {
-    "{@subject} {@note}"
-  }
 }
