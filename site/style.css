@@ -165,7 +165,7 @@ main > [role="tabpanel"] {
 
 .pages > .hint { padding: 0 8px }
 .notebook h2 { font: 600 1.35rem var(--font-heading) }
-.notebook ul { margin: 0; padding: 0; list-style: none; outline: none }
+.notebook ul, .activities { margin: 0; padding: 0; list-style: none; outline: none }
 .notebook li { margin: 0 }
 .covered, .hint, .summary small { color: var(--pencil); font-size: 0.8125rem }
 
@@ -447,7 +447,7 @@ button.summary:hover { background: rgb(200 150 80 / 0.12) }
   .settling { font-size: 0.75rem }
   .notebook { overflow: clip }
   .pages { padding-inline: 4px; overflow: visible }
-  .pages li, .pages input { scroll-margin: calc(min(80vw, 44dvh) + 8px) 0 70px }
+  .pages li, .pages input, .activities > * { scroll-margin: calc(min(80vw, 44dvh) + 8px) 0 70px }
   .summary.bare-floor { position: sticky; bottom: 0; padding-inline: 12px }
   .shelf { padding-inline: 4px }
   .shelf, .shelf + header button { scroll-margin-top: calc(min(80vw, 44dvh) + 8px) }

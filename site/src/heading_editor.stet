@@ -5,9 +5,9 @@ import widgets/menus
 import ./edits
 import ./fabric { Fabric }
 import ./minutes { written }
+import ./piece_row { PieceRow }
 import ./saved
 import ./showing
-import ./stage
 import ./typing { SavedField }
 import ./week { Activity, Heading, max_activities }
 
@@ -23,11 +23,11 @@ table Way | x: Int | y: Int {
 
 pub view HeadingEditor(heading: Heading) {
   <div class="editor">
-    <ul class="activities" tabindex="-1">
+    <div class="activities" role="list" tabindex="-1">
       for activity in heading.activities {
         <ActivityRow heading_id={heading.id} activity={activity}/>
       }
-    </ul>
+    </div>
     if heading.activities.size < max_activities {
       <NewActivity heading_id={heading.id}/>
     } else {
@@ -88,13 +88,7 @@ pub view Swatch(fabric: Fabric) {
 view ActivityRow(heading_id: Int, activity: Activity) {
   live minutes = activity.minutes(showing.plan)
 
-  <li
-    class="activity"
-    on.pointerenter={stage.single_out(:patch(activity.id))}
-    on.pointerleave={stage.single_out(none)}
-    on.focusin={stage.single_out(:patch(activity.id))}
-    on.focusout={stage.single_out(none)}
-  >
+  <PieceRow class="activity" role="listitem" piece={:patch(activity.id)}>
     <SavedField
       class="quiet"
       aria-label="Name of {activity.name}"
@@ -137,7 +131,7 @@ view ActivityRow(heading_id: Int, activity: Activity) {
     >
       <Icon name={icons.x}/>
     </button>
-  </li>
+  </PieceRow>
 }
 
 view MoveMenu(heading_id: Int, activity: Activity) {

@@ -5,9 +5,9 @@ import ./heading_editor { HeadingEditor, Swatch }
 import ./keys { EscapableField }
 import ./minutes { minutes_in_week, signed, written }
 import ./past_weeks { NoPastWeeks, PastHeading, PutAway, ThrowOut, WeekPicker, title_of }
+import ./piece_row { PieceRow }
 import ./saved
 import ./showing
-import ./stage
 import ./week { Heading, Week, max_headings }
 
 pub view Notebook() {
@@ -119,28 +119,26 @@ view HeadingRow(heading: Heading) {
   live is_open = showing.inside == heading.id
 
   <li id="heading-{heading.id}" class="heading" class.open={@is_open}>
-    <button
-      class="plain summary"
-      aria-expanded={@is_open}
-      on.pointerenter={stage.single_out(:blanket(heading.id))}
-      on.pointerleave={stage.single_out(none)}
-      on.focus={stage.single_out(:blanket(heading.id))}
-      on.blur={stage.single_out(none)}
-      on.click={if @is_open { showing.crawl_out() } else { showing.crawl_into(heading.id) }}
-    >
-      <Swatch fabric={heading.fabric}/>
-      <span class="name">{heading.name}</span>
-      <small>
-        if heading.activities.is_empty() {
-          "No activities yet"
-        } else {
-          {heading.activities.map(activity => activity.name).join(", ")}
-        }
-      </small>
-      <span class="hours">{written(heading.minutes(showing.plan))}</span>
-      <Gain minutes={heading.gain()}/>
-      <Icon name={icons.chevron_down}/>
-    </button>
+    <PieceRow style.display="contents" piece={:blanket(heading.id)}>
+      <button
+        class="plain summary"
+        aria-expanded={@is_open}
+        on.click={if @is_open { showing.crawl_out() } else { showing.crawl_into(heading.id) }}
+      >
+        <Swatch fabric={heading.fabric}/>
+        <span class="name">{heading.name}</span>
+        <small>
+          if heading.activities.is_empty() {
+            "No activities yet"
+          } else {
+            {heading.activities.map(activity => activity.name).join(", ")}
+          }
+        </small>
+        <span class="hours">{written(heading.minutes(showing.plan))}</span>
+        <Gain minutes={heading.gain()}/>
+        <Icon name={icons.chevron_down}/>
+      </button>
+    </PieceRow>
     if @is_open and showing.is_looking_back {
       <PastHeading heading={heading}/>
     } else if @is_open {

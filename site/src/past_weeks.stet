@@ -5,10 +5,10 @@ import ./chart { Chart }
 import ./filing
 import ./filing_date { DateField }
 import ./minutes { written }
+import ./piece_row { PieceRow }
 import ./progress
 import ./saved
 import ./showing
-import ./stage
 import ./week { Heading, Week }
 
 pub view PutAway() {
@@ -103,22 +103,20 @@ pub view ThrowOut(monday: Date) {
 // An open heading's activities, which can only be read.
 pub view PastHeading(heading: Heading) {
   <div class="editor">
-    <ul class="activities">
+    <div class="activities" role="list">
       for activity in heading.activities {
-        <li
+        <PieceRow
           id="time-{activity.id}"
           class="past-activity"
+          role="listitem"
           tabindex="0"
-          on.pointerenter={stage.single_out(:patch(activity.id))}
-          on.pointerleave={stage.single_out(none)}
-          on.focus={stage.single_out(:patch(activity.id))}
-          on.blur={stage.single_out(none)}
+          piece={:patch(activity.id)}
         >
           <span>"{activity.name} "</span>
           <span class="hours">{written(activity.actual)}</span>
-        </li>
+        </PieceRow>
       }
-    </ul>
+    </div>
     if saved.week.heading(heading.id) is some(today) { <Chart heading={today}/> }
   </div>
 }

@@ -11,6 +11,7 @@ import ../helpers {
   saved_week, settle, tap_at,
 }
 import ../huddle { outline_of }
+import ../past_helpers { open_with_a_past_week }
 import ../sample { sample_week }
 import ../week { Home, Name, Percent, Plan, Week }
 
@@ -260,6 +261,22 @@ test "each control in a row lights up that row's piece, even with the mouse rest
       expect lit_up(Lettering.lines) == activity.name
     }
   }
+}
+
+test "a past week's activity lights up its patch while it's pointed at or has the focus"
+    with test_tabs, Lettering = Reader {} {
+  tab = open_with_a_past_week()
+  tab.click("Past weeks")
+  open_heading(tab, "Sleep")
+  tab.hover(css(".past-activity", text: "Nights 42h"))
+  wait(500ms)
+  expect lit_up(Lettering.lines) == "Nights"
+  tab.hover(css("h1"))
+  wait(500ms)
+  expect lit_up(Lettering.lines) == "Naps"
+  tab.focus(css(".past-activity", text: "Lying awake 3h 30m"))
+  wait(500ms)
+  expect lit_up(Lettering.lines) == "Lying awake"
 }
 
 // The lines whose middles are under the Crawl out button, or within half a line of it.
