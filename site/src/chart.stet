@@ -9,7 +9,6 @@ import ./week { Heading }
 // The heading is today's.
 pub view Chart(heading: Heading) {
   live readings = progress.trend(saved.archive, heading.id)
-  live fabric = heading.fabric
   live ideal = heading.minutes(:ideal)
   live top = max(@ideal, @readings.map(it => it.minutes).max() else 0)
 
@@ -28,7 +27,7 @@ pub view Chart(heading: Heading) {
               <div
                 class="pile"
                 style.height="{percent(it.minutes, @top)}%"
-                style.background-color="hsl({@fabric.hue} {@fabric.saturation}% {@fabric.lightness}%)"
+                style.background-color="{heading.fabric.style_color()}"
               ></div>
               <div class="aim" style.bottom="{percent(@ideal, @top)}%"></div>
             </div>

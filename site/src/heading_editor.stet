@@ -79,10 +79,7 @@ view MoveButtons(heading_id: Int) {
 }
 
 pub view Swatch(fabric: Fabric) {
-  <span
-    class="swatch"
-    style.background-color="hsl({fabric.hue} {fabric.saturation}% {fabric.lightness}%)"
-  ></span>
+  <span class="swatch" style.background-color="{fabric.style_color()}"></span>
 }
 
 view ActivityRow(heading_id: Int, activity: Activity) {
