@@ -47,7 +47,7 @@ fn Drop.best_homes(self) -> List<Home> {
     homes = if start == 0 { @homes_in_hand() } else { @fanned_out(best.blankets, edit rng) }
     var found = @improved(homes, :rough, edit rng)
 
-    // Only the ideal week is steered, so in this week a rough answer is exact.
+    // This week is never steered, so there a rough answer is exact.
     if @plan == :ideal { found = @improved(found.homes, :steered, edit rng) }
     if not best.is_better_than(found) { best = found }
     if best.miss == 0.0 and best.shortfall < @margin() / 3.0 { break }

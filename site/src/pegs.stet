@@ -2,8 +2,9 @@
 //
 // A pin that follows its blanket keeps it plump, but can come to rest in several places, and a
 // switch could tip it from one to another for good. So the pins only do that in a rehearsal of this
-// week, out of sight, and are then pegged there for both weeks. Nothing here remembers an earlier
-// layout, and pins and areas leave the seams no choice, so a week always lies the same way.
+// week, out of sight, and are then pegged there for the ideal week and the past ones too. Nothing
+// here remembers an earlier layout, and pins and areas leave the seams no choice, so a week always
+// lies the same way.
 import math { tau }
 import random { Rng }
 import ./huddle { Huddle, Wish, in_room, pegged }
@@ -17,7 +18,7 @@ const rehearsal_pace = 0.55
 // More rounds would make the blankets a little plumper, but let a small edit tip one far away.
 const rehearsal_rounds = 5
 
-// In the ideal week, a blanket is steered back if it would move more than an eighth of the room.
+// In any other week, a blanket is steered back if it would move more than an eighth of the room.
 const leash = 160.0
 
 // Steering ends once the blankets are this little beyond their leashes, or after this many tugs.
@@ -42,10 +43,10 @@ pub fn peg(room: Polygon, this_week: [Wish], shown: [Wish], pegging: Pegging) ->
   if pegging == :rough or shown == this_week { wishes } else { steered(room, rehearsal, wishes) }
 }
 
-// In the ideal week, a large blanket that grows can squirt a small one far along a wall. So this
+// In another week, a large blanket that grows can squirt a small one far along a wall. So this
 // tugs at the pegs of those that stray, and keeps each tug that helps.
 fn steered(room: Polygon, rehearsal: Huddle, take wishes: List<Wish>) -> List<Wish> {
-  // The seed is fixed, so that every visit to the ideal week finds it the same.
+  // The seed is fixed, so that every visit to a week finds it the same.
   var rng = random.new(0)
   var preview = Huddle { loyalty: pegged }
   preview.advance(room, wishes, 1.0)
@@ -80,15 +81,16 @@ fn tug(way: Point, edit rng: Rng) -> Point {
   way.turned((rng.float() - 0.5) * 3.0) * (1.5 * (-4.0 * rng.float()).exp())
 }
 
-// From where a blanket lies to where it does this week, if that's beyond its leash.
-fn way_back(rehearsal: Huddle, ideal: Huddle, id: Int) -> Point? {
+// From where a blanket would lie in the week on show to where it does this week, if that's beyond
+// its leash.
+fn way_back(rehearsal: Huddle, preview: Huddle, id: Int) -> Point? {
   if id == floor_id { return none }
-  way = (try rehearsal.cloth(id)?.outline.center()) - (try ideal.cloth(id)?.outline.center())
+  way = (try rehearsal.cloth(id)?.outline.center()) - (try preview.cloth(id)?.outline.center())
   if way.length() > leash { way } else { none }
 }
 
 // How far the blankets are beyond their leashes, in a total where the farthest counts most.
-fn straying(rehearsal: Huddle, ideal: Huddle) -> F64 {
-  ways = ideal.cloths.filter_map(cloth => way_back(rehearsal, ideal, cloth.wish.id))
+fn straying(rehearsal: Huddle, preview: Huddle) -> F64 {
+  ways = preview.cloths.filter_map(cloth => way_back(rehearsal, preview, cloth.wish.id))
   ways.map(way => way.length() - leash).sum(beyond => beyond * beyond).sqrt()
 }

@@ -90,7 +90,7 @@ test "a moved activity's past time counts under today's heading, even if its old
   expect hours(usual_of(archive, today))[4..] == ["8h 30m", "24h 30m"]
 }
 
-// The ticket's rounding, word for word, in twelfths of a minute.
+// The rounding that README.md gives for the usual week, word for word, in twelfths of a minute.
 fn plainly_rounded(twelfths: [Int], whole: Int) -> List<Int> {
   var minutes = twelfths.map(it => it / 12)
   order = List.filled_by(twelfths.size, i => i).sorted_by(i => (-(twelfths[i] % 12), i))

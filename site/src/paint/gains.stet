@@ -2,7 +2,7 @@
 import browser
 import ../polygon { Polygon }
 import ../scene { Scene }
-import ./shapes { Pen, billowing, stroke }
+import ./shapes { Pen, rough_edge, stroke }
 
 const gold = "rgb(255 223 126 / 0.8)"
 
@@ -10,8 +10,8 @@ const gold = "rgb(255 223 126 / 0.8)"
 pub fn paint_gains(pen: Pen, scene: Scene) {
   pixel = 1.0 / scene.lens.scale
   for tag in scene.tags() {
-    before = billowing(tag.former_outline() else continue, scene.breeze)
-    band = billowing(tag.outline, scene.breeze)
+    before = rough_edge(tag.former_outline() else continue, scene.breeze)
+    band = rough_edge(tag.outline, scene.breeze)
     band.add_path(before)
     pen.save()
     pen.clip(band, :evenodd)

@@ -6,13 +6,17 @@ import ../huddle { outline_of }
 import ../layout { Blanket, Piece }
 import ../point { Point }
 import ../polygon { Polygon }
-import ./shapes { Pen, billowing, edge_of, fill, stroke }
+import ./shapes { Pen, exact_edge, fill, rough_edge, stroke }
 import ./prints { Prints }
 
 const thread = "rgb(255 246 222 / 0.8)"
 
 // Neighbors in this list differ enough to tell two patches apart.
 const shades = [(0, 0), (10, 4), (-6, -4), (6, -6), (2, 6)]
+
+// A patch's id picks its print. This turns the eight prints round so that the sample's Nights,
+// whose id is 2, gets the first, which is stars.
+const print_offset = 6
 
 // The size of the print and the stitches, which are finer on a small blanket.
 pub fn grain_of(outline: Polygon) -> F64 {
@@ -22,15 +26,15 @@ pub fn grain_of(outline: Polygon) -> F64 {
 // The shadow that the blankets cast on the floor.
 pub fn paint_shadow(pen: Pen, outlines: [Polygon], breeze: Breeze) {
   edges = Path2D()
-  for outline in outlines { edges.add_path(billowing(outline, breeze)) }
+  for outline in outlines { edges.add_path(rough_edge(outline, breeze)) }
   shade(pen, edges, 30.0, 4)
 }
 
 pub fn paint_blanket(pen: Pen, prints: Prints, blanket: Blanket, fabric: Fabric, breeze: Breeze) {
   outline = outline_of(blanket.piece)
   grain = grain_of(outline)
-  edge = edge_of(outline, breeze)
-  hem = billowing(outline, breeze)
+  edge = exact_edge(outline, breeze)
+  hem = rough_edge(outline, breeze)
 
   pen.save()
   pen.clip(edge)
@@ -43,7 +47,7 @@ pub fn paint_blanket(pen: Pen, prints: Prints, blanket: Blanket, fabric: Fabric,
   pen.global_alpha = 0.55
   stroke(pen, fabric.color(lighter: -18), 7.0 * grain, hem)
   pen.global_alpha = 1.0
-  stitch(pen, billowing(outline.inset(8.0 * grain), breeze), grain)
+  stitch(pen, rough_edge(outline.inset(8.0 * grain), breeze), grain)
   pen.restore()
 }
 
@@ -59,12 +63,12 @@ fn paint_patches(
   for patch in patches {
     outline = outline_of(patch)
     center = breeze.bend(outline.center() else continue)
-    path = edge_of(outline, breeze)
+    path = exact_edge(outline, breeze)
     (lighter, turn) = shades[patch.id % shades.size]
     fill(pen, fabric.color(lighter: lighter, turn: turn), path)
-    prints.lay(pen, path, patch.id + 6, center.x, center.y, grain)
+    prints.lay(pen, path, patch.id + print_offset, center.x, center.y, grain)
     seams.add_path(path)
-    stitches.add_path(billowing(outline.inset(5.0 * grain), breeze))
+    stitches.add_path(rough_edge(outline.inset(5.0 * grain), breeze))
   }
 
   shade(pen, seams, 16.0 * grain, 2)

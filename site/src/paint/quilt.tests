@@ -82,7 +82,7 @@ fn with_a_corner_patch(skips_an_id: Bool) -> Week {
   week
 }
 
-test "a one-minute patch isn't lost in a huge blanket's rounded corner" {
+test "a one-minute patch isn't lost in a huge blanket's corner" {
   set_time_limit(2m)
   week = with_a_corner_patch(false)
   patch = blanket_in(week, week.headings[0].id).patches[1]

@@ -42,8 +42,9 @@ pub fn stroke(pen: Pen, color: Str, width: F64, path: Path2D) {
   pen.stroke(path)
 }
 
-// The edge of a blanket or a patch, as the breeze has bent it.
-pub fn edge_of(outline: Polygon, breeze: Breeze) -> Path2D {
+// The edge of a blanket or a patch, as the breeze has bent it. It's in curves that keep the piece's
+// area, so the cloth itself is cut to this.
+pub fn exact_edge(outline: Polygon, breeze: Breeze) -> Path2D {
   path = Path2D()
   curves = breeze.billow(outline)
   start = curves.last()?.end else return path
@@ -56,8 +57,8 @@ pub fn edge_of(outline: Polygon, breeze: Breeze) -> Path2D {
   path
 }
 
-// The same for trimmings, such as stitches. It's quicker, and can be off by a unit.
-pub fn billowing(outline: Polygon, breeze: Breeze) -> Path2D {
+// The same in straight lines, for trimmings such as stitches. It's quicker, and can be a unit off.
+pub fn rough_edge(outline: Polygon, breeze: Breeze) -> Path2D {
   path = Path2D()
   for point in outline.traced(12.0) {
     bent = breeze.bend(point)

@@ -52,7 +52,8 @@ pub fn paint_tags(pen: Pen, scene: Scene, placements: [Placement]) {
   pen.text_align = :center
   pen.text_baseline = :middle
   for is_lit in [false, true] {
-    layer = placements.filter(it => (it.tag.spot == scene.pointed_at) == is_lit).sorted_by(height)
+    layer =
+      placements.filter(it => (it.tag.spot == scene.pointed_at) == is_lit).sorted_by(painting_order)
     for it in layer {
       if not it.is_tied { continue }
       knot = scene.lens.to_screen(scene.breeze.bend(it.center))
@@ -65,7 +66,8 @@ pub fn paint_tags(pen: Pen, scene: Scene, placements: [Placement]) {
   }
 }
 
-fn height(placement: Placement) -> Int {
+// A tag with a larger number is painted later, and so lies on top.
+fn painting_order(placement: Placement) -> Int {
   match placement.tag.spot {
     :blanket(id) | :patch(id) => id
     :floor => Int.max_value()
@@ -75,7 +77,7 @@ fn height(placement: Placement) -> Int {
 // Whose tag or badge `paint_tags` leaves on top at a pixel.
 pub fn tagged_at(scene: Scene, placements: [Placement], pixel: Point) -> Spot? {
   under = placements.filter(it => covers(it.cut, pixel - it.middle(scene.lens, scene.breeze)))
-  under.max_by(it => (it.tag.spot == scene.pointed_at, height(it)))?.tag.spot
+  under.max_by(it => (it.tag.spot == scene.pointed_at, painting_order(it)))?.tag.spot
 }
 
 // `offset` is from the middle of the paper.
